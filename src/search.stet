@@ -1,0 +1,66 @@
+// Finds a workable group in a queue of parties. Who can afford a trip depends only on how many are
+// aboard, so each headcount is tried by itself, as a subset sum over those who can afford it.
+import ./fares { Headcount, Party, Price, Terms }
+
+// The numbers of people that whole parties can add up to, as bits. Those past 63 fit in no boat,
+// and are dropped.
+type Totals { bits: u64 = 1 }
+
+fn Totals.has(self, people: Int) -> Bool { ((@bits >> people) & 1) == 1 }
+
+fn Totals.adding(self, party: Party) -> Totals { Totals { bits: @bits | (@bits <<% party.people) } }
+
+// Returns a workable group, or no parties if there is none. It's first come, first served: a party
+// is taken if some workable group has both it and all that were taken before it.
+pub fn find_group(terms: Terms, queue: [Party]) -> List<Party> {
+  claim result.is_empty() or terms.is_workable(result)
+  claim every party in result { queue.has(party) }
+
+  var best = Pick {}
+  for aboard in 1..=terms.seats {
+    if pick_exactly(terms.price, aboard, queue) is some(pick) and pick.is_ahead_of(best) {
+      best = pick
+    }
+  }
+
+  best.parties
+}
+
+// Some parties, and where each of them is in the queue.
+type Pick { parties: List<Party> = [], positions: List<Int> = [] }
+
+// The earliest party that only one of the two has is in this one.
+fn Pick.is_ahead_of(self, other: Pick) -> Bool {
+  for i, position in @positions {
+    theirs = other.positions.get(i) else return true
+    if position != theirs { return position < theirs }
+  }
+
+  false
+}
+
+// Returns the earliest parties that make exactly this headcount, and can afford the trip at it.
+fn pick_exactly(price: Price, aboard: Headcount, queue: [Party]) -> Pick? {
+  claim if result is some(pick) {
+    pick.parties.sum(party => party.people) == aboard
+      and pick.parties.all(party => party.can_afford(price, aboard) and queue.has(party))
+  }
+
+  var totals_from = List.filled(queue.size + 1, Totals {})
+  for at, party in reverse queue {
+    later = totals_from[at + 1]
+    totals_from[at] = if party.can_afford(price, aboard) { later.adding(party) } else { later }
+  }
+
+  var picked = Pick {}, missing: Int = aboard
+  for at, party in queue {
+    if party.people > missing or not party.can_afford(price, aboard) { continue }
+    if totals_from[at + 1].has(missing - party.people) {
+      picked.parties.push(party)
+      picked.positions.push(at)
+      missing -= party.people
+    }
+  }
+
+  if missing == 0 { picked } else { none }
+}
