@@ -1,0 +1,152 @@
+// The group on one departure: who is in it, what they're asked to pay and what they've agreed to.
+import ./fares { Party, Pounds, Price, Terms }
+import ./search
+
+// A party is booked once everyone in its group has confirmed. Its booked fare is what it pays if
+// nothing more happens, even while a newcomer is still being asked.
+pub type Agreement = unanswered | confirmed(Pounds) | booked(Pounds)
+
+// `fare` is the party's share if everyone now in the group comes.
+pub data Place { party: Party, fare: Pounds, agreement: Agreement }
+
+pub fn Place.confirmed_fare(self) -> Pounds? {
+  match @agreement {
+    :unanswered => none
+    :confirmed(fare) | :booked(fare) => fare
+  }
+}
+
+pub fn Place.has_agreed(self) -> Bool { @confirmed_fare() is some(agreed) and @fare <= agreed }
+
+pub fn Place.is_booked(self) -> Bool { @agreement is :booked(_) }
+
+fn Place.booked_piastres(self) -> Int {
+  if @agreement is :booked(fare) { fare.units } else { 0 }
+}
+
+spec fn Place.is_within_limit(self) -> Bool {
+  @party.is_within_limit(@fare) and @party.is_within_limit(@confirmed_fare() else @fare)
+}
+
+spec fn Place.is_no_more_than(self, was: Place) -> Bool {
+  was.party == @party
+    and was.confirmed_fare() is some(most)
+    and @confirmed_fare() is some(agreed)
+    and agreed <= most
+}
+
+// If the party has a confirmed fare, it had confirmed at least that much before.
+spec fn Place.is_not_raised_from(self, earlier: [Place]) -> Bool {
+  @agreement is :unanswered or any was in earlier { @is_no_more_than(was) }
+}
+
+spec fn fit_in_boat(terms: Terms, places: [Place]) -> Bool {
+  places.sum(place => place.party.people) <= terms.seats
+}
+
+spec fn fares_add_up(terms: Terms, places: [Place]) -> Bool {
+  places.size == 0 or places.sum(place => place.fare.units) == terms.price.units
+}
+
+spec fn bookings_add_up(terms: Terms, places: [Place]) -> Bool {
+  (every place in places { not place.is_booked() })
+    or places.sum(place => place.booked_piastres()) == terms.price.units
+}
+
+// The places are in the order that their parties joined.
+pub type Group { pub readonly terms: Terms, pub readonly places: List<Place> }
+  claim fit_in_boat(@terms, @places)
+  claim fares_add_up(@terms, @places)
+  claim bookings_add_up(@terms, @places)
+  claim every place in @places { place.is_within_limit() }
+
+pub fn Group.new(terms: Terms) -> Group { Group { terms, places: [] } }
+
+pub fn Group.has(self, party_id: Int) -> Bool { @places.any(place => place.party.id == party_id) }
+
+pub fn Group.is_booked(self) -> Bool { @places.any(place => place.is_booked()) }
+
+// Takes in the waiting parties that it can, after dropping the leaver, if there is one. Those who
+// are already in the group come first. If no group works any more, it's left empty.
+pub fn Group.regroup(edit self, waiting: [Party], leaver: Int? = none) {
+  claim @terms == old @terms
+  claim every place in @places { place.is_not_raised_from(old @places) }
+
+  staying = @places.map(place => place.party).filter(party => party.id != leaver)
+  parties = search.find_group(@terms, staying + waiting)
+  self = settled(@terms, @places_for(parties))
+}
+
+fn Group.places_for(self, parties: [Party]) -> List<Place> {
+  proved require parties.is_empty() or @terms.is_workable(parties)
+  claim fit_in_boat(@terms, result) and fares_add_up(@terms, result)
+  claim every place in result {
+    place.is_within_limit() and place.is_not_raised_from(@places)
+  }
+
+  if parties.is_empty() { return [] }
+  shares = @terms.split(parties)
+
+  var places = List<Place>()
+  for at, party in parties {
+    invariant places.sum(place => place.party.people) == parties[..at].sum(each => each.people)
+    invariant places.sum(place => place.fare.units) == shares[..at].sum(fare => fare.units)
+    invariant every place in places { place.is_within_limit() }
+    invariant every place in places { place.is_not_raised_from(@places) }
+
+    agreement = @places.first_where(place => place.party == party)?.agreement else :unanswered
+    places.push(Place { party, fare: shares[at], agreement })
+  }
+
+  places
+}
+
+pub data NotTheFareAsked {}
+
+// The party names the fare that it agrees to, so it can't agree to one that it hasn't seen.
+pub fn Group.confirm(edit self, party_id: Int, fare: Pounds) {
+  claim succeeds == (old @places).any(place => place.party.id == party_id and place.fare == fare)
+  claim @terms == old @terms
+  claim every place in @places {
+    place.is_not_raised_from(old @places)
+      or (succeeds
+        and place.party.id == party_id
+        and place.confirmed_fare() is some(agreed)
+        and agreed <= fare)
+  }
+
+  at = @places.find_where(place => place.party.id == party_id and place.fare == fare)
+    else fail NotTheFareAsked {}
+  if @places[at].has_agreed() { return }
+
+  var places = copy @places
+  places[at].agreement = :confirmed(fare)
+  self = settled(@terms, places)
+}
+
+// Books everyone at their present fares if all have agreed. Otherwise the bookings that were made
+// stand for as long as they pay for the whole trip.
+fn settled(terms: Terms, places: [Place]) -> Group {
+  proved require fit_in_boat(terms, places) and fares_add_up(terms, places)
+  proved require every place in places { place.is_within_limit() }
+  claim result.terms == terms and result.places.size == places.size
+  claim every at, place in result.places {
+    place.is_no_more_than(places[at]) or place.agreement is :unanswered
+  }
+
+  if places.all(place => place.has_agreed()) {
+    return Group { terms, places: places.map(place => place.booked()) }
+  }
+
+  if places.sum(place => place.booked_piastres()) == terms.price.units {
+    return Group { terms, places }
+  }
+
+  Group { terms, places: places.map(place => place.unbooked()) }
+}
+
+fn Place.booked(self) -> Place { Place { ..self, agreement: :booked(@fare) } }
+
+fn Place.unbooked(self) -> Place {
+  if @agreement is :booked(fare) { Place { ..self, agreement: :confirmed(fare) } } else { self }
+}

@@ -1,0 +1,109 @@
+const terms = Terms { price: 2400, seats: 8 }
+
+fn couple(id: Int, max_per_person: Price) -> Party { Party { id, people: 2, max_per_person } }
+
+fn Group.agreements(self) -> List<Agreement> { @places.map(place => place.agreement) }
+
+fn booked_group(parties: [Party]) -> Group {
+  var group = Group(terms)
+  group.regroup(parties)
+  for place in copy group.places { group.confirm(place.party.id, place.fare) }
+  group
+}
+
+test "a group is booked by its last confirmation, of the fare that was asked" {
+  var group = Group(terms)
+  group.regroup([couple(1, 600), couple(2, 600)])
+  group.confirm(1, 1200)
+  expect group.confirm(2, 1199.99) fails NotTheFareAsked {}
+  expect group.confirm(3, 1200) fails NotTheFareAsked {}
+  expect group.agreements() == [:confirmed(1200), :unanswered]
+
+  group.confirm(2, 1200)
+  expect group.agreements() == [:booked(1200), :booked(1200)]
+}
+
+test "after a withdrawal, the others are asked for the higher fare" {
+  var group = booked_group([couple(1, 600), couple(2, 600), couple(3, 600)])
+  group.regroup([], leaver: 2)
+  expect group.places.map(place => place.fare) == [1200, 1200]
+  expect group.agreements() == [:confirmed(800), :confirmed(800)]
+}
+
+test "if a waiting party fills the gap, only it is asked" {
+  var group = booked_group([couple(1, 600), couple(2, 600)])
+  group.regroup([couple(3, 600)], leaver: 1)
+  expect not group.is_booked()
+  group.confirm(3, 1200)
+  expect group.agreements() == [:booked(1200), :booked(1200)]
+}
+
+test "a withdrawal lets go of those who can't afford what's left" {
+  var group = booked_group([couple(1, 400), couple(2, 1200), couple(3, 600)])
+  group.regroup([], leaver: 3)
+  expect group.places == [Place { party: couple(2, 1200), fare: 2400, agreement: :confirmed(800) }]
+}
+
+test "a newcomer who says no leaves the booking as it was" {
+  var group = booked_group([couple(1, 600), couple(2, 600)])
+  before = copy group
+  group.regroup([couple(3, 400)])
+  group.confirm(1, 800)
+  expect group.agreements() == [:booked(1200), :booked(1200), :unanswered]
+
+  group.regroup([], leaver: 3)
+  expect group == before
+}
+
+test "a fare that a newcomer lowered doesn't go back up unasked" {
+  var group = booked_group([couple(1, 600), couple(2, 600)])
+  group.regroup([couple(3, 400)])
+  group.confirm(3, 800)
+  expect group.agreements() == [:booked(800), :booked(800), :booked(800)]
+
+  group.regroup([], leaver: 3)
+  expect group.agreements() == [:confirmed(800), :confirmed(800)]
+}
+
+type Few = Int where 1 <= it <= 3
+type Hundreds = Int where 3 <= it <= 12
+type Position = Int where 0 <= it < 4
+type Step = arrive(Few, Hundreds) | confirm(Position) | confirm_all | leave(Position)
+
+test "only a booked party's leaving undoes a booking, and an arrival pushes nobody out" (
+  steps: List<Step>,
+) {
+  var group = Group(terms)
+  for id, step in steps {
+    before = copy group
+    var may_unbook = false
+    match step {
+      :arrive(people, hundreds) => {
+        group.regroup([Party { id, people, max_per_person: Pounds.units(hundreds * 10_000) }])
+        expect before.places.all(place => group.has(place.party.id))
+      }
+      :confirm(at) => if before.places.get(at) is some(place) {
+        group.confirm(place.party.id, place.fare)
+      }
+      :confirm_all => {
+        for place in before.places { group.confirm(place.party.id, place.fare) }
+        expect group.places.all(place => place.agreement == :booked(place.fare))
+      }
+      :leave(at) => if before.places.get(at) is some(place) {
+        group.regroup([], leaver: place.party.id)
+        expect not group.has(place.party.id)
+        may_unbook = place.is_booked()
+      }
+    }
+
+    for at, was in before.places {
+      now = group.places.first_where(place => place.party == was.party)
+      if was.is_booked() and not may_unbook { expect now is some(place) and place.is_booked() }
+      if now is some(place) and was.confirmed_fare() is some(most) {
+        has_just_agreed = step is :confirm_all or (step is :confirm(who) and who == at)
+        expect place.confirmed_fare() is some(agreed)
+          and (agreed <= most or (has_just_agreed and agreed == was.fare))
+      }
+    }
+  }
+}
