@@ -6,6 +6,7 @@ import keys
 import sql { Row }
 import server/auth
 import server/http { Staff }
+import server/row_ids { Id }
 import server/tables
 
 // ## Callers
@@ -47,4 +48,23 @@ Accounts is tables.OfMember {
 
 pub fn accounts_for_staff(staff: Staff<Text>) -> sql.Writable<Accounts, sql.Everyone> {
   Accounts.whole().for_staff(staff)
+}
+
+pub type Landings {}
+pub data Landing is Json, Row { id: Id<Landings>, name: Text }
+
+Landings is tables.Unowned {
+  name = "landing"
+  Public = Landing
+}
+
+pub Landings is row_ids.Table {
+  Key = Int
+  fn column() -> row_ids.Column { Landings.whole().ids_in("id") }
+}
+
+pub fn landings() -> sql.Rows<Landing> { Landings.readable() }
+
+pub fn landings_for_staff(staff: Staff<Text>) -> sql.Writable<Landings, sql.Everyone> {
+  Landings.whole().for_staff(staff)
 }

@@ -23,5 +23,9 @@ pub Migrations is db.Schema {
         insert into account (name, role) values ('admin', 'staff')
         """,
     ),
+    db.step(
+      "create_landing",
+      "create table landing (id bigserial primary key, name text not null unique)",
+    ),
   ]
 }
