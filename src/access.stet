@@ -1,13 +1,15 @@
 // Who is calling, and which rows they may reach. A statement takes each table from one of these
-// functions, and the library adds the owner's condition, so a handler can't forget it.
+// functions, which adds the owner's condition, so a handler can't forget it.
 
+import error
 import json { Json }
 import keys
 import sql { Row }
 import server/auth
-import server/http { Staff }
+import server/http { SignedIn, Staff }
 import server/row_ids { Id }
 import server/tables
+import server/verbs { NoDatabase }
 
 // ## Callers
 
@@ -35,6 +37,20 @@ pub fn sign_in(request: http.SignInRequest, admin_token: keys.Key) -> auth.SignI
     owner = Accounts.whole().find_by_token<TokenOwner>("token_hash", hash) else return :unknown
     :found("{owner.id}", Int(owner.role))
   })
+}
+
+pub check Captain { pub readonly id: Int }
+
+pub Captain is verbs.Caller<Text> {
+  checks = ["captain"]
+  fn admit(take by: SignedIn<Text>, _: (), edit _tx: NoDatabase) -> Captain {
+    Captain { id: id_in_role(by, :captain) }
+  }
+}
+
+fn id_in_role(caller: SignedIn<Text>, role: Role) -> Int {
+  if caller.role != Int(role) { fail error.forbidden() }
+  caller.id.to_int() else panic("sign_in gives an account's id")
 }
 
 // ## Tables
@@ -67,4 +83,20 @@ pub fn landings() -> sql.Rows<Landing> { Landings.readable() }
 
 pub fn landings_for_staff(staff: Staff<Text>) -> sql.Writable<Landings, sql.Everyone> {
   Landings.whole().for_staff(staff)
+}
+
+pub type Departures {}
+
+Departures is tables.Shared {
+  name = "departure"
+  fixed = ["captain_id", "seats", "price"]
+}
+
+pub Departures is row_ids.Table {
+  Key = Int
+  fn column() -> row_ids.Column { Departures.whole().ids_in("id") }
+}
+
+pub fn own_departures(captain: Captain) -> sql.Writable<Departures, sql.Everyone> {
+  Departures.rows().restrict_to("captain_id = {captain.id}")
 }

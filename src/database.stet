@@ -27,5 +27,21 @@ pub Migrations is db.Schema {
       "create_landing",
       "create table landing (id bigserial primary key, name text not null unique)",
     ),
+    db.step(
+      "create_departure",
+      """
+        create table departure (
+          id bigserial primary key,
+          captain_id bigint not null references account,
+          landing_id bigint not null references landing,
+          day date not null,
+          time time not null,
+          nights integer not null check (nights >= 0),
+          leaves_at timestamptz not null,
+          seats integer not null check (seats > 0),
+          price numeric(12, 2) not null check (price > 0));
+        create index departure_by_captain on departure (captain_id, day, time, id)
+        """,
+    ),
   ]
 }

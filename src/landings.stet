@@ -26,3 +26,9 @@ fn add_landing(staff: Staff<Text>, edit tx: Tx, new: NewLanding) -> Created<Land
     """)
   Created(added else fail error.conflict("That landing is already listed.", code: "name_taken"))
 }
+
+// Fails with 400 unless each id is a landing's.
+pub fn check_listed(edit tx: Tx, ids: [Int]) {
+  listed = tx.all<Int>("select id from {access.landings()} where id = any({ids})")
+  error.check(ids.all(id => listed.has(id)), "There's no such landing.", code: "unknown_landing")
+}

@@ -1,0 +1,45 @@
+import keys
+import server/scenarios
+import ./scenes { add_account, admin, departure_json, offer, test_keys, with_server }
+
+with scenarios
+with Keys, keys.KeyChecks = test_keys()
+
+test "a captain offers departures, and sees only his own, soonest first" {
+  with_server(() => {
+    (karim, sayed) = (add_account("karim", "captain"), add_account("sayed", "captain"))
+    expect offer(karim, day: 7).status() == 201
+    expect offer(karim, day: 5).json_at("price") == "2400.00"
+    expect karim.get("/departures").text_at("items.0.day") == "2027-03-05"
+    expect karim.get("/departures/1").text_at("day") == "2027-03-07"
+
+    expect sayed.get("/departures").int_at("items.size") == 0
+    expect sayed.get("/departures/1").status() == 404
+    expect offer(add_account("hoda", "host")).status() == 403
+    expect offer(admin()).status() == 403
+  })
+}
+
+test "a departure that can't happen is refused" {
+  with_server(() => {
+    karim = add_account("karim", "captain")
+    expect offer(karim, landing_id: 9).text_at("code") == "unknown_landing"
+    expect offer(karim, nights: -1).status() == 400
+    slips = [
+      ("2400", "0"),
+      ("2400", "24.001"),
+      (`"seats":8`, `"seats":0`),
+      (`"seats":8`, `"seats":61`),
+      ("2027", "0000"),
+      ("2027", "9999"),
+    ]
+    for (good, bad) in slips {
+      expect karim.post("/departures", departure_json().replace(good, bad)).status() == 400
+    }
+
+    // 10:30 has passed in Aswan, though not in UTC.
+    today = departure_json(day: 1)
+    expect karim.post("/departures", today.replace("09:00", "10:30")).status() == 400
+    expect karim.post("/departures", today.replace("09:00", "11:30")).status() == 201
+  })
+}

@@ -1,0 +1,63 @@
+// Helpers for the tests that run the real server beside an empty database, on a simulated network
+// and clock. That starts on 2027-03-01, at 11:00 in Aswan.
+import json
+import keys { FakeKeys }
+import server/db { Schema }
+import server/scenarios { Reply, TestClient, as_user }
+import server/test_db
+import ./database
+import ./main
+
+const admin_token: Str = "the admin's token for tests"
+
+pub const kom_ombo = 1
+pub const edfu = 2
+
+// The test database accepts any client, so its password is empty.
+pub fn test_keys() -> FakeKeys {
+  FakeKeys.with_keys([("DATABASE_URL", "".bytes), ("ADMIN_TOKEN", admin_token.bytes)])
+}
+
+pub fn with_server(scene: fn()) {
+  test_db.run(
+    main.main,
+    database.Migrations.steps,
+    inserts: ["insert into landing (name) values ('Kom Ombo'), ('Edfu')"],
+    scene,
+  )
+}
+
+fn with_token(name: Str, token: Str) -> TestClient {
+  as_user(name).with_header("authorization", "Bearer {token}")
+}
+
+pub fn admin() -> TestClient { with_token("admin", admin_token) }
+
+pub fn add_account(name: Str, role: Str) -> TestClient {
+  body = json.object().text("name", name).text("role", role).finish()
+  id = admin().post("/accounts", body).int_at("id")
+  with_token(name, admin().post("/accounts/{id}/token", "").text_at("token"))
+}
+
+fn march(day: Int) -> Text { "2027-03-{day.zero_pad(2)}" }
+
+// A boat of eight seats, for 2,400 pounds.
+pub fn departure_json(day: Int = 5, nights: Int = 0, landing_id: Int = kom_ombo) -> Text {
+  json.object()
+    .put("landing_id", landing_id)
+    .put("day", march(day))
+    .put("time", "09:00")
+    .put("nights", nights)
+    .put("seats", 8)
+    .put("price", 2400)
+    .finish()
+}
+
+pub fn offer(
+  captain: TestClient,
+  day: Int = 5,
+  nights: Int = 0,
+  landing_id: Int = kom_ombo,
+) -> Reply {
+  captain.post("/departures", departure_json(day, nights, landing_id))
+}
