@@ -48,6 +48,15 @@ pub Captain is verbs.Caller<Text> {
   }
 }
 
+pub check Host { pub readonly id: Int }
+
+pub Host is verbs.Caller<Text> {
+  checks = ["host"]
+  fn admit(take by: SignedIn<Text>, _: (), edit _tx: NoDatabase) -> Host {
+    Host { id: id_in_role(by, :host) }
+  }
+}
+
 fn id_in_role(caller: SignedIn<Text>, role: Role) -> Int {
   if caller.role != Int(role) { fail error.forbidden() }
   caller.id.to_int() else panic("sign_in gives an account's id")
@@ -99,4 +108,20 @@ pub Departures is row_ids.Table {
 
 pub fn own_departures(captain: Captain) -> sql.Writable<Departures, sql.Everyone> {
   Departures.rows().restrict_to("captain_id = {captain.id}")
+}
+
+pub type Parties {}
+
+Parties is tables.Shared {
+  name = "party"
+  fixed = ["host_id", "people", "max_per_person"]
+}
+
+pub Parties is row_ids.Table {
+  Key = Int
+  fn column() -> row_ids.Column { Parties.whole().ids_in("id") }
+}
+
+pub fn own_parties(host: Host) -> sql.Writable<Parties, sql.Everyone> {
+  Parties.rows().restrict_to("host_id = {host.id}")
 }

@@ -43,5 +43,22 @@ pub Migrations is db.Schema {
         create index departure_by_captain on departure (captain_id, day, time, id)
         """,
     ),
+    db.step(
+      "create_party",
+      """
+        create table party (
+          id bigserial primary key,
+          host_id bigint not null references account,
+          name text not null,
+          people integer not null check (people > 0),
+          free_days date[] not null,
+          last_free_day date not null generated always as (free_days[cardinality(free_days)]) stored,
+          landing_ids bigint[] not null,
+          max_per_person numeric(12, 2) not null check (max_per_person > 0),
+          check (last_free_day >= all(free_days)));
+        create index party_by_host on party (host_id, id);
+        create index party_by_last_free_day on party (last_free_day)
+        """,
+    ),
   ]
 }

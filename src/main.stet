@@ -12,11 +12,13 @@ import ./accounts
 import ./database
 import ./departures
 import ./landings
+import ./parties
 
 fn add_routes(edit router: http.Router<Text>) {
   accounts.add_routes(edit router)
   landings.add_routes(edit router)
   departures.add_routes(edit router)
+  parties.add_routes(edit router)
   router.health("/healthz", () => true)
 }
 

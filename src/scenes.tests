@@ -61,3 +61,20 @@ pub fn offer(
 ) -> Reply {
   captain.post("/departures", departure_json(day, nights, landing_id))
 }
+
+pub fn enter(
+  host: TestClient,
+  people: Int,
+  max_per_person: Int,
+  days: [Int] = [5],
+  landing_ids: [Int] = [kom_ombo],
+  name: Str = "guests",
+) -> Reply {
+  body = json.object()
+    .put("name", name)
+    .put("people", people)
+    .put("free_days", days.map(day => march(day)))
+    .put("landing_ids", landing_ids)
+    .put("max_per_person", max_per_person)
+  host.post("/parties", body.finish())
+}
