@@ -1,0 +1,44 @@
+import ./fares { Headcount, Terms }
+
+fn march(day: Int) -> Date { Date.of(2027, 3, day) else panic("March has that day") }
+
+fn trip_on(id: Int, days: [Int]) -> Trip {
+  group = Group(Terms { price: 2400, seats: 8 })
+  Trip { id, landing_id: 1, days: days.map(day => march(day)), group }
+}
+
+fn free_on(id: Int, people: Headcount, days: [Int], landing_id: Int = 1) -> Waiting {
+  Waiting {
+    party: Party { id, people, max_per_person: 600 },
+    free_days: Set.of(days.map(day => march(day))),
+    landing_ids: [landing_id],
+  }
+}
+
+// Each trip that changed, and who is on it.
+fn assigned(trips: List<Trip>, waiting: List<Waiting>) -> Text {
+  assign(trips, waiting)
+    .map(trip => "{trip.id}: {trip.group.places.map(place => place.party.id)}")
+    .join(", ")
+}
+
+test "a party has to accept the landing, and be free on every day of the trip" {
+  waiting = [
+    free_on(1, 2, [5, 7]),
+    free_on(2, 2, [5, 6, 7], landing_id: 2),
+    free_on(3, 2, [4, 5, 6, 7]),
+    free_on(4, 2, [5, 6]),
+  ]
+  expect trip_on(1, [5, 6, 7]).candidates(waiting).map(party => party.id) == [3]
+}
+
+test "a party goes on one trip, and those who don't fit go on the next" {
+  trips: List<Trip> = [trip_on(1, [5]), trip_on(2, [5]), trip_on(3, [5])]
+  waiting: List<Waiting> = [free_on(1, 5, [5]), free_on(2, 4, [5]), free_on(3, 2, [5])]
+  expect assigned(trips, waiting) == "1: [1, 3], 2: [2]"
+}
+
+test "a trip that's short holds nobody back from one that works" {
+  waiting: List<Waiting> = [free_on(1, 2, [5, 6]), free_on(2, 2, [6])]
+  expect assigned([trip_on(1, [5]), trip_on(2, [6])], waiting) == "2: [1, 2]"
+}
