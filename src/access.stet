@@ -5,11 +5,15 @@ import error
 import json { Json }
 import keys
 import sql { Row }
+import time { Date, TimeOfDay }
 import server/auth
+import server/db { Tx }
 import server/http { SignedIn, Staff }
 import server/row_ids { Id }
 import server/tables
 import server/verbs { NoDatabase }
+import ./fares { Pounds }
+import ./groups { PlaceStatus }
 
 // ## Callers
 
@@ -66,10 +70,7 @@ fn id_in_role(caller: SignedIn<Text>, role: Role) -> Int {
 
 pub type Accounts {}
 
-Accounts is tables.OfMember {
-  name = "account"
-  member_column = "id"
-}
+Accounts is tables.Shared { name = "account" }
 
 pub fn accounts_for_staff(staff: Staff<Text>) -> sql.Writable<Accounts, sql.Everyone> {
   Accounts.whole().for_staff(staff)
@@ -125,3 +126,78 @@ pub Parties is row_ids.Table {
 pub fn own_parties(host: Host) -> sql.Writable<Parties, sql.Everyone> {
   Parties.rows().restrict_to("host_id = {host.id}")
 }
+
+pub type Places {}
+Places is tables.Shared { name = "place" }
+
+// ## What a host and a captain see of each other
+// A place as its party's host sees it.
+pub data Berth is Row {
+  party_id: Int,
+  departure_id: Id<Departures>,
+  captain: Text,
+  landing_id: Int,
+  day: Date,
+  time: TimeOfDay,
+  nights: Int,
+  status: PlaceStatus,
+  fare: Pounds,
+  confirmed_fare: Pounds?,
+}
+
+pub Berth is Json { writes_null = true }
+
+pub fn own_berths(host: Host) -> sql.Rows<Berth> {
+  """
+    select party_id, departure_id, account.name as captain, landing_id, day, time, nights,
+      place.status, fare, confirmed_fare
+    from {own_parties(host)}
+      join {Places.rows()} on party_id = party.id
+      join {Departures.rows()} on departure.id = departure_id
+      join {Accounts.rows()} on account.id = captain_id
+    """
+}
+
+// A place as its captain sees it, which is without the party's limit.
+pub data Passengers is Row {
+  id: Id<Parties>,
+  departure_id: Int,
+  name: Text,
+  host: Text,
+  people: Int,
+  status: PlaceStatus,
+  fare: Pounds,
+  confirmed_fare: Pounds?,
+}
+
+pub Passengers is Json { writes_null = true }
+
+pub fn own_passengers(captain: Captain) -> sql.Rows<Passengers> {
+  """
+    select party.id, departure_id, party.name, account.name as host, people,
+      place.status, fare, confirmed_fare
+    from {own_departures(captain)}
+      join {Places.rows()} on departure_id = departure.id
+      join {Parties.rows()} on party.id = party_id
+      join {Accounts.rows()} on account.id = host_id
+    """
+}
+
+// ## Everyone's rows, for the matching
+// package.stet lets only trips.stet have these tables.
+
+pub fn all_departures() -> sql.Rows<Departures> { Departures.rows().read_only() }
+pub fn all_parties() -> sql.Rows<Parties> { Parties.rows().read_only() }
+pub fn all_places() -> sql.Rows<Places> { Places.rows().read_only() }
+
+// Almost any two changes could want the same party, so they take turns, across all copies of the
+// server. A change takes its turn before it reads parties or departures, and has it until it ends.
+pub check Turn {}
+
+pub fn take_turn(edit tx: Tx) -> Turn {
+  tx.execute("select pg_advisory_xact_lock(hashtext(current_schema() || ' matching'))")
+  Turn {}
+}
+
+pub fn Turn.departures(self) -> sql.Writable<Departures, sql.Everyone> { Departures.rows() }
+pub fn Turn.places(self) -> sql.Writable<Places, sql.Everyone> { Places.rows() }

@@ -60,5 +60,22 @@ pub Migrations is db.Schema {
         create index party_by_last_free_day on party (last_free_day)
         """,
     ),
+    // A party has at most one place, which is for all of its people.
+    db.step(
+      "create_place",
+      """
+        alter table departure add status text not null default 'open';
+        create index departure_by_time on departure (leaves_at);
+        create table place (
+          party_id bigint primary key references party,
+          departure_id bigint not null references departure,
+          position integer not null,
+          status text not null,
+          fare numeric(12, 2) not null check (fare > 0),
+          confirmed_fare numeric(12, 2) check (confirmed_fare > 0),
+          check (status = 'asked' or confirmed_fare is not null),
+          unique (departure_id, position))
+        """,
+    ),
   ]
 }

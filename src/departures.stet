@@ -1,5 +1,6 @@
 // The captain's routes: he offers departures, and sees how each of them stands.
 import error
+import format { Flat }
 import json { Json }
 import sql { Row }
 import time { Date, TimeOfDay }
@@ -8,11 +9,13 @@ import server/http { Created }
 import server/row
 import server/row_ids { Id }
 import server/verbs { Verbs }
-import ./access { Captain, Departures }
+import ./access { Captain, Departures, Passengers }
 import ./calendar
+import ./dispatch
 import ./fares { Headcount, Price }
 import ./inputs { Paging }
 import ./landings
+import ./trips { Status }
 
 pub fn add_routes(edit router: http.Router<Text>) {
   router.change("POST /departures", add_departure)
@@ -41,12 +44,16 @@ data Departure is Json, Row {
   nights: Int,
   seats: Headcount,
   price: Price,
+  status: Status,
 }
 
-fn add_departure(captain: Captain, edit tx: Tx, new: NewDeparture) -> Created<Departure> {
+data DepartureView is Json { departure: Flat<Departure>, parties: List<Passengers> }
+
+fn add_departure(captain: Captain, edit tx: Tx, new: NewDeparture) -> Created<DepartureView> {
   leaves_at = calendar.upcoming_moment(edit tx, new.day, new.time)
   landings.check_listed(edit tx, [new.landing_id])
 
+  turn = access.take_turn(edit tx)
   own = access.own_departures(captain)
   upcoming = row.required(tx.one<Int>("select count(*) from {own} where leaves_at > now()"))
   if upcoming >= max_upcoming {
@@ -59,13 +66,36 @@ fn add_departure(captain: Captain, edit tx: Tx, new: NewDeparture) -> Created<De
       {new.seats}, {new.price})
     returning id
     """))
+  dispatch.fill_departure(edit tx, turn, id)
   Created(show_departure(captain, edit tx, id))
 }
 
-fn list_departures(captain: Captain, edit tx: Tx, paging: Paging) -> Page<Departure> {
-  tx.page<Departure>(access.own_departures(captain), "day, time, id", paging.page())
+data Filter is http.Query { status: Status? = none }
+
+fn list_departures(
+  captain: Captain,
+  edit tx: Tx,
+  filter: Filter,
+  paging: Paging,
+) -> Page<DepartureView> {
+  var rows = access.own_departures(captain)
+  if filter.status is some(status) { rows = rows.where("status = {status}") }
+  page = tx.page<Departure>(rows, "day, time, id", paging.page())
+  Page { items: views(captain, edit tx, page.items), next: page.next }
 }
 
-fn show_departure(captain: Captain, edit tx: Tx, id: Int) -> Departure {
-  error.found(tx.find<Departure>(access.own_departures(captain), id))
+fn show_departure(captain: Captain, edit tx: Tx, id: Int) -> DepartureView {
+  departure = error.found(tx.find<Departure>(access.own_departures(captain), id))
+  views(captain, edit tx, [departure])[0]
+}
+
+fn views(captain: Captain, edit tx: Tx, departures: [Departure]) -> List<DepartureView> {
+  ids = departures.map(departure => departure.id.value)
+  passengers = tx.all<Passengers>(
+    "select * from {access.own_passengers(captain)} aboard where departure_id = any({ids}) order by id"
+  )
+  departures.map(departure => DepartureView {
+    departure: Flat(departure),
+    parties: passengers.filter(party => party.departure_id == departure.id.value),
+  })
 }

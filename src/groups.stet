@@ -1,4 +1,6 @@
 // The group on one departure: who is in it, what they're asked to pay and what they've agreed to.
+import json { Json }
+import sql { Row }
 import ./fares { Party, Pounds, Price, Terms }
 import ./search
 
@@ -20,8 +22,20 @@ pub fn Place.has_agreed(self) -> Bool { @confirmed_fare() is some(agreed) and @f
 
 pub fn Place.is_booked(self) -> Bool { @agreement is :booked(_) }
 
+pub type PlaceStatus = asked | confirmed | booked
+pub PlaceStatus is Json, Row
+
+pub fn Place.status(self) -> PlaceStatus {
+  if @is_booked() { :booked } else if @has_agreed() { :confirmed } else { :asked }
+}
+
 fn Place.booked_piastres(self) -> Int {
   if @agreement is :booked(fare) { fare.units } else { 0 }
+}
+
+fn Place.is_affordable(self) -> Bool {
+  most = @party.max_per_person * @party.people
+  0 < @fare <= most and 0 < (@confirmed_fare() else @fare) <= most
 }
 
 spec fn Place.is_within_limit(self) -> Bool {
@@ -61,6 +75,17 @@ pub type Group { pub readonly terms: Terms, pub readonly places: List<Place> }
   claim every place in @places { place.is_within_limit() }
 
 pub fn Group.new(terms: Terms) -> Group { Group { terms, places: [] } }
+
+// Returns none if the places break one of the group's rules.
+pub fn Group.restore(terms: Terms, take places: List<Place>) -> Group? {
+  price = terms.price.units
+  is_sound = places.all(place => place.is_affordable())
+    and places.sum(place => place.party.people) <= terms.seats
+    and (places.is_empty() or places.sum(place => place.fare.units) == price)
+    and (places.all(place => not place.is_booked())
+      or places.sum(place => place.booked_piastres()) == price)
+  if is_sound { Group { terms, places } } else { none }
+}
 
 pub fn Group.has(self, party_id: Int) -> Bool { @places.any(place => place.party.id == party_id) }
 

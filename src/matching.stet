@@ -1,4 +1,5 @@
 // Shares out the waiting parties among departures, by their days and landing places.
+import sql { Row }
 import time { Date }
 import ./fares { Party }
 import ./groups { Group }
@@ -8,6 +9,7 @@ pub data Trip { id: Int, landing_id: Int, days: List<Date>, group: Group }
 
 // A party that has no place yet.
 pub data Waiting { party: Party, free_days: Set<Date>, landing_ids: List<Int> }
+pub Waiting is Row
 
 fn Waiting.is_suited_by(self, trip: Trip) -> Bool {
   @landing_ids.has(trip.landing_id) and trip.days.all(day => @free_days.has(day))

@@ -1,5 +1,6 @@
 // The host's routes: she enters parties of her guests, and answers for them.
 import error
+import format { Flat }
 import json { Json }
 import sql { Row }
 import time { Date }
@@ -8,8 +9,9 @@ import server/http { Created }
 import server/row
 import server/row_ids { Id }
 import server/verbs { Verbs }
-import ./access { Host, Parties }
+import ./access { Berth, Host, Parties }
 import ./calendar
+import ./dispatch
 import ./fares { Headcount, Price }
 import ./inputs { Name, Paging }
 import ./landings
@@ -34,14 +36,22 @@ data NewParty is Json {
   max_per_person: Price,
 }
 
-data PartyView is Json, Row {
+// A party that has no place is waiting, until its last free day has passed.
+type Status = waiting | expired | asked | confirmed | booked
+Status is Json, Row
+
+data Entry is Json, Row {
   id: Id<Parties>,
   name: Text,
   people: Int,
   free_days: List<Date>,
   landing_ids: List<Int>,
   max_per_person: Price,
+  status: Status,
 }
+
+data PartyView { party: Flat<Entry>, place: Berth? }
+PartyView is Json { writes_null = true }
 
 fn add_party(host: Host, edit tx: Tx, new: NewParty) -> Created<PartyView> {
   free_days = Set.of(new.free_days).keys().sorted()
@@ -49,6 +59,7 @@ fn add_party(host: Host, edit tx: Tx, new: NewParty) -> Created<PartyView> {
   calendar.check_days(edit tx, free_days)
   landings.check_listed(edit tx, landing_ids)
 
+  turn = access.take_turn(edit tx)
   own = access.own_parties(host)
   current = tx.one<Int>("select count(*) from {own} where last_free_day >= {calendar.today}")
   if row.required(current) >= max_current {
@@ -61,13 +72,40 @@ fn add_party(host: Host, edit tx: Tx, new: NewParty) -> Created<PartyView> {
       {new.max_per_person})
     returning id
     """))
+  dispatch.place_parties(edit tx, turn, [id])
   Created(show_party(host, edit tx, id))
 }
 
-fn list_parties(host: Host, edit tx: Tx, paging: Paging) -> Page<PartyView> {
-  tx.page<PartyView>(access.own_parties(host), "id", paging.page())
+data Filter is http.Query { status: Status? = none }
+
+fn list_parties(host: Host, edit tx: Tx, filter: Filter, paging: Paging) -> Page<PartyView> {
+  var rows = entries(host)
+  if filter.status is some(status) { rows = rows.where("status = {status}") }
+  page = tx.page<Entry>(rows, "id", paging.page())
+  Page { items: views(host, edit tx, page.items), next: page.next }
 }
 
 fn show_party(host: Host, edit tx: Tx, id: Int) -> PartyView {
-  error.found(tx.find<PartyView>(access.own_parties(host), id))
+  entry = error.found(tx.find<Entry>(entries(host), id))
+  views(host, edit tx, [entry])[0]
+}
+
+fn entries(host: Host) -> sql.Rows<Entry> {
+  """
+    select id, name, people, free_days, landing_ids, max_per_person,
+      coalesce(
+        berth.status,
+        case when last_free_day < {calendar.today} then 'expired' else 'waiting' end) as status
+    from {access.own_parties(host)} left join {access.own_berths(host)} berth on party_id = id
+    """
+}
+
+fn views(host: Host, edit tx: Tx, parties: [Entry]) -> List<PartyView> {
+  ids = parties.map(party => party.id.value)
+  berths =
+    tx.all<Berth>("select * from {access.own_berths(host)} berth where party_id = any({ids})")
+  parties.map(party => PartyView {
+    party: Flat(party),
+    place: berths.first_where(berth => berth.party_id == party.id.value),
+  })
 }

@@ -78,3 +78,22 @@ pub fn enter(
     .put("max_per_person", max_per_person)
   host.post("/parties", body.finish())
 }
+
+// Starts with a captain and a host.
+pub fn with_crew(scene: fn(TestClient, TestClient)) {
+  with_server(() => scene(add_account("karim", "captain"), add_account("hoda", "host")))
+}
+
+// Describes a departure as its captain sees it, as in "confirming, 1 asked 1200 (agreed 800)".
+pub fn standing(captain: TestClient, departure_id: Int) -> Text {
+  reply = captain.get("/departures/{departure_id}")
+  var line = reply.text_at("status")
+  for i in 0..reply.int_at("parties.size") {
+    (fare, agreed) =
+      (reply.json_at("parties.{i}.fare"), reply.json_at("parties.{i}.confirmed_fare"))
+    line += ", {reply.int_at("parties.{i}.id")} {reply.text_at("parties.{i}.status")} {fare}"
+    if agreed != "null" and agreed != fare { line += " (agreed {agreed})" }
+  }
+
+  line.replace(".00", "")
+}

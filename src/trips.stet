@@ -1,0 +1,110 @@
+// Loads trips and waiting parties for the matching, and saves its groups. This is the only module
+// that sees every host's and captain's rows.
+import json { Json }
+import sql { Row }
+import time { Date }
+import server/db { Tx }
+import ./access { Departures, Turn }
+import ./fares { Party, Pounds, Terms }
+import ./groups { Agreement, Group, Place, PlaceStatus }
+import ./matching { Trip, Waiting }
+
+pub type Status = open | confirming | booked
+pub Status is Json, Row
+
+data TripRow is Row { id: Int, landing_id: Int, day: Date, last_day: Date, terms: Terms }
+
+data Answer is Row { status: PlaceStatus, fare: Pounds, confirmed_fare: Pounds? }
+data PlaceRow is Row { departure_id: Int, party: Party, answer: Answer }
+data NewPlace is Row { departure_id: Int, party_id: Int, position: Int, answer: Answer }
+
+fn Answer.of(place: Place) -> Answer {
+  Answer { status: place.status(), fare: place.fare, confirmed_fare: place.confirmed_fare() }
+}
+
+fn Answer.agreement(self) -> Agreement {
+  fare = @confirmed_fare else return :unanswered
+  if @status is :booked { :booked(fare) } else { :confirmed(fare) }
+}
+
+// Returns them in the order that they're offered to parties: the earliest day, then boats that
+// already have a group, and then the cheapest.
+pub fn load(edit tx: Tx, which: sql.Where<Departures>) -> List<Trip> {
+  rows = tx.all<TripRow>("""
+    select id, landing_id, day, day + nights as last_day, price, seats
+    from {access.all_departures().where(which)}
+    order by day, status = 'open', price, id
+    """)
+
+  var places = load_places(edit tx, rows.map(row => row.id))
+  rows.map(row => Trip {
+    id: row.id,
+    landing_id: row.landing_id,
+    days: row.day.through(row.last_day),
+    group: Group.restore(row.terms, places.swap_remove(row.id) else [])
+      else panic("the database keeps a group's rules"),
+  })
+}
+
+fn load_places(edit tx: Tx, departure_ids: [Int]) -> Map<Int, List<Place>> {
+  rows = tx.all<PlaceRow>("""
+    select departure_id, party.id, people, max_per_person, status, fare, confirmed_fare
+    from {access.all_places()} join {access.all_parties()} on party.id = party_id
+    where departure_id = any({departure_ids})
+    order by position
+    """)
+
+  var places = Map<Int, List<Place>>()
+  for row in rows {
+    place = Place { party: row.party, fare: row.answer.fare, agreement: row.answer.agreement() }
+    places.get_or_insert(row.departure_id, []).push(place)
+  }
+
+  places
+}
+
+// Returns the parties with no place that are free when any of these trips leaves, oldest first.
+pub fn load_waiting(edit tx: Tx, trips: [Trip]) -> List<Waiting> {
+  days = Set.of(trips.map(trip => trip.days[0])).keys()
+  earliest = days.min() else return []
+  tx.all<Waiting>("""
+    select id, people, max_per_person, free_days, landing_ids
+    from {access.all_parties()}
+    where last_free_day >= {earliest} and free_days && {days}::date[]
+      and not exists (select 1 from {access.all_places()} where party_id = party.id)
+    order by id
+    """)
+}
+
+pub fn save(edit tx: Tx, turn: Turn, trip: Trip) {
+  places = trip.group.places
+  rows = List.filled_by(places.size, position => NewPlace {
+    departure_id: trip.id,
+    party_id: places[position].party.id,
+    position,
+    answer: Answer.of(places[position]),
+  })
+
+  tx.execute("delete from {turn.places()} where departure_id = {trip.id}")
+  _ = tx.insert_all(turn.places(), rows)
+
+  status: Status = if trip.group.is_booked() {
+    :booked
+  } else if places.is_empty() {
+    :open
+  } else {
+    :confirming
+  }
+
+  tx.must_change("update {turn.departures()} set status = {status} where id = {trip.id}")
+}
+
+// The departures whose first day and landing suit one of these parties.
+pub fn wanted_by(party_ids: [Int]) -> sql.Where<Departures> {
+  """
+    exists (
+      select 1 from {access.all_parties()}
+      where party.id = any({party_ids})
+        and departure.day = any(party.free_days) and departure.landing_id = any(party.landing_ids))
+    """
+}
