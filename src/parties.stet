@@ -12,7 +12,7 @@ import server/verbs { Verbs }
 import ./access { Berth, Host, Parties }
 import ./calendar
 import ./dispatch
-import ./fares { Headcount, Price }
+import ./fares { Headcount, Pounds, Price }
 import ./inputs { Name, Paging }
 import ./landings
 
@@ -20,6 +20,7 @@ pub fn add_routes(edit router: http.Router<Text>) {
   router.change("POST /parties", add_party)
   router.query("GET /parties", list_parties)
   router.query("GET /parties/:id", show_party)
+  router.change("POST /parties/:id/confirm", confirm_fare)
 }
 
 // For each host, of those that have a free day still to come.
@@ -74,6 +75,21 @@ fn add_party(host: Host, edit tx: Tx, new: NewParty) -> Created<PartyView> {
     """))
   dispatch.place_parties(edit tx, turn, [id])
   Created(show_party(host, edit tx, id))
+}
+
+data Confirmation is Json { departure_id: Int, fare: Pounds }
+
+fn confirm_fare(host: Host, edit tx: Tx, id: Int, agreed: Confirmation) -> PartyView {
+  turn = take_turn_for(host, edit tx, id)
+  dispatch.confirm(edit tx, turn, agreed.departure_id, id, agreed.fare)
+  show_party(host, edit tx, id)
+}
+
+// Another host's party gets 404, as if it didn't exist.
+fn take_turn_for(host: Host, edit tx: Tx, id: Int) -> access.Turn {
+  turn = access.take_turn(edit tx)
+  _ = error.found(tx.one<Int>("select id from {access.own_parties(host)} where id = {id}"))
+  turn
 }
 
 data Filter is http.Query { status: Status? = none }

@@ -97,3 +97,19 @@ pub fn standing(captain: TestClient, departure_id: Int) -> Text {
 
   line.replace(".00", "")
 }
+
+pub fn agree(host: TestClient, party_id: Int, fare: Int, departure_id: Int = 1) -> Reply {
+  body = json.object().put("departure_id", departure_id).put("fare", fare).finish()
+  host.post("/parties/{party_id}/confirm", body)
+}
+
+// Starts with three couples booked on departure 1 at 800 each. They would pay up to 1,200.
+pub fn with_booked_trip(scene: fn(TestClient, TestClient)) {
+  with_crew((karim, hoda) => {
+    _ = offer(karim)
+    for _ in 0..3 { _ = enter(hoda, 2, 600, days: [5, 6]) }
+    for id in 1..=3 { _ = agree(hoda, id, 800) }
+    expect standing(karim, 1) == "booked, 1 booked 800, 2 booked 800, 3 booked 800"
+    scene(karim, hoda)
+  })
+}

@@ -12,6 +12,9 @@ import ./matching { Trip, Waiting }
 pub type Status = open | confirming | booked
 pub Status is Json, Row
 
+// The departures whose groups may still change.
+pub const upcoming: Sql = "leaves_at > now()"
+
 data TripRow is Row { id: Int, landing_id: Int, day: Date, last_day: Date, terms: Terms }
 
 data Answer is Row { status: PlaceStatus, fare: Pounds, confirmed_fare: Pounds? }
