@@ -8,5 +8,5 @@ limits src/main.stet
   // One file says which rows a statement can reach. Plain SQL can reach any.
   only src/access may use server/tables
   only src/trips may use src/access.all_departures, src/access.all_parties, src/access.all_places
-  only src/trips may use src/access.Turn.departures, src/access.Turn.places
+  only src/trips may use src/access.Turn.departures, src/access.Turn.places, src/access.Turn.parties
   nobody may use db.unchecked

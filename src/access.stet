@@ -201,3 +201,4 @@ pub fn take_turn(edit tx: Tx) -> Turn {
 
 pub fn Turn.departures(self) -> sql.Writable<Departures, sql.Everyone> { Departures.rows() }
 pub fn Turn.places(self) -> sql.Writable<Places, sql.Everyone> { Places.rows() }
+pub fn Turn.parties(self) -> sql.Writable<Parties, sql.Everyone> { Parties.rows() }

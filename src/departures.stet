@@ -21,6 +21,7 @@ pub fn add_routes(edit router: http.Router<Text>) {
   router.change("POST /departures", add_departure)
   router.query("GET /departures", list_departures)
   router.query("GET /departures/:id", show_departure)
+  router.change("DELETE /departures/:id", cancel)
 }
 
 const max_upcoming = 1_000
@@ -68,6 +69,18 @@ fn add_departure(captain: Captain, edit tx: Tx, new: NewDeparture) -> Created<De
     """))
   dispatch.fill_departure(edit tx, turn, id)
   Created(show_departure(captain, edit tx, id))
+}
+
+fn cancel(captain: Captain, edit tx: Tx, id: Int) {
+  turn = take_turn_for(captain, edit tx, id)
+  dispatch.cancel(edit tx, turn, id)
+}
+
+// Another captain's departure gets 404, as if it didn't exist.
+fn take_turn_for(captain: Captain, edit tx: Tx, id: Int) -> access.Turn {
+  turn = access.take_turn(edit tx)
+  _ = error.found(tx.one<Int>("select id from {access.own_departures(captain)} where id = {id}"))
+  turn
 }
 
 data Filter is http.Query { status: Status? = none }

@@ -32,12 +32,43 @@ pub fn confirm(edit tx: Tx, turn: Turn, departure_id: Int, party_id: Int, fare: 
   trips.save(edit tx, turn, trip)
 }
 
+pub fn withdraw(edit tx: Tx, turn: Turn, party_id: Int) {
+  departure_id =
+    trips.departure_of(edit tx, party_id) else return trips.delete_party(edit tx, turn, party_id)
+
+  before = upcoming_trip(edit tx, departure_id)
+  regroup_without(edit tx, turn, before, party_id)
+  trips.delete_party(edit tx, turn, party_id)
+  place_freed(edit tx, turn, before)
+}
+
+pub fn cancel(edit tx: Tx, turn: Turn, departure_id: Int) {
+  before = upcoming_trip(edit tx, departure_id)
+  trips.delete_departure(edit tx, turn, departure_id)
+  place_freed(edit tx, turn, before)
+}
+
+fn regroup_without(edit tx: Tx, turn: Turn, take trip: Trip, party_id: Int) {
+  waiting = trips.load_waiting(edit tx, [trip])
+  trip.group.regroup(trip.candidates(waiting), leaver: party_id)
+  trips.save(edit tx, turn, trip)
+}
+
+// Looks for other departures for those who were on this trip, and have lost their places.
+fn place_freed(edit tx: Tx, turn: Turn, before: Trip) {
+  place_parties(edit tx, turn, before.group.places.map(place => place.party.id))
+}
+
+fn upcoming_trip(edit tx: Tx, departure_id: Int) -> Trip {
+  trips.find_upcoming(edit tx, departure_id)
+    else fail error.conflict("That departure has left.", code: "has_left")
+}
+
 // Fails with 409 unless the party has a place on this departure, and that has yet to leave.
 fn trip_with(edit tx: Tx, departure_id: Int, party_id: Int) -> Trip {
-  trips.load(edit tx, "id = {departure_id} and {trips.upcoming}")
-      .first_where(trip => trip.group.has(party_id))
-    else fail error.conflict(
-      "The party has no place on that departure, or it has left.",
-      code: "no_place",
-    )
+  if trips.find_upcoming(edit tx, departure_id) is some(trip) and trip.group.has(party_id) {
+    return trip
+  }
+
+  fail error.conflict("The party has no place on that departure, or it has left.", code: "no_place")
 }

@@ -80,3 +80,60 @@ test "two last confirmations at once book the trip" {
     expect standing(karim, 1) == "booked, 1 booked 1200, 2 booked 1200"
   })
 }
+
+test "a withdrawal leaves confirmed fares as they were until each party agrees again" {
+  with_booked_trip((karim, hoda) => {
+    expect add_account("mona", "host").delete("/parties/3").status() == 404
+    expect hoda.delete("/parties/3").status() == 204 and hoda.get("/parties/3").status() == 404
+    expect standing(karim, 1) == "confirming, 1 asked 1200 (agreed 800), 2 asked 1200 (agreed 800)"
+
+    expect agree(hoda, 1, 800).text_at("code") == "fare_changed"
+    for id in [1, 2] { _ = agree(hoda, id, 1200) }
+    expect standing(karim, 1) == "booked, 1 booked 1200, 2 booked 1200"
+  })
+}
+
+test "a waiting party takes the seats that a withdrawal frees" {
+  with_booked_trip((karim, hoda) => {
+    for _ in 0..2 { expect enter(hoda, 4, 300).text_at("status") == "waiting" }
+    for id in [4, 1] { expect hoda.delete("/parties/{id}").status() == 204 }
+    _ = agree(hoda, 5, 1200)
+    expect standing(karim, 1) == "booked, 2 booked 600, 3 booked 600, 5 booked 1200"
+  })
+}
+
+test "when a group falls apart, those who are left are asked afresh for another departure" {
+  with_booked_trip((karim, hoda) => {
+    _ = offer(karim, day: 6)
+    _ = enter(hoda, 4, 400, days: [6])
+    for id in [1, 2] { _ = hoda.delete("/parties/{id}") }
+    expect standing(karim, 1) == "open"
+    expect standing(karim, 2) == "confirming, 3 asked 800, 4 asked 1600"
+  })
+}
+
+test "when a captain cancels, his parties are asked afresh for another departure" {
+  with_booked_trip((karim, hoda) => {
+    sayed = add_account("sayed", "captain")
+    _ = offer(sayed)
+    expect sayed.delete("/departures/1").status() == 404
+    expect karim.delete("/departures/1").status() == 204
+    expect standing(sayed, 2) == "confirming, 1 asked 800, 2 asked 800, 3 asked 800"
+    expect agree(hoda, 1, 800, departure_id: 1).text_at("code") == "no_place"
+  })
+}
+
+test "a confirmation that races with a withdrawal never counts for the higher fare" {
+  with_crew((karim, hoda) => {
+    _ = offer(karim)
+    for _ in 0..2 { _ = enter(hoda, 2, 1200) }
+    (confirmed, _) = simulate(only: [], () => {
+      tasks.all(() => agree(hoda, 1, 1200), () => hoda.delete("/parties/2"))
+    })
+
+    expect (confirmed.status(), standing(karim, 1)) is (
+      200,
+      "confirming, 1 asked 2400 (agreed 1200)",
+    ) | (409, "confirming, 1 asked 2400")
+  })
+}

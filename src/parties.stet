@@ -21,6 +21,7 @@ pub fn add_routes(edit router: http.Router<Text>) {
   router.query("GET /parties", list_parties)
   router.query("GET /parties/:id", show_party)
   router.change("POST /parties/:id/confirm", confirm_fare)
+  router.change("DELETE /parties/:id", withdraw)
 }
 
 // For each host, of those that have a free day still to come.
@@ -83,6 +84,11 @@ fn confirm_fare(host: Host, edit tx: Tx, id: Int, agreed: Confirmation) -> Party
   turn = take_turn_for(host, edit tx, id)
   dispatch.confirm(edit tx, turn, agreed.departure_id, id, agreed.fare)
   show_party(host, edit tx, id)
+}
+
+fn withdraw(host: Host, edit tx: Tx, id: Int) {
+  turn = take_turn_for(host, edit tx, id)
+  dispatch.withdraw(edit tx, turn, id)
 }
 
 // Another host's party gets 404, as if it didn't exist.

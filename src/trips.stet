@@ -4,7 +4,7 @@ import json { Json }
 import sql { Row }
 import time { Date }
 import server/db { Tx }
-import ./access { Departures, Turn }
+import ./access { Departures, Parties, Turn }
 import ./fares { Party, Pounds, Terms }
 import ./groups { Agreement, Group, Place, PlaceStatus }
 import ./matching { Trip, Waiting }
@@ -49,6 +49,14 @@ pub fn load(edit tx: Tx, which: sql.Where<Departures>) -> List<Trip> {
   })
 }
 
+pub fn find_upcoming(edit tx: Tx, id: Int) -> Trip? {
+  load(edit tx, "id = {id} and {upcoming}").first()
+}
+
+pub fn departure_of(edit tx: Tx, party_id: Int) -> Int? {
+  tx.one<Int>("select departure_id from {access.all_places()} where party_id = {party_id}")
+}
+
 fn load_places(edit tx: Tx, departure_ids: [Int]) -> Map<Int, List<Place>> {
   rows = tx.all<PlaceRow>("""
     select departure_id, party.id, people, max_per_person, status, fare, confirmed_fare
@@ -66,15 +74,19 @@ fn load_places(edit tx: Tx, departure_ids: [Int]) -> Map<Int, List<Place>> {
   places
 }
 
+fn unplaced_parties() -> sql.Rows<Parties> {
+  access.all_parties()
+    .where("not exists (select 1 from {access.all_places()} where place.party_id = party.id)")
+}
+
 // Returns the parties with no place that are free when any of these trips leaves, oldest first.
 pub fn load_waiting(edit tx: Tx, trips: [Trip]) -> List<Waiting> {
   days = Set.of(trips.map(trip => trip.days[0])).keys()
   earliest = days.min() else return []
   tx.all<Waiting>("""
     select id, people, max_per_person, free_days, landing_ids
-    from {access.all_parties()}
+    from {unplaced_parties()}
     where last_free_day >= {earliest} and free_days && {days}::date[]
-      and not exists (select 1 from {access.all_places()} where party_id = party.id)
     order by id
     """)
 }
@@ -102,11 +114,20 @@ pub fn save(edit tx: Tx, turn: Turn, trip: Trip) {
   tx.must_change("update {turn.departures()} set status = {status} where id = {trip.id}")
 }
 
-// The departures whose first day and landing suit one of these parties.
+pub fn delete_party(edit tx: Tx, turn: Turn, id: Int) {
+  tx.must_change("delete from {turn.parties()} where id = {id}")
+}
+
+pub fn delete_departure(edit tx: Tx, turn: Turn, id: Int) {
+  tx.execute("delete from {turn.places()} where departure_id = {id}")
+  tx.must_change("delete from {turn.departures()} where id = {id}")
+}
+
+// The departures whose first day and landing suit one of these parties that has no place.
 pub fn wanted_by(party_ids: [Int]) -> sql.Where<Departures> {
   """
     exists (
-      select 1 from {access.all_parties()}
+      select 1 from {unplaced_parties()}
       where party.id = any({party_ids})
         and departure.day = any(party.free_days) and departure.landing_id = any(party.landing_ids))
     """
