@@ -9,4 +9,5 @@ limits src/main.stet
   only src/access may use server/tables
   only src/trips may use src/access.all_departures, src/access.all_parties, src/access.all_places
   only src/trips may use src/access.Turn.departures, src/access.Turn.places, src/access.Turn.parties
+  only src/trips may use src/access.all_declines, src/access.Turn.declines
   nobody may use db.unchecked

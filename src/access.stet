@@ -130,6 +130,9 @@ pub fn own_parties(host: Host) -> sql.Writable<Parties, sql.Everyone> {
 pub type Places {}
 Places is tables.Shared { name = "place" }
 
+pub type Declines {}
+Declines is tables.Shared { name = "decline" }
+
 // ## What a host and a captain see of each other
 // A place as its party's host sees it.
 pub data Berth is Row {
@@ -189,6 +192,7 @@ pub fn own_passengers(captain: Captain) -> sql.Rows<Passengers> {
 pub fn all_departures() -> sql.Rows<Departures> { Departures.rows().read_only() }
 pub fn all_parties() -> sql.Rows<Parties> { Parties.rows().read_only() }
 pub fn all_places() -> sql.Rows<Places> { Places.rows().read_only() }
+pub fn all_declines() -> sql.Rows<Declines> { Declines.rows().read_only() }
 
 // Almost any two changes could want the same party, so they take turns, across all copies of the
 // server. A change takes its turn before it reads parties or departures, and has it until it ends.
@@ -202,3 +206,4 @@ pub fn take_turn(edit tx: Tx) -> Turn {
 pub fn Turn.departures(self) -> sql.Writable<Departures, sql.Everyone> { Departures.rows() }
 pub fn Turn.places(self) -> sql.Writable<Places, sql.Everyone> { Places.rows() }
 pub fn Turn.parties(self) -> sql.Writable<Parties, sql.Everyone> { Parties.rows() }
+pub fn Turn.declines(self) -> sql.Writable<Declines, sql.Everyone> { Declines.rows() }

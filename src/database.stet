@@ -77,5 +77,15 @@ pub Migrations is db.Schema {
           unique (departure_id, position))
         """,
     ),
+    db.step(
+      "create_decline",
+      """
+        create table decline (
+          party_id bigint not null references party on delete cascade,
+          departure_id bigint not null references departure on delete cascade,
+          primary key (party_id, departure_id));
+        create index decline_by_departure on decline (departure_id)
+        """,
+    ),
   ]
 }

@@ -22,6 +22,7 @@ pub fn add_routes(edit router: http.Router<Text>) {
   router.query("GET /departures", list_departures)
   router.query("GET /departures/:id", show_departure)
   router.change("DELETE /departures/:id", cancel)
+  router.change("DELETE /departures/:id/parties/:party_id", give_up_on)
 }
 
 const max_upcoming = 1_000
@@ -74,6 +75,11 @@ fn add_departure(captain: Captain, edit tx: Tx, new: NewDeparture) -> Created<De
 fn cancel(captain: Captain, edit tx: Tx, id: Int) {
   turn = take_turn_for(captain, edit tx, id)
   dispatch.cancel(edit tx, turn, id)
+}
+
+fn give_up_on(captain: Captain, edit tx: Tx, id: Int, party_id: Int) {
+  turn = take_turn_for(captain, edit tx, id)
+  dispatch.give_up_on(edit tx, turn, id, party_id)
 }
 
 // Another captain's departure gets 404, as if it didn't exist.

@@ -42,6 +42,24 @@ pub fn withdraw(edit tx: Tx, turn: Turn, party_id: Int) {
   place_freed(edit tx, turn, before)
 }
 
+// The party goes on waiting, and isn't asked about this departure again.
+pub fn decline(edit tx: Tx, turn: Turn, departure_id: Int, party_id: Int) {
+  before = trip_with(edit tx, departure_id, party_id)
+  trips.add_decline(edit tx, turn, departure_id, party_id)
+  regroup_without(edit tx, turn, before, party_id)
+  place_freed(edit tx, turn, before)
+}
+
+// Declines for a party that hasn't answered, so that it can't hold up the others.
+pub fn give_up_on(edit tx: Tx, turn: Turn, departure_id: Int, party_id: Int) {
+  trip = trip_with(edit tx, departure_id, party_id)
+  if trip.group.places.any(place => place.party.id == party_id and place.status() != :asked) {
+    fail error.conflict("That party has confirmed.", code: "has_confirmed")
+  }
+
+  decline(edit tx, turn, departure_id, party_id)
+}
+
 pub fn cancel(edit tx: Tx, turn: Turn, departure_id: Int) {
   before = upcoming_trip(edit tx, departure_id)
   trips.delete_departure(edit tx, turn, departure_id)

@@ -137,3 +137,29 @@ test "a confirmation that races with a withdrawal never counts for the higher fa
     ) | (409, "confirming, 1 asked 2400")
   })
 }
+
+test "a party that declines is asked about other departures, and never that one again" {
+  with_crew((karim, hoda) => {
+    for day in [5, 6] { _ = offer(karim, day) }
+    _ = enter(hoda, 4, 600, days: [5, 6])
+    expect hoda.post("/parties/1/decline", `{"departure_id":1}`).int_at("place.departure_id") == 2
+    expect hoda.post("/parties/1/decline", `{"departure_id":1}`).text_at("code") == "no_place"
+    expect hoda.post("/parties/1/decline", `{"departure_id":2}`).text_at("status") == "waiting"
+
+    _ = enter(hoda, 4, 600)
+    expect standing(karim, 1) == "confirming, 2 asked 2400"
+    expect karim.delete("/departures/2").status() == 204
+    expect hoda.delete("/parties/1").status() == 204
+  })
+}
+
+test "a captain can give up on a party that hasn't answered, but not on one that has" {
+  with_booked_trip((karim, hoda) => {
+    _ = enter(hoda, 2, 300)
+    expect add_account("sayed", "captain").delete("/departures/1/parties/4").status() == 404
+    expect karim.delete("/departures/1/parties/1").text_at("code") == "has_confirmed"
+    expect karim.delete("/departures/1/parties/4").status() == 204
+    expect standing(karim, 1) == "booked, 1 booked 800, 2 booked 800, 3 booked 800"
+    expect hoda.get("/parties/4").text_at("status") == "waiting"
+  })
+}

@@ -7,12 +7,20 @@ import ./groups { Group }
 // A departure, with every day that it's on the river.
 pub data Trip { id: Int, landing_id: Int, days: List<Date>, group: Group }
 
-// A party that has no place yet.
-pub data Waiting { party: Party, free_days: Set<Date>, landing_ids: List<Int> }
+// A party that has no place yet. `declined_ids` are the trips that it has turned down.
+pub data Waiting {
+  party: Party,
+  free_days: Set<Date>,
+  landing_ids: List<Int>,
+  declined_ids: List<Int> = [],
+}
+
 pub Waiting is Row
 
 fn Waiting.is_suited_by(self, trip: Trip) -> Bool {
-  @landing_ids.has(trip.landing_id) and trip.days.all(day => @free_days.has(day))
+  @landing_ids.has(trip.landing_id)
+    and not @declined_ids.has(trip.id)
+    and trip.days.all(day => @free_days.has(day))
 }
 
 // Returns the waiting parties that would go on this trip at the right price, in the same order.

@@ -21,6 +21,7 @@ pub fn add_routes(edit router: http.Router<Text>) {
   router.query("GET /parties", list_parties)
   router.query("GET /parties/:id", show_party)
   router.change("POST /parties/:id/confirm", confirm_fare)
+  router.change("POST /parties/:id/decline", decline)
   router.change("DELETE /parties/:id", withdraw)
 }
 
@@ -83,6 +84,14 @@ data Confirmation is Json { departure_id: Int, fare: Pounds }
 fn confirm_fare(host: Host, edit tx: Tx, id: Int, agreed: Confirmation) -> PartyView {
   turn = take_turn_for(host, edit tx, id)
   dispatch.confirm(edit tx, turn, agreed.departure_id, id, agreed.fare)
+  show_party(host, edit tx, id)
+}
+
+data Refusal is Json { departure_id: Int }
+
+fn decline(host: Host, edit tx: Tx, id: Int, refusal: Refusal) -> PartyView {
+  turn = take_turn_for(host, edit tx, id)
+  dispatch.decline(edit tx, turn, refusal.departure_id, id)
   show_party(host, edit tx, id)
 }
 

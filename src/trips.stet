@@ -84,7 +84,9 @@ pub fn load_waiting(edit tx: Tx, trips: [Trip]) -> List<Waiting> {
   days = Set.of(trips.map(trip => trip.days[0])).keys()
   earliest = days.min() else return []
   tx.all<Waiting>("""
-    select id, people, max_per_person, free_days, landing_ids
+    select id, people, max_per_person, free_days, landing_ids,
+      array(select departure_id from {access.all_declines()} where party_id = party.id)
+        as declined_ids
     from {unplaced_parties()}
     where last_free_day >= {earliest} and free_days && {days}::date[]
     order by id
@@ -112,6 +114,12 @@ pub fn save(edit tx: Tx, turn: Turn, trip: Trip) {
   }
 
   tx.must_change("update {turn.departures()} set status = {status} where id = {trip.id}")
+}
+
+pub fn add_decline(edit tx: Tx, turn: Turn, departure_id: Int, party_id: Int) {
+  tx.execute(
+    "insert into {turn.declines()} (party_id, departure_id) values ({party_id}, {departure_id})"
+  )
 }
 
 pub fn delete_party(edit tx: Tx, turn: Turn, id: Int) {
