@@ -111,6 +111,18 @@ pub fn own_departures(captain: Captain) -> sql.Writable<Departures, sql.Everyone
   Departures.rows().restrict_to("captain_id = {captain.id}")
 }
 
+// Another of the captain's departures has a group, on one of the same days.
+pub fn is_boat_taken() -> sql.Where<Departures> {
+  """
+    exists (
+      select 1 from {Departures.rows()} other
+      where other.captain_id = departure.captain_id and other.id <> departure.id
+        and other.status in ('confirming', 'booked')
+        and other.day <= departure.day + departure.nights
+        and other.day + other.nights >= departure.day)
+    """
+}
+
 pub type Parties {}
 
 Parties is tables.Shared {

@@ -87,5 +87,17 @@ pub Migrations is db.Schema {
         create index decline_by_departure on decline (departure_id)
         """,
     ),
+    // The captain is compared as a range, since `=` would need the btree_gist extension.
+    db.step(
+      "one_boat_each",
+      """
+        alter table departure add constraint one_boat_each exclude using gist (
+          int8range(captain_id, captain_id, '[]') with &&,
+          daterange(day, day + nights, '[]') with &&)
+          where (status in ('confirming', 'booked'));
+        create index departure_with_boat on departure (captain_id, (day + nights))
+          where status in ('confirming', 'booked')
+        """,
+    ),
   ]
 }

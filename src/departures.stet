@@ -97,15 +97,28 @@ fn list_departures(
   filter: Filter,
   paging: Paging,
 ) -> Page<DepartureView> {
-  var rows = access.own_departures(captain)
+  var rows = listed(captain)
   if filter.status is some(status) { rows = rows.where("status = {status}") }
   page = tx.page<Departure>(rows, "day, time, id", paging.page())
   Page { items: views(captain, edit tx, page.items), next: page.next }
 }
 
 fn show_departure(captain: Captain, edit tx: Tx, id: Int) -> DepartureView {
-  departure = error.found(tx.find<Departure>(access.own_departures(captain), id))
+  departure = error.found(tx.find<Departure>(listed(captain), id))
   views(captain, edit tx, [departure])[0]
+}
+
+fn listed(captain: Captain) -> sql.Rows<Departure> {
+  own = access.own_departures(captain)
+  """
+    select id, landing_id, day, time, nights, seats, price,
+      case
+        when status = 'open' and exists (
+          select 1 from {own.where(access.is_boat_taken())} taken where taken.id = departure.id)
+        then 'boat_taken' else status
+      end as status
+    from {own}
+    """
 }
 
 fn views(captain: Captain, edit tx: Tx, departures: [Departure]) -> List<DepartureView> {

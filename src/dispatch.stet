@@ -15,7 +15,7 @@ pub fn place_parties(edit tx: Tx, turn: Turn, party_ids: [Int]) {
 pub fn fill_departure(edit tx: Tx, turn: Turn, id: Int) { fill(edit tx, turn, "id = {id}") }
 
 fn fill(edit tx: Tx, turn: Turn, which: sql.Where<Departures>) {
-  upcoming = trips.load(edit tx, "{trips.upcoming} and ({which})")
+  upcoming = trips.load(edit tx, "{trips.upcoming} and ({which}) and not {access.is_boat_taken()}")
   waiting = trips.load_waiting(edit tx, upcoming)
   for trip in matching.assign(upcoming, waiting) { trips.save(edit tx, turn, trip) }
 }
@@ -72,9 +72,10 @@ fn regroup_without(edit tx: Tx, turn: Turn, take trip: Trip, party_id: Int) {
   trips.save(edit tx, turn, trip)
 }
 
-// Looks for other departures for those who were on this trip, and have lost their places.
+// Finds other uses for what this trip has let go of, which may be its parties and its boat.
 fn place_freed(edit tx: Tx, turn: Turn, before: Trip) {
-  place_parties(edit tx, turn, before.group.places.map(place => place.party.id))
+  party_ids = before.group.places.map(place => place.party.id)
+  fill(edit tx, turn, "({trips.wanted_by(party_ids)}) or ({trips.alternatives_to(before)})")
 }
 
 fn upcoming_trip(edit tx: Tx, departure_id: Int) -> Trip {

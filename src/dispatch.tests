@@ -163,3 +163,22 @@ test "a captain can give up on a party that hasn't answered, but not on one that
     expect hoda.get("/parties/4").text_at("status") == "waiting"
   })
 }
+
+test "a captain's alternatives wait while one has his boat, and get it when that's free" {
+  with_crew((karim, hoda) => {
+    _ = offer(karim, day: 5, nights: 1, landing_id: edfu)
+    for day in [6, 5, 7] { _ = offer(karim, day) }
+    _ = enter(hoda, 4, 600, days: [5, 6], landing_ids: [edfu])
+    expect enter(hoda, 4, 600, days: [6]).text_at("status") == "waiting"
+    expect [2, 3, 4].map(id => standing(karim, id)) == ["boat_taken", "boat_taken", "open"]
+
+    freed = if each(true, false) {
+      hoda.delete("/parties/1")
+    } else {
+      karim.delete("/departures/1")
+    }
+
+    expect freed.status() == 204
+    expect standing(karim, 2) == "confirming, 2 asked 2400"
+  })
+}

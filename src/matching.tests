@@ -4,7 +4,7 @@ fn march(day: Int) -> Date { Date.of(2027, 3, day) else panic("March has that da
 
 fn trip_on(id: Int, days: [Int]) -> Trip {
   group = Group(Terms { price: 2400, seats: 8 })
-  Trip { id, landing_id: 1, days: days.map(day => march(day)), group }
+  Trip { id, captain_id: id, landing_id: 1, days: days.map(day => march(day)), group }
 }
 
 fn free_on(id: Int, people: Headcount, days: [Int], landing_id: Int = 1) -> Waiting {
@@ -41,4 +41,14 @@ test "a party goes on one trip, and those who don't fit go on the next" {
 test "a trip that's short holds nobody back from one that works" {
   waiting: List<Waiting> = [free_on(1, 2, [5, 6]), free_on(2, 2, [6])]
   expect assigned([trip_on(1, [5]), trip_on(2, [6])], waiting) == "2: [1, 2]"
+}
+
+test "of one captain's trips that overlap, only the first that works gets a group" {
+  trips = [trip_on(1, [5, 6]), trip_on(2, [6]), trip_on(3, [7])].map(trip => Trip {
+    ..trip,
+    captain_id: 1,
+  })
+
+  waiting: List<Waiting> = [free_on(1, 5, [5, 6]), free_on(2, 5, [6, 7])]
+  expect assigned(trips, waiting) == "1: [1], 3: [2]"
 }

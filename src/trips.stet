@@ -9,13 +9,21 @@ import ./fares { Party, Pounds, Terms }
 import ./groups { Agreement, Group, Place, PlaceStatus }
 import ./matching { Trip, Waiting }
 
-pub type Status = open | confirming | booked
+// `boat_taken` isn't stored. It's how an open departure is shown while another has its boat.
+pub type Status = open | boat_taken | confirming | booked
 pub Status is Json, Row
 
 // The departures whose groups may still change.
 pub const upcoming: Sql = "leaves_at > now()"
 
-data TripRow is Row { id: Int, landing_id: Int, day: Date, last_day: Date, terms: Terms }
+data TripRow is Row {
+  id: Int,
+  captain_id: Int,
+  landing_id: Int,
+  day: Date,
+  last_day: Date,
+  terms: Terms,
+}
 
 data Answer is Row { status: PlaceStatus, fare: Pounds, confirmed_fare: Pounds? }
 data PlaceRow is Row { departure_id: Int, party: Party, answer: Answer }
@@ -34,7 +42,7 @@ fn Answer.agreement(self) -> Agreement {
 // already have a group, and then the cheapest.
 pub fn load(edit tx: Tx, which: sql.Where<Departures>) -> List<Trip> {
   rows = tx.all<TripRow>("""
-    select id, landing_id, day, day + nights as last_day, price, seats
+    select id, captain_id, landing_id, day, day + nights as last_day, price, seats
     from {access.all_departures().where(which)}
     order by day, status = 'open', price, id
     """)
@@ -42,6 +50,7 @@ pub fn load(edit tx: Tx, which: sql.Where<Departures>) -> List<Trip> {
   var places = load_places(edit tx, rows.map(row => row.id))
   rows.map(row => Trip {
     id: row.id,
+    captain_id: row.captain_id,
     landing_id: row.landing_id,
     days: row.day.through(row.last_day),
     group: Group.restore(row.terms, places.swap_remove(row.id) else [])
@@ -138,5 +147,13 @@ pub fn wanted_by(party_ids: [Int]) -> sql.Where<Departures> {
       select 1 from {unplaced_parties()}
       where party.id = any({party_ids})
         and departure.day = any(party.free_days) and departure.landing_id = any(party.landing_ids))
+    """
+}
+
+// The captain's other departures that need the boat on one of this trip's days.
+pub fn alternatives_to(trip: Trip) -> sql.Where<Departures> {
+  """
+    captain_id = {trip.captain_id} and id <> {trip.id}
+      and daterange(day, day + nights, '[]') @> any({trip.days}::date[])
     """
 }
