@@ -15,11 +15,13 @@ import ./dispatch
 import ./fares { Headcount, Price }
 import ./inputs { Paging }
 import ./landings
+import ./search { Shortfall }
 import ./trips { Status }
 
 pub fn add_routes(edit router: http.Router<Text>) {
   router.change("POST /departures", add_departure)
   router.query("GET /departures", list_departures)
+  router.query("GET /departures/near-misses", list_near_misses)
   router.query("GET /departures/:id", show_departure)
   router.change("DELETE /departures/:id", cancel)
   router.change("DELETE /departures/:id/parties/:party_id", give_up_on)
@@ -49,7 +51,8 @@ data Departure is Json, Row {
   status: Status,
 }
 
-data DepartureView is Json { departure: Flat<Departure>, parties: List<Passengers> }
+data DepartureView { departure: Flat<Departure>, parties: List<Passengers>, shortfall: Shortfall? }
+DepartureView is Json { writes_null = true }
 
 fn add_departure(captain: Captain, edit tx: Tx, new: NewDeparture) -> Created<DepartureView> {
   leaves_at = calendar.upcoming_moment(edit tx, new.day, new.time)
@@ -103,6 +106,20 @@ fn list_departures(
   Page { items: views(captain, edit tx, page.items), next: page.next }
 }
 
+data NearMisses is Json { items: List<DepartureView> }
+
+// The departures that are only one or two people short. The quota keeps this to one page.
+fn list_near_misses(captain: Captain, edit tx: Tx) -> NearMisses {
+  open = tx.all<Departure>("""
+    select * from {listed(captain)} own
+    where status = 'open' and day >= {calendar.today}
+    order by day, time, id
+    """)
+  items = views(captain, edit tx, open)
+    .filter(view => view.shortfall is some(short) and short.people_needed <= 2)
+  NearMisses { items }
+}
+
 fn show_departure(captain: Captain, edit tx: Tx, id: Int) -> DepartureView {
   departure = error.found(tx.find<Departure>(listed(captain), id))
   views(captain, edit tx, [departure])[0]
@@ -126,8 +143,12 @@ fn views(captain: Captain, edit tx: Tx, departures: [Departure]) -> List<Departu
   passengers = tx.all<Passengers>(
     "select * from {access.own_passengers(captain)} aboard where departure_id = any({ids}) order by id"
   )
+  open = departures.filter(departure => departure.status is :open)
+  shortfalls = dispatch.shortfalls(edit tx, open.map(departure => departure.id.value))
+
   departures.map(departure => DepartureView {
     departure: Flat(departure),
     parties: passengers.filter(party => party.departure_id == departure.id.value),
+    shortfall: shortfalls.get(departure.id.value),
   })
 }

@@ -1,6 +1,8 @@
 import keys
 import server/scenarios
-import ./scenes { add_account, admin, departure_json, offer, test_keys, with_server }
+import ./scenes {
+  add_account, admin, departure_json, enter, offer, test_keys, with_crew, with_server,
+}
 
 with scenarios
 with Keys, keys.KeyChecks = test_keys()
@@ -41,5 +43,27 @@ test "a departure that can't happen is refused" {
     today = departure_json(day: 1)
     expect karim.post("/departures", today.replace("09:00", "10:30")).status() == 400
     expect karim.post("/departures", today.replace("09:00", "11:30")).status() == 201
+  })
+}
+
+test "a captain is shown the departures that are one or two people short" {
+  with_crew((karim, hoda) => {
+    for day in 5..=8 { _ = offer(karim, day) }
+    _ = enter(hoda, 3, 400, days: [5, 6, 7])
+    _ = enter(hoda, 1, 400, days: [6, 7])
+    _ = enter(hoda, 1, 400, days: [7])
+    _ = enter(hoda, 7, 299, days: [8])  // A full boat would be 300 each.
+
+    near = karim.get("/departures/near-misses")
+    expect near.int_at("items.size") == 2 and near.int_at("items.0.id") == 2
+    expect near.json_at("items.0.shortfall")
+      == `{"people_needed":2,"people_ready":4,"price_per_person":400.00}`
+    expect near.int_at("items.1.shortfall.people_needed") == 1
+    expect karim.get("/departures/1").int_at("shortfall.people_needed") == 3
+    expect karim.get("/departures/4").json_at("shortfall") == "null"
+
+    // A couple completes the 6th, which takes most of those who were counted for the 7th.
+    expect enter(hoda, 2, 400, days: [6]).text_at("status") == "asked"
+    expect karim.get("/departures/near-misses").int_at("items.size") == 0
   })
 }

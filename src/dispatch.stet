@@ -6,6 +6,7 @@ import server/db { Tx }
 import ./access { Departures, Turn }
 import ./fares { Pounds }
 import ./matching { Trip }
+import ./search { Shortfall }
 import ./trips
 
 pub fn place_parties(edit tx: Tx, turn: Turn, party_ids: [Int]) {
@@ -18,6 +19,16 @@ fn fill(edit tx: Tx, turn: Turn, which: sql.Where<Departures>) {
   upcoming = trips.load(edit tx, "{trips.upcoming} and ({which}) and not {access.is_boat_taken()}")
   waiting = trips.load_waiting(edit tx, upcoming)
   for trip in matching.assign(upcoming, waiting) { trips.save(edit tx, turn, trip) }
+}
+
+// Returns how far each of these departures is from a group. One that's missing has a group, has
+// left or has nobody waiting who could go.
+pub fn shortfalls(edit tx: Tx, departure_ids: [Int]) -> Map<Int, Shortfall> {
+  open = trips.load(edit tx, "id = any({departure_ids}) and status = 'open' and {trips.upcoming}")
+  waiting = trips.load_waiting(edit tx, open)
+  Map.of_pairs(open.filter_map(trip => {
+    search.shortfall(trip.group.terms, trip.candidates(waiting)).map(short => (trip.id, short))
+  }))
 }
 
 pub fn confirm(edit tx: Tx, turn: Turn, departure_id: Int, party_id: Int, fare: Pounds) {

@@ -1,6 +1,7 @@
 // Finds a workable group in a queue of parties. Who can afford a trip depends only on how many are
 // aboard, so each headcount is tried by itself, as a subset sum over those who can afford it.
-import ./fares { Headcount, Party, Price, Terms }
+import json { Json }
+import ./fares { Headcount, Party, Pounds, Price, Terms }
 
 // The numbers of people that whole parties can add up to, as bits. Those past 63 fit in no boat,
 // and are dropped.
@@ -63,4 +64,33 @@ fn pick_exactly(price: Price, aboard: Headcount, queue: [Party]) -> Pick? {
   }
 
   if missing == 0 { picked } else { none }
+}
+
+// `people_ready` are waiting, and would go if `people_needed` more came at `price_per_person`.
+pub data Shortfall { people_needed: Int, people_ready: Int, price_per_person: Pounds }
+pub Shortfall is Json
+
+// Returns the fewest newcomers who would make a group with some of the queue, at the lowest price
+// that so few can reach. Returns none if nobody in the queue could go even in a full boat.
+pub fn shortfall(terms: Terms, queue: [Party]) -> Shortfall? {
+  var best: Shortfall? = none
+  for aboard in 1..=terms.seats {
+    var totals = Totals {}
+    for party in queue {
+      if party.can_afford(terms.price, aboard) { totals = totals.adding(party) }
+    }
+
+    for people_ready in 1..aboard {
+      people_needed = aboard - people_ready
+      if not totals.has(people_ready) { continue }
+      if best is some(found) and found.people_needed < people_needed { continue }
+      best = Shortfall {
+        people_needed,
+        people_ready,
+        price_per_person: terms.price.div(aboard, :up),
+      }
+    }
+  }
+
+  best
 }

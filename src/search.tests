@@ -78,3 +78,36 @@ test "the search finds the first subset that works" (
     expect find_group(terms, queue) == (workable.first() else [])
   }
 }
+
+test "a shortfall is the fewest newcomers, and a party like them does make a group" (
+  price: Total,
+  seats: Seats,
+  parties: [(Few, Limit); 5],
+) {
+  terms = Terms { price: pounds(price), seats }
+  for size in 0..=parties.size {
+    queue = small_queue(parties[..size])
+
+    // Each is a number of newcomers, and of people from the queue.
+    var ways = List<(Int, Int)>()
+    for group in subsets(queue) {
+      for newcomers in 1..=seats {
+        if works_with(terms, group, newcomers) {
+          ways.push((newcomers, group.sum(party => party.people)))
+        }
+      }
+    }
+
+    found = shortfall(terms, queue)
+    expect found.map(short => (short.people_needed, short.people_ready))
+      == ways.min_by(way => (way.0, -way.1))
+    short = found else continue
+    newcomer = Party {
+      id: size,
+      people: short.people_needed,
+      max_per_person: max(short.price_per_person, 1),
+    }
+
+    expect not find_group(terms, queue + [newcomer]).is_empty()
+  }
+}
