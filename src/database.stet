@@ -1,6 +1,7 @@
 // The tables, and the rules that the database checks before each commit.
 import server/db
 import server/idempotency_sql
+import server/jobs_sql
 
 pub type Migrations {}
 
@@ -97,6 +98,15 @@ pub Migrations is db.Schema {
           where (status in ('confirming', 'booked'));
         create index departure_with_boat on departure (captain_id, (day + nights))
           where status in ('confirming', 'booked')
+        """,
+    ),
+    jobs_sql.create_calls_table,
+    db.step(
+      "add_has_left",
+      """
+        alter table departure add has_left boolean not null default false;
+        drop index departure_by_time;
+        create index departure_to_leave on departure (leaves_at) where not has_left
         """,
     ),
   ]

@@ -130,6 +130,8 @@ fn listed(captain: Captain) -> sql.Rows<Departure> {
   """
     select id, landing_id, day, time, nights, seats, price,
       case
+        when has_left and status = 'booked' then 'sailed'
+        when has_left then 'lapsed'
         when status = 'open' and exists (
           select 1 from {own.where(access.is_boat_taken())} taken where taken.id = departure.id)
         then 'boat_taken' else status

@@ -3,6 +3,7 @@
 import error
 import sql
 import server/db { Tx }
+import server/jobs_sql
 import ./access { Departures, Turn }
 import ./fares { Pounds }
 import ./matching { Trip }
@@ -75,6 +76,22 @@ pub fn cancel(edit tx: Tx, turn: Turn, departure_id: Int) {
   before = upcoming_trip(edit tx, departure_id)
   trips.delete_departure(edit tx, turn, departure_id)
   place_freed(edit tx, turn, before)
+}
+
+// Runs for as long as the server does, and frees the parties that weren't booked when a boat left.
+pub fn close_departures() {
+  jobs_sql.every("close departures", 1m, tx => {
+    turn = access.take_turn(edit tx)
+    ids = trips.mark_left(edit tx, turn)
+    for before in trips.load(edit tx, "id = any({ids})") {
+      var trip = copy before
+      trip.group.close()
+      if trip.group.places == before.group.places { continue }
+
+      trips.save(edit tx, turn, trip)
+      place_freed(edit tx, turn, before)
+    }
+  })
 }
 
 fn regroup_without(edit tx: Tx, turn: Turn, take trip: Trip, party_id: Int) {

@@ -182,3 +182,33 @@ test "a captain's alternatives wait while one has his boat, and get it when that
     expect standing(karim, 2) == "confirming, 2 asked 2400"
   })
 }
+
+fn pass_the_5th_at_nine() { scenarios.move_clock(scenarios.day * 4 - 2h) }
+
+test "a booked trip sails at its booked fares, without a newcomer who never answered" {
+  with_booked_trip((karim, hoda) => {
+    _ = enter(hoda, 2, 300, days: [5, 6])
+    pass_the_5th_at_nine()
+    expect agree(hoda, 4, 600).text_at("code") == "no_place"
+    expect hoda.delete("/parties/1").text_at("code") == "has_left"
+    expect karim.delete("/departures/1").text_at("code") == "has_left"
+
+    scenarios.wait(80s)
+    expect standing(karim, 1) == "sailed, 1 booked 800, 2 booked 800, 3 booked 800"
+    expect hoda.get("/parties/4").text_at("status") == "waiting"
+    scenarios.move_clock(scenarios.day * 2)
+    expect hoda.get("/parties/4").text_at("status") == "expired"
+  })
+}
+
+test "a trip lapses if a higher fare isn't agreed in time, and its parties get another" {
+  with_booked_trip((karim, hoda) => {
+    _ = offer(karim, day: 6)
+    _ = hoda.delete("/parties/3")
+    _ = agree(hoda, 1, 1200)
+    pass_the_5th_at_nine()
+    scenarios.wait(80s)
+    expect standing(karim, 1) == "lapsed"
+    expect standing(karim, 2) == "confirming, 1 asked 1200, 2 asked 1200"
+  })
+}

@@ -149,6 +149,20 @@ pub fn Group.confirm(edit self, party_id: Int, fare: Pounds) {
   self = settled(@terms, places)
 }
 
+// Ends the asking, as the boat leaves. Only the booked parties stay, at their booked fares.
+pub fn Group.close(edit self) {
+  claim @terms == old @terms
+  claim every place in @places { place.agreement == :booked(place.fare) }
+  claim every place in @places { place.is_not_raised_from(old @places) }
+
+  var aboard = List<Place>()
+  for place in @places {
+    if place.agreement is :booked(fare) { aboard.push(Place { ..place, fare }) }
+  }
+
+  @places = aboard
+}
+
 // Books everyone at their present fares if all have agreed. Otherwise the bookings that were made
 // stand for as long as they pay for the whole trip.
 fn settled(terms: Terms, places: [Place]) -> Group {

@@ -11,6 +11,7 @@ import ./access { Role }
 import ./accounts
 import ./database
 import ./departures
+import ./dispatch
 import ./landings
 import ./parties
 
@@ -19,6 +20,7 @@ fn add_routes(edit router: http.Router<Text>) {
   landings.add_routes(edit router)
   departures.add_routes(edit router)
   parties.add_routes(edit router)
+  router.background(dispatch.close_departures)
   router.health("/healthz", () => true)
 }
 

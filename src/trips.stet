@@ -9,12 +9,13 @@ import ./fares { Party, Pounds, Terms }
 import ./groups { Agreement, Group, Place, PlaceStatus }
 import ./matching { Trip, Waiting }
 
-// `boat_taken` isn't stored. It's how an open departure is shown while another has its boat.
-pub type Status = open | boat_taken | confirming | booked
+// Only the first three are stored. An open departure is shown as `boat_taken` while another has its
+// boat, and one whose time has come as `sailed` if it was booked, or else as `lapsed`.
+pub type Status = open | confirming | booked | boat_taken | sailed | lapsed
 pub Status is Json, Row
 
 // The departures whose groups may still change.
-pub const upcoming: Sql = "leaves_at > now()"
+pub const upcoming: Sql = "not has_left and leaves_at > now()"
 
 data TripRow is Row {
   id: Int,
@@ -123,6 +124,14 @@ pub fn save(edit tx: Tx, turn: Turn, trip: Trip) {
   }
 
   tx.must_change("update {turn.departures()} set status = {status} where id = {trip.id}")
+}
+
+// Marks the departures whose time has come, and returns their ids.
+pub fn mark_left(edit tx: Tx, turn: Turn) -> List<Int> {
+  tx.execute_all<Int>("""
+    update {turn.departures()} set has_left = true where not has_left and leaves_at <= now()
+    returning id
+    """)
 }
 
 pub fn add_decline(edit tx: Tx, turn: Turn, departure_id: Int, party_id: Int) {
