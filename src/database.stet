@@ -1,5 +1,6 @@
 // The tables, and the rules that the database checks before each commit.
 import server/db
+import server/db_rules
 import server/idempotency_sql
 import server/jobs_sql
 
@@ -107,6 +108,47 @@ pub Migrations is db.Schema {
         alter table departure add has_left boolean not null default false;
         drop index departure_by_time;
         create index departure_to_leave on departure (leaves_at) where not has_left
+        """,
+    ),
+    // A Group is proved to keep these rules. Here they also cover the code that loads and saves it.
+    db_rules.always(
+      "boat_is_not_overfull",
+      "departure",
+      """
+        seats >= (
+          select coalesce(sum(party.people), 0) from place join party on party.id = place.party_id
+          where place.departure_id = departure.id)
+        """,
+    ),
+    db_rules.always(
+      "fares_add_up",
+      "departure",
+      """
+        (select coalesce(sum(fare), 0) from place where departure_id = departure.id)
+          = case when status = 'open' then 0 else price end
+        """,
+    ),
+    db_rules.always(
+      "bookings_add_up",
+      "departure",
+      """
+        (select coalesce(sum(confirmed_fare), 0) from place
+          where departure_id = departure.id and place.status = 'booked')
+          = case when status = 'booked' then price else 0 end
+        """,
+    ),
+    // Free days are sorted and distinct, so if the trip's last is in its place, none is missing.
+    db_rules.always(
+      "place_suits_party",
+      "place",
+      """
+        exists (
+          select 1 from party join departure on departure.id = place.departure_id
+          where party.id = place.party_id
+            and greatest(place.fare, place.confirmed_fare) <= party.max_per_person * party.people
+            and departure.landing_id = any(party.landing_ids)
+            and party.free_days[array_position(party.free_days, departure.day) + departure.nights]
+              = departure.day + departure.nights)
         """,
     ),
   ]
