@@ -156,7 +156,18 @@ pub fn Group.close(edit self) {
   claim every place in @places { place.is_not_raised_from(old @places) }
 
   var aboard = List<Place>()
-  for place in @places {
+  for at, place in @places {
+    invariant aboard.sum(each => each.party.people) <= @places[..at].sum(each => each.party.people)
+    invariant aboard.sum(each => each.fare.units)
+      == @places[..at].sum(each => each.booked_piastres())
+    invariant aboard.sum(each => each.fare.units) == aboard.sum(each => each.booked_piastres())
+    invariant aboard.is_empty() or @is_booked()
+    invariant every each in aboard {
+      each.agreement == :booked(each.fare) and each.is_within_limit()
+    }
+
+    invariant every each in aboard { each.is_not_raised_from(@places) }
+
     if place.agreement is :booked(fare) { aboard.push(Place { ..place, fare }) }
   }
 
