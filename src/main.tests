@@ -1,5 +1,11 @@
+import keys
+import server/access_test { Customer }
+import server/request_search
 import server/scenarios { anonymous }
-import ./scenes { add_account, admin, test_keys, with_server }
+import ./scenes {
+  add_account, admin, agree, enter, offer, standing, test_keys, with_booked_trip, with_crew,
+  with_server,
+}
 
 with scenarios
 with Keys, KeyChecks = test_keys()
@@ -24,5 +30,86 @@ test "staff keep the list of landings, and everyone who is signed in reads it" {
     expect admin().post("/landings", `{"name":"Daraw"}`).text_at("code") == "name_taken"
     expect hoda.get("/landings").contains("Daraw")
     expect anonymous().get("/landings").status() == 401
+  })
+}
+
+test "a party that's sent again after a fault is entered and placed once" {
+  set_time_limit(5m)
+  with_crew((karim, host) => {
+    _ = offer(karim)
+    hoda = host.with_header("idempotency-key", "k")
+    _ = simulate(() => enter(hoda, 4, 600))
+    expect enter(hoda, 4, 600).status() == 201
+    expect hoda.get("/parties").int_at("items.size") == 1
+    expect karim.get("/departures/1").int_at("parties.size") == 1
+  })
+}
+
+test "a withdrawal happens whole or not at all, whatever fails" {
+  set_time_limit(5m)
+  with_booked_trip((karim, hoda) => {
+    reply = simulate(() => hoda.delete("/parties/3"))
+    if hoda.get("/parties/3").status() == 404 {
+      expect standing(karim, 1)
+        == "confirming, 1 asked 1200 (agreed 800), 2 asked 1200 (agreed 800)"
+    } else {
+      expect reply.end is not :status(204)
+      expect standing(karim, 1) == "booked, 1 booked 800, 2 booked 800, 3 booked 800"
+    }
+  })
+}
+
+// A host and a captain whose days nobody else uses, so that they share no boat with the others.
+fn set_up_pair(name: Str) -> Customer {
+  (host, captain) = (add_account("{name} house", "host"), add_account("{name} boat", "captain"))
+  first_day = if name == access_test.names[0] { 5 } else { 15 }
+  for day in first_day..first_day + 3 {
+    departure_id = offer(captain, day).int_at("id")
+    ids = [2, 2, 2, 2].map(people => enter(host, people, 600, [day], name: name).int_at("id"))
+    _ = agree(host, ids[0], 600, departure_id)
+    _ = host.post("/parties/{ids[1]}/decline", "\{\"departure_id\":{departure_id}}")
+    _ = captain.delete("/departures/{departure_id}/parties/{ids[2]}")
+  }
+
+  _ = offer(captain, first_day + 3)
+  _ = enter(host, 2, 600, [first_day + 3], name: name)
+  _ = host.get("/parties?after={host.get("/parties?limit=1").text_at("next")}")
+  _ = captain.get("/departures?after={captain.get("/departures?limit=1").text_at("next")}")
+  Customer {
+    people: [host, captain],
+    staff: [admin()],
+    staff_only: ["/accounts/*", "POST /landings"],
+    refused: [(host, "/departures/*"), (captain, "/parties/*")],
+  }
+}
+
+test "each route keeps hosts and captains to their own parties and departures" {
+  set_time_limit(10m)
+  access_test.run(with_server, set_up_pair, [
+    :shared("GET /landings"),
+    // A new party or departure is meant to be matched with anyone's, which would look like a leak
+    // in every other route. Neither takes anyone's id, and scenes test who may send them.
+    :untested("POST /parties"),
+    :untested("POST /departures"),
+  ])
+}
+
+test "no sequence of requests breaks a rule of the database, or gets a 500" (
+  seed: request_search.Seed,
+) {
+  set_time_limit(10m)
+  request_search.run(with_server, seed, set_up_pair)
+}
+
+test "neither the captain nor another host on the boat is shown a party's limit" {
+  with_crew((karim, hoda) => {
+    _ = offer(karim)
+    _ = enter(hoda, 4, 777, name: "the Bergs")
+    shared = enter(add_account("mona", "host"), 2, 400)
+    expect shared.text_at("status") == "asked"
+    expect not shared.body.contains("777") and not shared.body.contains("Bergs")
+
+    departure = karim.get("/departures/1").body
+    expect departure.contains("Bergs") and not departure.contains("777")
   })
 }

@@ -14,7 +14,8 @@ test "a host enters parties, and sees only her own" {
 
     expect mona.get("/parties").int_at("items.size") == 0
     expect mona.get("/parties/1").status() == 404
-    expect add_account("karim", "captain").get("/parties/1").status() == 403
+    karim = add_account("karim", "captain")
+    expect karim.get("/parties/1").status() == 403 and enter(karim, 2, 400).status() == 403
   })
 }
 
