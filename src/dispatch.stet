@@ -51,7 +51,7 @@ pub fn withdraw(edit tx: Tx, turn: Turn, party_id: Int) {
   before = upcoming_trip(edit tx, departure_id)
   regroup_without(edit tx, turn, before, party_id)
   trips.delete_party(edit tx, turn, party_id)
-  place_freed(edit tx, turn, before)
+  place_freed(edit tx, turn, [before])
 }
 
 // The party goes on waiting, and isn't asked about this departure again.
@@ -59,7 +59,7 @@ pub fn decline(edit tx: Tx, turn: Turn, departure_id: Int, party_id: Int) {
   before = trip_with(edit tx, departure_id, party_id)
   trips.add_decline(edit tx, turn, departure_id, party_id)
   regroup_without(edit tx, turn, before, party_id)
-  place_freed(edit tx, turn, before)
+  place_freed(edit tx, turn, [before])
 }
 
 // Declines for a party that hasn't answered, so that it can't hold up the others.
@@ -75,7 +75,7 @@ pub fn give_up_on(edit tx: Tx, turn: Turn, departure_id: Int, party_id: Int) {
 pub fn cancel(edit tx: Tx, turn: Turn, departure_id: Int) {
   before = upcoming_trip(edit tx, departure_id)
   trips.delete_departure(edit tx, turn, departure_id)
-  place_freed(edit tx, turn, before)
+  place_freed(edit tx, turn, [before])
 }
 
 // Runs for as long as the server does, and frees the parties that weren't booked when a boat left.
@@ -83,14 +83,17 @@ pub fn close_departures() {
   jobs_sql.every("close departures", 1m, tx => {
     turn = access.take_turn(edit tx)
     ids = trips.mark_left(edit tx, turn)
+    var changed = List<Trip>()
     for before in trips.load(edit tx, "id = any({ids})") {
       var trip = copy before
       trip.group.close()
       if trip.group.places == before.group.places { continue }
 
       trips.save(edit tx, turn, trip)
-      place_freed(edit tx, turn, before)
+      changed.push(before)
     }
+
+    if not changed.is_empty() { place_freed(edit tx, turn, changed) }
   })
 }
 
@@ -100,10 +103,10 @@ fn regroup_without(edit tx: Tx, turn: Turn, take trip: Trip, party_id: Int) {
   trips.save(edit tx, turn, trip)
 }
 
-// Finds other uses for what this trip has let go of, which may be its parties and its boat.
-fn place_freed(edit tx: Tx, turn: Turn, before: Trip) {
-  party_ids = before.group.places.map(place => place.party.id)
-  fill(edit tx, turn, "({trips.wanted_by(party_ids)}) or ({trips.alternatives_to(before)})")
+// Finds other uses for what some trips have let go of, which may be their parties and their boats.
+fn place_freed(edit tx: Tx, turn: Turn, before: [Trip]) {
+  party_ids = before.flat_map(trip => trip.group.places.map(place => place.party.id))
+  fill(edit tx, turn, "({trips.wanted_by(party_ids)}) or ({trips.needing_boats_of(before)})")
 }
 
 fn upcoming_trip(edit tx: Tx, departure_id: Int) -> Trip {

@@ -18,8 +18,13 @@ import ./parties
 fn add_routes(edit router: http.Router<Text>) {
   accounts.add_routes(edit router)
   landings.add_routes(edit router)
-  departures.add_routes(edit router)
-  parties.add_routes(edit router)
+
+  // Matching takes seconds if thousands of parties are waiting for thousands of departures.
+  router.with(http.Options { cpu: 20s }, group => {
+    departures.add_routes(edit group)
+    parties.add_routes(edit group)
+  })
+
   router.background(dispatch.close_departures)
   router.health("/healthz", () => true)
 }

@@ -4,13 +4,20 @@ fn march(day: Int) -> Date { Date.of(2027, 3, day) else panic("March has that da
 
 fn trip_on(id: Int, days: [Int]) -> Trip {
   group = Group(Terms { price: 2400, seats: 8 })
-  Trip { id, captain_id: id, landing_id: 1, days: days.map(day => march(day)), group }
+  Trip {
+    id,
+    captain_id: id,
+    landing_id: 1,
+    day: march(days[0]),
+    last_day: march(days[days.size - 1]),
+    group,
+  }
 }
 
 fn free_on(id: Int, people: Headcount, days: [Int], landing_id: Int = 1) -> Waiting {
   Waiting {
     party: Party { id, people, max_per_person: 600 },
-    free_days: Set.of(days.map(day => march(day))),
+    free_days: days.map(day => march(day)),
     landing_ids: [landing_id],
   }
 }
@@ -51,4 +58,14 @@ test "of one captain's trips that overlap, only the first that works gets a grou
 
   waiting: List<Waiting> = [free_on(1, 5, [5, 6]), free_on(2, 5, [6, 7])]
   expect assigned(trips, waiting) == "1: [1], 3: [2]"
+}
+
+test "being free for a trip means being free on each of its days, for every set of six days" {
+  days = [1, 2, 3, 4, 5, 6].filter(_ => each(true, false))
+  for first in 1..=7 {
+    for last in first..=7 {
+      expected = march(first).through(march(last)).all(date => days.has(date.day))
+      expect free_on(1, 2, days).is_free(march(first), march(last)) == expected
+    }
+  }
 }

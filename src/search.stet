@@ -1,7 +1,7 @@
 // Finds a workable group in a queue of parties. Who can afford a trip depends only on how many are
 // aboard, so each headcount is tried by itself, as a subset sum over those who can afford it.
 import json { Json }
-import ./fares { Headcount, Party, Pounds, Price, Terms }
+import ./fares { Headcount, Party, Pounds, Price, Terms, max_seats }
 
 // The numbers of people that whole parties can add up to, as bits. Those past 63 fit in no boat,
 // and are dropped.
@@ -11,15 +11,39 @@ fn Totals.has(self, people: Int) -> Bool { ((@bits >> people) & 1) == 1 }
 
 fn Totals.adding(self, party: Party) -> Totals { Totals { bits: @bits | (@bits <<% party.people) } }
 
+// Leaves out the parties that can make no difference, so that a long queue costs little. That's one
+// which is behind a boatful of parties of its own size, who would all go whenever it would.
+fn shortlist(terms: Terms, queue: [Party]) -> List<Party> {
+  claim every party in result { queue.has(party) }
+
+  // For each size of party and each headcount, how many of those kept can afford the trip.
+  var willing = [[u8(0); max_seats + 1]; max_seats + 1]
+  var kept = List<Party>()
+  for party in queue {
+    fewest_aboard = terms.price.units.ceil_div(party.max_per_person.units)
+    boatful = terms.seats / party.people
+    edit counts = willing[party.people]
+    if fewest_aboard > terms.seats or counts[fewest_aboard] >= boatful { continue }
+
+    kept.push(party)
+    for aboard in fewest_aboard..=terms.seats {
+      if counts[aboard] < boatful { counts[aboard] += 1 }
+    }
+  }
+
+  kept
+}
+
 // Returns a workable group, or no parties if there is none. It's first come, first served: a party
 // is taken if some workable group has both it and all that were taken before it.
 pub fn find_group(terms: Terms, queue: [Party]) -> List<Party> {
   claim result.is_empty() or terms.is_workable(result)
   claim every party in result { queue.has(party) }
 
+  contenders = shortlist(terms, queue)
   var best = Pick {}
   for aboard in 1..=terms.seats {
-    if pick_exactly(terms.price, aboard, queue) is some(pick) and pick.is_ahead_of(best) {
+    if pick_exactly(terms.price, aboard, contenders) is some(pick) and pick.is_ahead_of(best) {
       best = pick
     }
   }
@@ -73,10 +97,11 @@ pub Shortfall is Json
 // Returns the fewest newcomers who would make a group with some of the queue, at the lowest price
 // that so few can reach. Returns none if nobody in the queue could go even in a full boat.
 pub fn shortfall(terms: Terms, queue: [Party]) -> Shortfall? {
+  contenders = shortlist(terms, queue)
   var best: Shortfall? = none
   for aboard in 1..=terms.seats {
     var totals = Totals {}
-    for party in queue {
+    for party in contenders {
       if party.can_afford(terms.price, aboard) { totals = totals.adding(party) }
     }
 

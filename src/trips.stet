@@ -53,7 +53,8 @@ pub fn load(edit tx: Tx, which: sql.Where<Departures>) -> List<Trip> {
     id: row.id,
     captain_id: row.captain_id,
     landing_id: row.landing_id,
-    days: row.day.through(row.last_day),
+    day: row.day,
+    last_day: row.last_day,
     group: Group.restore(row.terms, places.swap_remove(row.id) else [])
       else panic("the database keeps a group's rules"),
   })
@@ -91,7 +92,7 @@ fn unplaced_parties() -> sql.Rows<Parties> {
 
 // Returns the parties with no place that are free when any of these trips leaves, oldest first.
 pub fn load_waiting(edit tx: Tx, trips: [Trip]) -> List<Waiting> {
-  days = Set.of(trips.map(trip => trip.days[0])).keys()
+  days = Set.of(trips.map(trip => trip.day)).keys()
   earliest = days.min() else return []
   tx.all<Waiting>("""
     select id, people, max_per_person, free_days, landing_ids,
@@ -159,10 +160,16 @@ pub fn wanted_by(party_ids: [Int]) -> sql.Where<Departures> {
     """
 }
 
-// The captain's other departures that need the boat on one of this trip's days.
-pub fn alternatives_to(trip: Trip) -> sql.Where<Departures> {
+// The departures that need the boat of one of these trips, on one of its days.
+pub fn needing_boats_of(trips: [Trip]) -> sql.Where<Departures> {
+  captain_ids = trips.map(trip => trip.captain_id)
+  (days, last_days) = (trips.map(trip => trip.day), trips.map(trip => trip.last_day))
   """
-    captain_id = {trip.captain_id} and id <> {trip.id}
-      and daterange(day, day + nights, '[]') @> any({trip.days}::date[])
+    exists (
+      select 1
+      from unnest({captain_ids}::bigint[], {days}::date[], {last_days}::date[])
+        as trip (captain_id, day, last_day)
+      where trip.captain_id = departure.captain_id
+        and departure.day <= trip.last_day and departure.day + departure.nights >= trip.day)
     """
 }
