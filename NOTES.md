@@ -3,6 +3,9 @@
 ## Open questions
 - **Does everyone pay the same per person?** Taken as yes. A party with a high limit never pays extra to carry one with a low limit.
 - **Is the captain's minimum also the trip's price?** Taken as yes. More passengers lower the fares, and don't raise his takings.
+- **How long may a party take to answer?** Until the boat leaves, or the captain gives up on it. It holds its seats meanwhile, and its group holds the boat.
+- **How do people hear of a change?** They look. Nothing is sent to them, even when a booking is undone, and no money is collected.
+- **Is there one captain or several?** Any number, each with one boat.
 
 ## What must always hold
 1. My party travels together on one boat, or not at all.
@@ -12,3 +15,22 @@
 5. The fare that we confirmed never goes up unless we agree again, whoever withdraws.
 6. My boat is never promised to two groups on one day.
 7. Only our own host answers for us, and nobody else is shown our limit.
+
+## Other rules
+- Groups are first come, first served. Those already in the group come first, and then the longest waiting. A party is passed over only if no group works with it and those taken before it, even if others would fill the boat better.
+- A party gets the earliest day that works. Within a day it joins a boat that has a group before it starts another, and then the lowest price for the boat comes first. It isn't moved if something better turns up.
+- A party has to be free on every day of a trip, including the day that it lands.
+- The exact share has to be within a party's limit, so 100.00 among three needs a limit of 33.34. Odd piastres fall on those who joined last.
+- A confirmation names the fare that's now asked. Any other is refused, even a higher one.
+- A confirmation also covers any lower fare on that departure. It ends if the party loses its place.
+- Whenever everyone in a group has agreed, each confirmed fare drops to the party's share. Going back up takes fresh agreement.
+- A booked trip with spare seats takes newcomers, and stays booked while they're asked. Fares drop only once all of them have confirmed.
+- If a booked party withdraws or declines, the trip is no longer booked until the rest cover the price again. Waiting parties may fill the gap. Those who can't afford what's left go back to waiting, and keep their turn.
+- A party that declined a departure, or was given up on, isn't asked about it again or counted toward its shortfall.
+- A captain may offer alternatives for the same days. The first to get a group takes the boat, for whole days.
+- Nothing on a departure can be changed once its time comes. In about a minute, its parties that aren't booked go back to waiting.
+- A shortfall counts only parties that have no place, and needs at least one. The same party may count toward several departures. Its price tells the captain that they'd pay that much, but not who they are.
+- A captain sees the names, hosts, sizes and fares of the parties on his boat. A host sees the captain's name, and nothing of other hosts' parties.
+- Parties and departures can't be edited. Withdrawing or canceling deletes one, and entering it again starts afresh.
+- Sizes: 60 seats, 30 nights, prices and limits from 1 to 10,000,000 pounds, 100 free days and 100 landings for a party, and days up to two years ahead.
+- Quotas: 1,000 upcoming departures for a captain, and 500 parties with a free day still to come for a host.
