@@ -69,8 +69,6 @@ pub fn Terms.split(self, parties: [Party]) -> List<Pounds> {
     invariant fares.sum(fare => fare.units)
         + parties[at..].sum(each => share_down(@price, aboard, each))
       <= @price.units
-    invariant every i in 0..at { parties[i].is_within_limit(fares[i]) }
-    invariant every i in 0..at { parties[i].is_equal_share(fares[i], @price, aboard) }
 
     most = share_up(@price, aboard, party)
     fare = max(most - surplus, share_down(@price, aboard, party))

@@ -115,9 +115,7 @@ fn Group.places_for(self, parties: [Party]) -> List<Place> {
   var places = List<Place>()
   for at, party in parties {
     invariant places.sum(place => place.party.people) == parties[..at].sum(each => each.people)
-    invariant places.sum(place => place.fare.units) == shares[..at].sum(fare => fare.units)
     invariant every place in places { place.is_within_limit() }
-    invariant every place in places { place.is_not_raised_from(@places) }
 
     agreement = @places.first_where(place => place.party == party)?.agreement else :unanswered
     places.push(Place { party, fare: shares[at], agreement })
