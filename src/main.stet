@@ -19,12 +19,15 @@ import ./dispatch
 import ./landings
 import ./parties
 
+// Matching can take seconds on a slow machine, if thousands of parties are waiting for thousands of
+// departures.
+const max_matching_time = 20s
+
 fn add_routes(edit router: http.Router<Text>) {
   accounts.add_routes(edit router)
   landings.add_routes(edit router)
 
-  // Matching takes seconds if thousands of parties are waiting for thousands of departures.
-  router.with(http.Options { cpu: 20s }, group => {
+  router.with(http.Options { cpu: max_matching_time }, group => {
     departures.add_routes(edit group)
     parties.add_routes(edit group)
   })
@@ -51,6 +54,9 @@ fn main() {
   // Changes to parties and departures don't overlap, since each begins with `access.take_turn`.
   var opened = db.open_from_settings(db.all_read_committed())
   opened.migrate<database.Migrations>()
+
+  // To the database, a transaction is idle for as long as it's matching.
+  opened.idle_transaction_timeout = max_matching_time
 
   // Up to four cores serve requests. They share what's created above, and the database's
   // connections. Each has its own copy of anything that's created inside this call.
