@@ -28,7 +28,7 @@ pub fn shortfalls(edit tx: Tx, departure_ids: [Int]) -> Map<Int, Shortfall> {
   open = trips.load(edit tx, "id = any({departure_ids}) and status = 'open' and {trips.upcoming}")
   waiting = trips.load_waiting(edit tx, open)
   Map.of_pairs(open.filter_map(trip => {
-    search.shortfall(trip.group.terms, trip.candidates(waiting)).map(short => (trip.id, short))
+    search.shortfall(trip.group.terms, waiting.candidates(trip)).map(short => (trip.id, short))
   }))
 }
 
@@ -99,7 +99,7 @@ pub fn close_departures() {
 
 fn regroup_without(edit tx: Tx, turn: Turn, take trip: Trip, party_id: Int) {
   waiting = trips.load_waiting(edit tx, [trip])
-  trip.group.regroup(trip.candidates(waiting), leaver: party_id)
+  trip.group.regroup(waiting.candidates(trip), leaver: party_id)
   trips.save(edit tx, turn, trip)
 }
 

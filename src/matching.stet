@@ -1,4 +1,5 @@
 // Shares out the waiting parties among departures, by their days and landing places.
+import bitset { BitSet }
 import sql { Row }
 import time { Date }
 import ./fares { Party }
@@ -7,6 +8,7 @@ import ./groups { Group }
 // A departure, which is on the river from `day` through `last_day`.
 pub data Trip { id: Int, captain_id: Int, landing_id: Int, day: Date, last_day: Date, group: Group }
 
+// In order, which the database relies on when it checks a place.
 type Days = List<Date> where every i in 1..it.size { it[i - 1] < it[i] }
 
 // A party that has no place yet. `declined_ids` are the trips that it has turned down.
@@ -19,21 +21,45 @@ pub data Waiting {
 
 pub Waiting is Row
 
-// The free days are in order, so none is missing if `last` is the right distance from `first`.
-fn Waiting.is_free(self, first: Date, last: Date) -> Bool {
-  start = @free_days.partition_point(day => day < first)
-  @free_days.get(start + time.days_between(first, last)) == last
+// The waiting parties, oldest first. Each set holds positions in `parties`, so that finding a
+// trip's candidates doesn't mean asking every party.
+pub type Queue {
+  parties: List<Party> = [],
+  by_free_day: Map<Date, BitSet> = Map(),
+  by_landing: Map<Int, BitSet> = Map(),
+  by_declined_trip: Map<Int, BitSet> = Map(),
+  placed: BitSet = BitSet(),
 }
 
-fn Waiting.is_suited_by(self, trip: Trip) -> Bool {
-  @landing_ids.has(trip.landing_id)
-    and not @declined_ids.has(trip.id)
-    and @is_free(trip.day, trip.last_day)
+pub fn Queue.new(waiting: [Waiting]) -> Queue {
+  var queue = Queue {}
+  for at, each in waiting {
+    queue.parties.push(each.party)
+    for day in each.free_days { queue.by_free_day.get_or_insert(day, BitSet()).add(at) }
+    for id in each.landing_ids { queue.by_landing.get_or_insert(id, BitSet()).add(at) }
+    for id in each.declined_ids { queue.by_declined_trip.get_or_insert(id, BitSet()).add(at) }
+  }
+
+  queue
 }
 
-// Returns the waiting parties that would go on this trip at the right price, in the same order.
-pub fn Trip.candidates(self, waiting: [Waiting]) -> List<Party> {
-  waiting.filter_map(each => if each.is_suited_by(self) { each.party } else { none })
+// Returns the parties that would go on this trip at the right price, oldest first.
+pub fn Queue.candidates(self, trip: Trip) -> List<Party> {
+  var suited = copy (@by_landing.get(trip.landing_id) else return [])
+  for day in trip.day.through(trip.last_day) {
+    free = @by_free_day.get(day) else return []
+    suited.retain_all(free)
+  }
+
+  if @by_declined_trip.get(trip.id) is some(declined) { suited.remove_all(declined) }
+  suited.remove_all(@placed)
+  suited.list().map(at => @parties[at])
+}
+
+fn Queue.remove_members(edit self, group: Group) {
+  for at, party in @parties {
+    if group.has(party.id) { @placed.add(at) }
+  }
 }
 
 fn Trip.needs_same_boat(self, other: Trip) -> Bool {
@@ -42,17 +68,17 @@ fn Trip.needs_same_boat(self, other: Trip) -> Bool {
 
 // Gives each trip in turn the parties that it can take, unless its boat has gone to an earlier one.
 // Returns the trips that took any.
-pub fn assign(take trips: List<Trip>, take waiting: List<Waiting>) -> List<Trip> {
+pub fn assign(take trips: List<Trip>, take waiting: Queue) -> List<Trip> {
   var changed = List<Trip>()
   for found in take trips {
     if changed.any(other => other.needs_same_boat(found)) { continue }
 
     var trip = found
     size_before = trip.group.places.size
-    trip.group.regroup(trip.candidates(waiting))
+    trip.group.regroup(waiting.candidates(trip))
     if trip.group.places.size == size_before { continue }
 
-    waiting.retain(each => not trip.group.has(each.party.id))
+    waiting.remove_members(trip.group)
     changed.push(trip)
   }
 

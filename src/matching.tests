@@ -1,3 +1,4 @@
+import random
 import ./fares { Headcount, Terms }
 
 fn march(day: Int) -> Date { Date.of(2027, 3, day) else panic("March has that day") }
@@ -24,7 +25,7 @@ fn free_on(id: Int, people: Headcount, days: [Int], landing_id: Int = 1) -> Wait
 
 // Each trip that changed, and who is on it.
 fn assigned(trips: List<Trip>, waiting: List<Waiting>) -> Text {
-  assign(trips, waiting)
+  assign(trips, Queue(waiting))
     .map(trip => "{trip.id}: {trip.group.places.map(place => place.party.id)}")
     .join(", ")
 }
@@ -36,7 +37,7 @@ test "a party has to accept the landing, and be free on every day of the trip" {
     free_on(3, 2, [4, 5, 6, 7]),
     free_on(4, 2, [5, 6]),
   ]
-  expect trip_on(1, [5, 6, 7]).candidates(waiting).map(party => party.id) == [3]
+  expect Queue(waiting).candidates(trip_on(1, [5, 6, 7])).map(party => party.id) == [3]
 }
 
 test "a party goes on one trip, and those who don't fit go on the next" {
@@ -65,7 +66,30 @@ test "being free for a trip means being free on each of its days, for every set 
   for first in 1..=7 {
     for last in first..=7 {
       expected = march(first).through(march(last)).all(date => days.has(date.day))
-      expect free_on(1, 2, days).is_free(march(first), march(last)) == expected
+      found = Queue([free_on(1, 2, days)]).candidates(trip_on(1, [first, last]))
+      expect found.map(party => party.id) == if expected { [1] } else { [] }
     }
+  }
+}
+
+test "a long queue gives the same candidates as asking each party in turn" (seed: u64) {
+  var rng = random.new(seed)
+  waiting = List.filled_by(200, id => Waiting {
+    party: Party { id, people: 2, max_per_person: 600 },
+    free_days: march(1).through(march(4)).filter(_ => rng.below(4) > 0),
+    landing_ids: [1, 2].filter(_ => rng.below(2) == 0),
+    declined_ids: [1, 2].filter(_ => rng.below(4) == 0),
+  })
+
+  queue = Queue(waiting)
+  for (id, landing_id, first, last) in [(1, 2, 1, 1), (2, 1, 2, 4), (3, 1, 1, 2), (1, 3, 1, 1)] {
+    trip = Trip { ..trip_on(id, [first, last]), landing_id }
+    willing = waiting.filter(asked => {
+      asked.landing_ids.has(landing_id)
+        and not asked.declined_ids.has(id)
+        and asked.free_days.count(date => first <= date.day <= last) == last - first + 1
+    })
+
+    expect queue.candidates(trip) == willing.map(asked => asked.party)
   }
 }

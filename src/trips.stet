@@ -7,7 +7,7 @@ import server/db { Tx }
 import ./access { Departures, Parties, Turn }
 import ./fares { Party, Pounds, Terms }
 import ./groups { Agreement, Group, Place, PlaceStatus }
-import ./matching { Trip, Waiting }
+import ./matching { Queue, Trip, Waiting }
 
 // Only the first three are stored. An open departure is shown as `boat_taken` while another has its
 // boat, and one whose time has come as `sailed` if it was booked, or else as `lapsed`.
@@ -91,10 +91,10 @@ fn unplaced_parties() -> sql.Rows<Parties> {
 }
 
 // Returns the parties with no place that are free when any of these trips leaves, oldest first.
-pub fn load_waiting(edit tx: Tx, trips: [Trip]) -> List<Waiting> {
+pub fn load_waiting(edit tx: Tx, trips: [Trip]) -> Queue {
   days = Set.of(trips.map(trip => trip.day)).keys()
-  earliest = days.min() else return []
-  tx.all<Waiting>("""
+  earliest = days.min() else return Queue([])
+  waiting = tx.all<Waiting>("""
     select id, people, max_per_person, free_days, landing_ids,
       array(select departure_id from {access.all_declines()} where party_id = party.id)
         as declined_ids
@@ -102,6 +102,7 @@ pub fn load_waiting(edit tx: Tx, trips: [Trip]) -> List<Waiting> {
     where last_free_day >= {earliest} and free_days && {days}::date[]
     order by id
     """)
+  Queue(waiting)
 }
 
 pub fn save(edit tx: Tx, turn: Turn, trip: Trip) {
