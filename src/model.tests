@@ -1,0 +1,293 @@
+// The whole service as README.md and NOTES.md describe it, on plain lists. It shares no code with
+// the program. After each change it looks at every departure, and tries every set of parties.
+//
+// Money is in piastres, days are those of March 2027, and hosts and captains go by their names.
+
+pub data Party {
+  host: Text,
+  people: Int,
+  days: List<Int>,
+  landing_ids: List<Int>,
+  limit: Int,
+  id: Int = 0,
+  declined_ids: List<Int> = [],
+}
+
+pub data Place { party: Party, fare: Int, agreed: Int? = none, is_booked: Bool = false }
+
+// It leaves at 09:00, which has always passed on the model's `today`.
+pub data Departure {
+  captain: Text,
+  landing_id: Int,
+  day: Int,
+  nights: Int,
+  seats: Int,
+  price: Int,
+  id: Int = 0,
+  places: List<Place> = [],
+}
+
+pub data Model {
+  today: Int = 1,
+  parties: List<Party> = [],
+  departures: List<Departure> = [],
+  last_party_id: Int = 0,
+  last_departure_id: Int = 0,
+}
+
+pub type Request =
+  | offer(Departure)
+  | enter(Party)
+  | confirm(host: Text, party_id: Int, departure_id: Int, fare: Int)
+  | decline(host: Text, party_id: Int, departure_id: Int)
+  | withdraw(host: Text, party_id: Int)
+  | give_up(captain: Text, party_id: Int, departure_id: Int)
+  | cancel(captain: Text, departure_id: Int)
+
+// ## Groups
+
+// Those that have the first party come first, and so on for the rest.
+fn boatloads(queue: [Party], seats: Int) -> List<List<Party>> {
+  first = queue.first() else return [[]]
+  without = boatloads(queue[1..], seats)
+  if first.people > seats { return without }
+  boatloads(queue[1..], seats - first.people).map(rest => [first] + rest) + without
+}
+
+fn Departure.works_for(self, parties: [Party], newcomers: Int = 0) -> Bool {
+  aboard = parties.sum(party => party.people) + newcomers
+  not parties.is_empty()
+    and aboard <= @seats
+    and parties.all(party => party.limit * aboard >= @price)
+}
+
+fn Departure.fares_for(self, parties: [Party]) -> List<Int> {
+  aboard = parties.sum(party => party.people)
+  var fares = parties.map(party => @price * party.people / aboard)
+  for at, party in reverse parties {
+    if fares.sum() < @price and @price * party.people % aboard != 0 { fares[at] += 1 }
+  }
+
+  fares
+}
+
+fn Departure.regroup(edit self, waiting: [Party], leaver: Int? = none) {
+  staying = @places.map(place => place.party).filter(party => party.id != leaver)
+  group = boatloads(staying + waiting, @seats).filter(load => @works_for(load)).first() else []
+  fares = @fares_for(group)
+  is_undone = @places.any(place => place.is_booked and place.party.id == leaver)
+
+  var places = List<Place>()
+  for at, party in group {
+    was = @place_of(party.id) else Place { party, fare: 0 }
+    places.push(Place { ..was, fare: fares[at], is_booked: was.is_booked and not is_undone })
+  }
+
+  @places = places
+  @book_if_agreed()
+}
+
+fn Departure.book_if_agreed(edit self) {
+  if not @places.all(place => place.has_agreed()) { return }
+  for edit place in @places {
+    place.agreed = place.fare
+    place.is_booked = true
+  }
+}
+
+pub fn Departure.place_of(self, party_id: Int) -> Place? {
+  @places.filter(place => place.party.id == party_id).first()
+}
+
+fn Place.has_agreed(self) -> Bool { @agreed is some(most) and @fare <= most }
+
+pub fn Place.status(self) -> Text {
+  if @is_booked { "booked" } else if @has_agreed() { "confirmed" } else { "asked" }
+}
+
+// ## Matching
+
+fn Departure.days(self) -> List<Int> { List.filled_by(@nights + 1, night => @day + night) }
+
+pub fn Model.departure_of(self, party_id: Int) -> Departure? {
+  @departures.filter(departure => departure.place_of(party_id) is not none).first()
+}
+
+fn Model.waiting_for(self, departure: Departure) -> List<Party> {
+  @parties.filter(party => {
+    @departure_of(party.id) is none
+      and party.landing_ids.has(departure.landing_id)
+      and departure.days().all(day => party.days.has(day))
+      and not party.declined_ids.has(departure.id)
+  })
+}
+
+fn Model.is_boat_taken(self, departure: Departure) -> Bool {
+  @departures.any(other => {
+    other.id != departure.id
+      and other.captain == departure.captain
+      and not other.places.is_empty()
+      and other.days().any(day => departure.days().has(day))
+  })
+}
+
+fn Model.regroup(edit self, departure_id: Int, leaver: Int? = none) {
+  at = @position_of(departure_id)
+  waiting = @waiting_for(@departures[at])
+  @departures[at].regroup(waiting, leaver)
+}
+
+fn Model.position_of(self, departure_id: Int) -> Int {
+  @departures.find_where(departure => departure.id == departure_id) else panic("it's listed")
+}
+
+fn Model.match_everyone(edit self) {
+  in_turn = @departures.sorted_by(each => (each.day, each.places.is_empty(), each.price, each.id))
+  for departure in in_turn {
+    if departure.day > @today and not @is_boat_taken(departure) { @regroup(departure.id) }
+  }
+}
+
+// Returns the fewest newcomers that would make a group, and the most people who'd go with them.
+pub fn Model.shortfall(self, departure: Departure) -> (Int, Int)? {
+  if departure.day <= @today or @status_of(departure) != "open" { return none }
+  loads = boatloads(@waiting_for(departure), departure.seats)
+  for newcomers in 1..=departure.seats {
+    willing = loads.filter(load => departure.works_for(load, newcomers))
+    if willing.map(load => load.sum(party => party.people)).max() is some(ready) {
+      return (newcomers, ready)
+    }
+  }
+
+  none
+}
+
+pub fn Model.status_of(self, departure: Departure) -> Text {
+  is_booked = departure.places.any(place => place.is_booked)
+  if departure.day <= @today {
+    return if is_booked { "sailed" } else { "lapsed" }
+  }
+
+  if is_booked { return "booked" }
+  if not departure.places.is_empty() { return "confirming" }
+  if @is_boat_taken(departure) { "boat_taken" } else { "open" }
+}
+
+// ## Changes
+
+data Refusal { answer: Text }
+
+// Returns "done", "not_found" or the code of the refusal.
+pub fn Model.answer(edit self, request: Request) -> Text {
+  _ = @carry_out(request) catch refusal { return refusal.answer }
+  @match_everyone()
+  "done"
+}
+
+pub fn Model.pass_a_day(edit self) {
+  @today += 1
+  for edit departure in @departures {
+    if departure.day > @today { continue }
+    departure.places.retain(place => place.is_booked)
+    for edit place in departure.places { place.fare = place.agreed else panic("it's booked") }
+  }
+
+  @match_everyone()
+}
+
+fn Model.carry_out(edit self, request: Request) {
+  match request {
+    :offer(departure) => {
+      refuse_unless(departure.day > @today, "bad_day")
+      @last_departure_id += 1
+      @departures.push(Departure { ..departure, id: @last_departure_id })
+    }
+    :enter(party) => {
+      refuse_unless(party.days.all(day => day >= @today), "bad_day")
+      @last_party_id += 1
+      @parties.push(Party { ..party, id: @last_party_id })
+    }
+    :confirm(host, party_id, departure_id, fare) => {
+      @check_host(host, party_id)
+      refuse_unless(@upcoming_place(party_id, departure_id).fare == fare, "fare_changed")
+      edit departure = @departures[@position_of(departure_id)]
+      for edit place in departure.places {
+        if place.party.id == party_id { place.agreed = max(place.agreed else 0, fare) }
+      }
+
+      departure.book_if_agreed()
+    }
+    :decline(host, party_id, departure_id) => {
+      @check_host(host, party_id)
+      _ = @upcoming_place(party_id, departure_id)
+      @decline(party_id, departure_id)
+    }
+    :withdraw(host, party_id) => {
+      @check_host(host, party_id)
+      if @departure_of(party_id) is some(departure) {
+        refuse_unless(departure.day > @today, "has_left")
+        @regroup(departure.id, leaver: party_id)
+      }
+
+      @parties.retain(party => party.id != party_id)
+    }
+    :give_up(captain, party_id, departure_id) => {
+      @check_captain(captain, departure_id)
+      refuse_unless(@upcoming_place(party_id, departure_id).status() == "asked", "has_confirmed")
+      @decline(party_id, departure_id)
+    }
+    :cancel(captain, departure_id) => {
+      @check_captain(captain, departure_id)
+      refuse_unless(@departures[@position_of(departure_id)].day > @today, "has_left")
+      @departures.retain(departure => departure.id != departure_id)
+    }
+  }
+}
+
+fn Model.decline(edit self, party_id: Int, departure_id: Int) {
+  for edit party in @parties {
+    if party.id == party_id { party.declined_ids.push(departure_id) }
+  }
+
+  @regroup(departure_id, leaver: party_id)
+}
+
+fn Model.upcoming_place(self, party_id: Int, departure_id: Int) -> Place {
+  upcoming = @departures.first_where(each => each.id == departure_id and each.day > @today)
+  upcoming?.place_of(party_id) else fail Refusal { answer: "no_place" }
+}
+
+fn Model.check_host(self, host: Str, party_id: Int) {
+  refuse_unless(@parties.any(party => party.id == party_id and party.host == host), "not_found")
+}
+
+fn Model.check_captain(self, captain: Str, id: Int) {
+  refuse_unless(@departures.any(each => each.id == id and each.captain == captain), "not_found")
+}
+
+fn refuse_unless(is_allowed: Bool, answer: Str) {
+  if not is_allowed { fail Refusal { answer } }
+}
+
+// ## An example, which checks the model itself
+
+fn couple(limit: Int) -> Request {
+  :enter(Party { host: "hoda", people: 2, days: [5], landing_ids: [1], limit })
+}
+
+test "the model books a trip, and asks again after a withdrawal" {
+  var model = Model {}
+  boat = Departure { captain: "karim", landing_id: 1, day: 5, nights: 0, seats: 8, price: 2400 }
+  for request in [Request.offer(boat), couple(600), couple(400)] { _ = model.answer(request) }
+  expect model.shortfall(model.departures[0]) == (2, 4)
+
+  _ = model.answer(couple(600))
+  expect model.answer(:confirm("mona", 1, 1, 800)) == "not_found"
+  expect model.answer(:confirm("hoda", 1, 1, 801)) == "fare_changed"
+  for id in 1..=3 { expect model.answer(:confirm("hoda", id, 1, 800)) == "done" }
+  expect model.status_of(model.departures[0]) == "booked"
+
+  _ = model.answer(:withdraw("hoda", 2))
+  expect model.departures[0].places.map(place => (place.status(), place.fare, place.agreed))
+    == [("asked", 1200, 800), ("asked", 1200, 800)]
+}
