@@ -39,7 +39,7 @@ pub fn add_account(name: Str, role: Str) -> TestClient {
   with_token(name, admin().post("/accounts/{id}/token", "").text_at("token"))
 }
 
-fn march(day: Int) -> Text { "2027-03-{day.zero_pad(2)}" }
+pub fn march(day: Int) -> Text { "2027-03-{day.zero_pad(2)}" }
 
 // A boat of eight seats, for 2,400 pounds.
 pub fn departure_json(day: Int = 5, nights: Int = 0, landing_id: Int = kom_ombo) -> Text {

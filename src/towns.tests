@@ -1,0 +1,203 @@
+// Helpers that hold the real server beside model.tests: they draw requests, send them, and say
+// what each host and captain should then be shown, byte for byte.
+import json
+import random
+import server/scenarios { TestClient }
+import ./model { Departure, Model, Party, Place, Request }
+import ./scenes { add_account, edfu, kom_ombo, march }
+
+const hosts: List<Text> = ["hoda", "mona"]
+const captains: List<Text> = ["karim", "sayed"]
+
+// A client for each host and captain of a running server.
+pub type Town { clients: Map<Text, TestClient> }
+
+pub fn Town.new() -> Town {
+  var clients = Map<Text, TestClient>()
+  for name in hosts { clients[name] = add_account(name, "host") }
+  for name in captains { clients[name] = add_account(name, "captain") }
+  Town { clients }
+}
+
+fn Town.client(self, name: Str) -> TestClient { @clients.get(name) else panic("it has an account") }
+
+// Answers as `Model.answer` does.
+pub fn Town.answer(self, request: Request) -> Text {
+  reply = match request {
+    :offer(departure) => @client(departure.captain).post("/departures", "\{{terms(departure)}}")
+    :enter(party) => @client(party.host).post("/parties", "\{{wishes(party)}}")
+    :confirm(host, party_id, id, fare) => @client(host)
+      .post("/parties/{party_id}/confirm", "\{\"departure_id\":{id},\"fare\":{pounds(fare)}}")
+    :decline(host, party_id, id) =>
+      @client(host).post("/parties/{party_id}/decline", "\{\"departure_id\":{id}}")
+    :withdraw(host, party_id) => @client(host).delete("/parties/{party_id}")
+    :give_up(captain, party_id, id) =>
+      @client(captain).delete("/departures/{id}/parties/{party_id}")
+    :cancel(captain, id) => @client(captain).delete("/departures/{id}")
+  }
+
+  match reply.status() {
+    200 | 201 | 204 => "done"
+    404 => "not_found"
+    400 | 409 => reply.text_at("code")
+    else => "{reply.status()} {reply.body}"
+  }
+}
+
+// Each host's list, and then each captain's list and his near misses.
+pub fn Town.lists(self) -> List<Text> {
+  hosts.map(name => @client(name).get("/parties").body)
+    + captains.map(name => @client(name).get("/departures").body)
+    + captains.map(name => @client(name).get("/departures/near-misses").body)
+}
+
+// ## What the model says that they're shown
+
+pub fn expected_lists(model: Model) -> List<Text> {
+  by_day = model.departures.sorted_by(departure => (departure.day, departure.id))
+  near = by_day.filter(departure => model.shortfall(departure) is some((needed, _)) and needed <= 2)
+  hosts.map(name => "\{\"items\":[{parties_of(model, name)}]}")
+    + captains.map(name => "\{\"items\":[{departures_of(model, name, by_day)}]}")
+    + captains.map(name => "\{\"items\":[{departures_of(model, name, near)}]}")
+}
+
+fn parties_of(model: Model, host: Str) -> Text {
+  model.parties.filter(party => party.host == host).map(party => party_view(model, party)).join(",")
+}
+
+fn departures_of(model: Model, captain: Str, departures: [Departure]) -> Text {
+  own = departures.filter(departure => departure.captain == captain)
+  own.map(departure => departure_view(model, departure)).join(",")
+}
+
+fn party_view(model: Model, party: Party) -> Text {
+  var status: Text = if party.days.any(day => day >= model.today) { "waiting" } else { "expired" }
+  var berth: Text = "null"
+  if model.departure_of(party.id) is some(trip) and trip.place_of(party.id) is some(place) {
+    status = place.status()
+    berth = "\{\"party_id\":{party.id},\"departure_id\":{trip.id},\"captain\":\"{trip.captain}\","
+      + "{route(trip)},{standing(place)}}"
+  }
+
+  "\{\"id\":{party.id},{wishes(party)},\"status\":\"{status}\",\"place\":{berth}}"
+}
+
+fn departure_view(model: Model, departure: Departure) -> Text {
+  passengers = departure.places.sorted_by(place => place.party.id).map(place => {
+    "\{\"id\":{place.party.id},\"departure_id\":{departure.id},\"name\":\"guests\","
+      + "\"host\":\"{place.party.host}\",\"people\":{place.party.people},{standing(place)}}"
+  })
+
+  shortfall = model.shortfall(departure).map(((needed, ready)) => {
+    "\{\"people_needed\":{needed},\"people_ready\":{ready},"
+      + "\"price_per_person\":{pounds(departure.price.ceil_div(needed + ready))}}"
+  })
+
+  "\{\"id\":{departure.id},{terms(departure)},\"status\":\"{model.status_of(departure)}\","
+    + "\"parties\":[{passengers.join(",")}],\"shortfall\":{shortfall else "null"}}"
+}
+
+fn wishes(party: Party) -> Text {
+  "\"name\":\"guests\",\"people\":{party.people},"
+    + "\"free_days\":{json.encode(party.days.map(day => march(day)))},"
+    + "\"landing_ids\":{json.encode(party.landing_ids)},\"max_per_person\":{pounds(party.limit)}"
+}
+
+fn route(departure: Departure) -> Text {
+  "\"landing_id\":{departure.landing_id},\"day\":\"{march(departure.day)}\","
+    + "\"time\":\"09:00:00\",\"nights\":{departure.nights}"
+}
+
+fn terms(departure: Departure) -> Text {
+  "{route(departure)},\"seats\":{departure.seats},\"price\":{pounds(departure.price)}"
+}
+
+fn standing(place: Place) -> Text {
+  "\"status\":\"{place.status()}\",\"fare\":{pounds(place.fare)},"
+    + "\"confirmed_fare\":{place.agreed.map(fare => pounds(fare)) else "null"}"
+}
+
+fn pounds(piastres: Int) -> Text { "{piastres / 100}.{(piastres % 100).zero_pad(2)}" }
+
+// ## Drawing requests
+// There are few days, landings and prices, so that parties and boats compete and prices tie.
+
+fn one_of<T: Copy>(edit rng: random.Rng, choices: [T]) -> T { choices[rng.below(choices.size)] }
+
+pub fn draw_offer(edit rng: random.Rng, model: Model) -> Request {
+  :offer(Departure {
+    captain: one_of(edit rng, captains),
+    landing_id: one_of(edit rng, [kom_ombo, kom_ombo, edfu]),
+    day: model.today + one_of(edit rng, [1, 1, 2, 2, 3]),
+    nights: one_of(edit rng, [0, 0, 1]),
+    seats: one_of(edit rng, [4, 6, 7]),
+    price: one_of(edit rng, [100_000, 120_000, 120_000]),
+  })
+}
+
+pub fn draw_entry(edit rng: random.Rng, model: Model) -> Request {
+  days = [1, 2, 3, 4].filter(_ => rng.below(4) > 0).map(ahead => model.today + ahead)
+  :enter(Party {
+    host: one_of(edit rng, hosts),
+    people: one_of(edit rng, [1, 1, 2, 2, 3, 4]),
+    days: if days.is_empty() { [model.today] } else { days },
+    landing_ids: [kom_ombo, edfu].filter(id => id == kom_ombo or rng.below(2) == 0),
+    limit: one_of(edit rng, [20_000, 25_000, 30_000, 33_333, 33_334, 40_000, 60_000]),
+  })
+}
+
+// Most of these are about a party on a boat, and are sent by someone who may send them.
+pub fn draw_request(edit rng: random.Rng, model: Model) -> Request {
+  held = model.departures.filter(departure => not departure.places.is_empty())
+  if held.is_empty() or rng.below(10) < 3 {
+    return if rng.below(3) == 0 { draw_offer(edit rng, model) } else { draw_entry(edit rng, model) }
+  }
+
+  departure = one_of(edit rng, held)
+  asked = departure.places.filter(place => place.status() == "asked")
+  if not asked.is_empty() and rng.below(10) < 6 {
+    place = one_of(edit rng, asked)
+    return :confirm(place.party.host, place.party.id, departure.id, place.fare)
+  }
+
+  place = one_of(edit rng, departure.places)
+  var party = copy place.party, named = copy departure, fare = place.fare
+  match rng.below(20) {
+    0 => party.host = one_of(edit rng, hosts)
+    1 => named.captain = one_of(edit rng, captains)
+    2 => party = one_of(edit rng, model.parties)
+    3 => named = one_of(edit rng, model.departures)
+    4 | 5 => fare = place.agreed else place.fare + 1
+    else => {}
+  }
+
+  match rng.below(10) {
+    0 | 1 => :confirm(party.host, party.id, named.id, fare)
+    2 | 3 => :decline(party.host, party.id, named.id)
+    4..=6 => :withdraw(party.host, party.id)
+    7 | 8 => :give_up(named.captain, party.id, named.id)
+    else => :cancel(named.captain, named.id)
+  }
+}
+
+test "drawn requests get every answer, and reach every status" {
+  var seen = Set<Text>()
+  for seed in 0..20 {
+    var rng = random.new(u64(seed)), model = Model {}
+    for step in 1..=60 {
+      if step % 20 == 0 { model.pass_a_day() }
+      seen.add(model.answer(draw_request(edit rng, model)))
+      for departure in model.departures {
+        seen.add(model.status_of(departure))
+        for place in departure.places {
+          if place.agreed is some(fare) and fare < place.fare { seen.add("asked for more") }
+        }
+      }
+    }
+  }
+
+  expect seen.keys().sorted() == [
+    "asked for more", "boat_taken", "booked", "confirming", "done", "fare_changed", "has_confirmed",
+    "has_left", "lapsed", "no_place", "not_found", "open", "sailed",
+  ]
+}
