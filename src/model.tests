@@ -184,8 +184,8 @@ pub fn Model.answer(edit self, request: Request) -> Text {
   "done"
 }
 
-pub fn Model.pass_a_day(edit self) {
-  @today += 1
+// The server does this within a minute of the time that they leave.
+pub fn Model.close_departures(edit self) {
   for edit departure in @departures {
     if departure.day > @today { continue }
     departure.places.retain(place => place.is_booked)

@@ -185,7 +185,11 @@ test "drawn requests get every answer, and reach every status" {
   for seed in 0..20 {
     var rng = random.new(u64(seed)), model = Model {}
     for step in 1..=60 {
-      if step % 20 == 0 { model.pass_a_day() }
+      if step % 20 == 0 {
+        model.today += 1
+        model.close_departures()
+      }
+
       seen.add(model.answer(draw_request(edit rng, model)))
       for departure in model.departures {
         seen.add(model.status_of(departure))
