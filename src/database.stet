@@ -151,5 +151,25 @@ pub Migrations is db.Schema {
               = departure.day + departure.nights)
         """,
     ),
+    // An older build deletes a group's places and adds them again, which the next rule refuses.
+    db.step("add_confirmations", "alter table place add confirmations integer not null default 0")
+      .block_rollback(),
+    db_rules.on_insert(
+      "new_place_is_unanswered",
+      "place",
+      "new.confirmed_fare is null and new.confirmations = 0",
+    ),
+    // A confirmed fare is kept or lowered, unless the same update counts a confirmation of the fare
+    // that the party was being asked. Only `trips.record_confirmation` counts one.
+    db_rules.on_update(
+      "fare_rises_by_agreement",
+      "place",
+      """
+        new.party_id = old.party_id and new.departure_id = old.departure_id
+          and (new.confirmed_fare is not distinct from old.confirmed_fare
+            or new.confirmed_fare < old.confirmed_fare
+            or (new.confirmations > old.confirmations and new.confirmed_fare = old.fare))
+        """,
+    ),
   ]
 }

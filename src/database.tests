@@ -1,8 +1,10 @@
 import keys
 import sql
+import server/db { Schema }
 import server/scenarios
 import server/test_db
-import ./scenes { offer, standing, test_keys, with_booked_trip }
+import ./main
+import ./scenes { admin, agree, enter, offer, standing, test_keys, with_booked_trip, with_token }
 
 with scenarios
 with Keys, keys.KeyChecks = test_keys()
@@ -31,5 +33,61 @@ test "the database refuses a write that breaks a rule" {
 
     expect refusal_of("update departure set nights = 1, seats = 6") == "accepted"
     expect standing(karim, 1) == "booked, 1 booked 800, 2 booked 800, 3 booked 800"
+  })
+}
+
+test "the database lets a confirmed fare rise only with a confirmation of the fare that's asked" {
+  with_booked_trip((karim, hoda) => {
+    _ = offer(karim, day: 6)
+    _ = hoda.delete("/parties/3")
+    asked_again = "confirming, 1 asked 1200 (agreed 800), 2 asked 1200 (agreed 800)"
+    expect standing(karim, 1) == asked_again
+
+    // The first is a save that takes the new fare for the confirmed one.
+    rule = "fare_rises_by_agreement"
+    expect refusal_of("update place set confirmed_fare = fare").contains(rule)
+    expect refusal_of("update place set confirmed_fare = 800.01").contains(rule)
+    expect refusal_of("update place set confirmed_fare = null").contains(rule)
+    expect refusal_of("update place set confirmed_fare = 900, confirmations = confirmations + 1")
+      .contains(rule)
+
+    // Nor can a fare get around the rule in a new row.
+    expect refusal_of("""
+      with gone as (delete from place where party_id = 1 returning *)
+      insert into place (party_id, departure_id, position, status, fare, confirmed_fare)
+      select party_id, departure_id, position, 'confirmed', fare, fare from gone
+      """)
+      .contains("new_place_is_unanswered")
+    expect standing(karim, 1) == asked_again
+
+    expect agree(hoda, 1, 1200).text_at("status") == "confirmed"
+  })
+}
+
+test "a fare that has dropped can't be put back on the strength of the old confirmation" {
+  with_booked_trip((_, hoda) => {
+    _ = enter(hoda, 2, 300)
+    _ = agree(hoda, 4, 600)
+    _ = hoda.delete("/parties/4")
+    expect refusal_of("update place set confirmed_fare = 800").contains("fare_rises_by_agreement")
+  })
+}
+
+test "a booking that was saved before confirmations were counted goes on from where it was" {
+  saved: Sql = """
+    insert into account (name, role) values ('karim', 'captain'), ('hoda', 'host');
+    insert into landing (name) values ('Kom Ombo');
+    insert into departure (captain_id, landing_id, day, time, nights, leaves_at, seats, price)
+      values (2, 1, '2027-03-05', '09:00', 0, '2027-03-05 07:00Z', 8, 2400);
+    insert into party (host_id, name, people, free_days, landing_ids, max_per_person)
+      select 3, n, 2, array[date '2027-03-05'], array[1], 1200 from generate_series(1, 2) n;
+    with trip as (update departure set status = 'booked')
+    insert into place values (1, 1, 0, 'booked', 1200, 1200), (2, 1, 1, 'booked', 1200, 1200)
+    """
+  test_db.run(main.main, Migrations.steps[..15], inserts: [saved], () => {
+    hoda = with_token("hoda", admin().post("/accounts/3/token", "").text_at("token"))
+    expect hoda.delete("/parties/1").status() == 204
+    expect hoda.get("/parties/2").json_at("place.confirmed_fare") == "1200.00"
+    expect agree(hoda, 2, 2400).text_at("status") == "booked"
   })
 }

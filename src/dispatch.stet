@@ -4,7 +4,7 @@ import error
 import sql
 import server/db { Tx }
 import server/jobs_sql
-import ./access { Departures, Turn }
+import ./access { Departures, Host, Turn }
 import ./fares { Pounds }
 import ./matching { Trip }
 import ./search { Shortfall }
@@ -32,7 +32,14 @@ pub fn shortfalls(edit tx: Tx, departure_ids: [Int]) -> Map<Int, Shortfall> {
   }))
 }
 
-pub fn confirm(edit tx: Tx, turn: Turn, departure_id: Int, party_id: Int, fare: Pounds) {
+pub fn confirm(
+  edit tx: Tx,
+  turn: Turn,
+  host: Host,
+  departure_id: Int,
+  party_id: Int,
+  fare: Pounds,
+) {
   var trip = trip_with(edit tx, departure_id, party_id)
   trip.group.confirm(party_id, fare) catch _ {
     fail error.conflict(
@@ -41,6 +48,7 @@ pub fn confirm(edit tx: Tx, turn: Turn, departure_id: Int, party_id: Int, fare: 
     )
   }
 
+  trips.record_confirmation(edit tx, turn, host, party_id, fare)
   trips.save(edit tx, turn, trip)
 }
 

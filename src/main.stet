@@ -18,6 +18,10 @@ import ./departures
 import ./dispatch
 import ./landings
 import ./parties
+import ./trips
+
+// No other route or job can record that a party has agreed to a fare.
+claim never uses trips.record_confirmation except [parties.confirm_fare]
 
 // Matching can take seconds on a slow machine, if thousands of parties are waiting for thousands of
 // departures.

@@ -15,6 +15,7 @@ import ./dispatch
 import ./fares { Headcount, Pounds, Price }
 import ./inputs { Name, Paging }
 import ./landings
+import ./trips
 
 pub fn add_routes(edit router: http.Router<Text>) {
   router.change("POST /parties", add_party)
@@ -82,8 +83,13 @@ fn add_party(host: Host, edit tx: Tx, new: NewParty) -> Created<PartyView> {
 data Confirmation is Json { departure_id: Int, fare: Pounds }
 
 fn confirm_fare(host: Host, edit tx: Tx, id: Int, agreed: Confirmation) -> PartyView {
+  // What's recorded is this host's answer for this party, at the fare that she sent.
+  claim before trips.record_confirmation(_, _, by, party_id, fare) {
+    by.id == host.id and party_id == id and fare == agreed.fare
+  }
+
   turn = take_turn_for(host, edit tx, id)
-  dispatch.confirm(edit tx, turn, agreed.departure_id, id, agreed.fare)
+  dispatch.confirm(edit tx, turn, host, agreed.departure_id, id, agreed.fare)
   show_party(host, edit tx, id)
 }
 

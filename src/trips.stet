@@ -4,7 +4,7 @@ import json { Json }
 import sql { Row }
 import time { Date }
 import server/db { Tx }
-import ./access { Departures, Parties, Turn }
+import ./access { Departures, Host, Parties, Turn }
 import ./fares { Party, Pounds, Terms }
 import ./groups { Agreement, Group, Place, PlaceStatus }
 import ./matching { Queue, Trip, Waiting }
@@ -28,11 +28,6 @@ data TripRow is Row {
 
 data Answer is Row { status: PlaceStatus, fare: Pounds, confirmed_fare: Pounds? }
 data PlaceRow is Row { departure_id: Int, party: Party, answer: Answer }
-data NewPlace is Row { departure_id: Int, party_id: Int, position: Int, answer: Answer }
-
-fn Answer.of(place: Place) -> Answer {
-  Answer { status: place.status(), fare: place.fare, confirmed_fare: place.confirmed_fare() }
-}
 
 fn Answer.agreement(self) -> Agreement {
   fare = @confirmed_fare else return :unanswered
@@ -105,17 +100,25 @@ pub fn load_waiting(edit tx: Tx, trips: [Trip]) -> Queue {
   Queue(waiting)
 }
 
+// Those who stay keep their rows, so that the database sees what happens to their confirmed fares.
 pub fn save(edit tx: Tx, turn: Turn, trip: Trip) {
   places = trip.group.places
-  rows = List.filled_by(places.size, position => NewPlace {
-    departure_id: trip.id,
-    party_id: places[position].party.id,
-    position,
-    answer: Answer.of(places[position]),
-  })
+  party_ids = places.map(place => place.party.id)
+  tx.execute(
+    "delete from {turn.places()} where departure_id = {trip.id} and party_id <> all({party_ids})"
+  )
 
-  tx.execute("delete from {turn.places()} where departure_id = {trip.id}")
-  _ = tx.insert_all(turn.places(), rows)
+  // A party only ever moves up, so each position is free by the time that it's written.
+  for position, place in places {
+    tx.execute("""
+      insert into {turn.places()} (party_id, departure_id, position, status, fare, confirmed_fare)
+      values ({place.party.id}, {trip.id}, {position}, {place.status()}, {place.fare},
+        {place.confirmed_fare()})
+      on conflict (party_id) do update
+      set departure_id = excluded.departure_id, position = excluded.position,
+        status = excluded.status, fare = excluded.fare, confirmed_fare = excluded.confirmed_fare
+      """)
+  }
 
   status: Status = if trip.group.is_booked() {
     :booked
@@ -126,6 +129,15 @@ pub fn save(edit tx: Tx, turn: Turn, trip: Trip) {
   }
 
   tx.must_change("update {turn.departures()} set status = {status} where id = {trip.id}")
+}
+
+// The only write that the database lets raise a confirmed fare. It reaches only the host's parties.
+pub fn record_confirmation(edit tx: Tx, turn: Turn, host: Host, party_id: Int, fare: Pounds) {
+  tx.must_change("""
+    update {turn.places()}
+    set confirmed_fare = greatest(confirmed_fare, {fare}), confirmations = confirmations + 1
+    where party_id = {party_id} and place.party_id in (select id from {access.own_parties(host)})
+    """)
 }
 
 // Marks the departures whose time has come, and returns their ids.
