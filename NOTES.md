@@ -21,6 +21,7 @@
 - A party gets the earliest day that works. Within a day it joins a boat that has a group before it starts another, and then the lowest price for the boat comes first. It isn't moved if something better turns up.
 - A party has to be free on every day of a trip, including the day that it lands.
 - The exact share has to be within a party's limit, so 100.00 among three needs a limit of 33.34. Odd piastres fall on those who joined last.
+- A newcomer never raises a booked party's share. If rounding would, which takes a trip of under 36 pounds, that piastre falls on another booked party.
 - A confirmation names the fare that's now asked. Any other is refused, even a higher one.
 - A confirmation also covers any lower fare on that departure. It ends if the party loses its place.
 - Whenever everyone in a group has agreed, each confirmed fare drops to the party's share. Going back up takes fresh agreement.

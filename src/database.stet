@@ -171,5 +171,12 @@ pub Migrations is db.Schema {
             or (new.confirmations > old.confirmations and new.confirmed_fare = old.fare))
         """,
     ),
+    db.step(
+      "only_asked_owes_answer",
+      """
+        alter table place add constraint only_asked_owes_answer
+          check (status = 'asked' or fare <= confirmed_fare)
+        """,
+    ),
   ]
 }

@@ -22,7 +22,7 @@ test "the database refuses a write that breaks a rule" {
   with_booked_trip((karim, _) => {
     _ = offer(karim)
     expect refusal_of("update departure set seats = 5").contains("boat_is_not_overfull")
-    expect refusal_of("update place set fare = 800.01").contains("fares_add_up")
+    expect refusal_of("update place set fare = 799.99").contains("fares_add_up")
     expect refusal_of("update place set confirmed_fare = 800.01").contains("bookings_add_up")
     expect refusal_of("update party set max_per_person = 399.99").contains("place_suits_party")
     expect refusal_of("update departure set landing_id = 2").contains("place_suits_party")
@@ -30,6 +30,10 @@ test "the database refuses a write that breaks a rule" {
 
     // This is how the library words a refusal by the constraint one_boat_each.
     expect refusal_of("update departure set status = 'booked'") == "it already exists"
+
+    // And this is by only_asked_owes_answer, since the third party's fare is over its booking.
+    expect refusal_of("update place set fare = fare + 0.01 * (party_id - 2)")
+      == "a value is invalid"
 
     expect refusal_of("update departure set nights = 1, seats = 6") == "accepted"
     expect standing(karim, 1) == "booked, 1 booked 800, 2 booked 800, 3 booked 800"
@@ -42,6 +46,8 @@ test "the database lets a confirmed fare rise only with a confirmation of the fa
     _ = hoda.delete("/parties/3")
     asked_again = "confirming, 1 asked 1200 (agreed 800), 2 asked 1200 (agreed 800)"
     expect standing(karim, 1) == asked_again
+
+    expect refusal_of("update place set fare = 1200.01").contains("fares_add_up")
 
     // The first is a save that takes the new fare for the confirmed one.
     rule = "fare_rises_by_agreement"

@@ -2,7 +2,8 @@ import keys
 import tasks
 import server/scenarios
 import ./scenes {
-  add_account, agree, edfu, enter, offer, standing, test_keys, with_booked_trip, with_crew,
+  add_account, agree, departure_json, edfu, enter, offer, standing, test_keys, with_booked_trip,
+  with_crew,
 }
 
 with scenarios
@@ -211,4 +212,25 @@ test "a trip lapses if a higher fare isn't agreed in time, and its parties get a
     expect standing(karim, 1) == "lapsed"
     expect standing(karim, 2) == "confirming, 1 asked 1200, 2 asked 1200"
   })
+}
+
+test "rounding never asks a booked party for more when a newcomer comes" {
+  with_crew((karim, hoda) => {
+    _ = karim.post("/departures", departure_json().replace(":8,", ":35,").replace("2400", "1"))
+    for people in [17, 3, 14] { _ = enter(hoda, people, 1) }
+    for id in 1..=3 { _ = agree_as_asked(hoda, id) }
+    expect standing(karim, 1) == "booked, 1 booked 0.50, 2 booked 0.08, 3 booked 0.42"
+
+    // By headcount alone, the second party's 0.0857 would now be rounded up.
+    _ = enter(hoda, 1, 1)
+    expect agree_as_asked(hoda, 2).text_at("status") == "booked"
+    expect agree_as_asked(hoda, 4).text_at("status") == "booked"
+    expect standing(karim, 1)
+      == "booked, 1 booked 0.48, 2 booked 0.08, 3 booked 0.41, 4 booked 0.03"
+  })
+}
+
+fn agree_as_asked(host: scenarios.TestClient, party_id: Int) -> scenarios.Reply {
+  fare = host.get("/parties/{party_id}").json_at("place.fare")
+  host.post("/parties/{party_id}/confirm", "\{\"departure_id\":1,\"fare\":{fare}}")
 }

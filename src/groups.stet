@@ -42,6 +42,10 @@ spec fn Place.is_within_limit(self) -> Bool {
   @party.is_within_limit(@fare) and @party.is_within_limit(@confirmed_fare() else @fare)
 }
 
+spec fn Place.is_within_booking(self) -> Bool {
+  if @agreement is :booked(most) { @fare <= most } else { true }
+}
+
 spec fn Place.is_no_more_than(self, was: Place) -> Bool {
   was.party == @party
     and was.confirmed_fare() is some(most)
@@ -73,6 +77,7 @@ pub type Group { pub readonly terms: Terms, pub readonly places: List<Place> }
   claim fares_add_up(@terms, @places)
   claim bookings_add_up(@terms, @places)
   claim every place in @places { place.is_within_limit() }
+  claim every place in @places { place.is_within_booking() }
 
 pub fn Group.new(terms: Terms) -> Group { Group { terms, places: [] } }
 
@@ -80,6 +85,7 @@ pub fn Group.new(terms: Terms) -> Group { Group { terms, places: [] } }
 pub fn Group.restore(terms: Terms, take places: List<Place>) -> Group? {
   price = terms.price.units
   is_sound = places.all(place => place.is_affordable())
+    and places.all(place => place.has_agreed() or not place.is_booked())
     and places.sum(place => place.party.people) <= terms.seats
     and (places.is_empty() or places.sum(place => place.fare.units) == price)
     and (places.all(place => not place.is_booked())
@@ -187,10 +193,55 @@ fn settled(terms: Terms, places: [Place]) -> Group {
   }
 
   if places.sum(place => place.booked_piastres()) == terms.price.units {
-    return Group { terms, places }
+    return Group { terms, places: within_bookings(places) }
   }
 
   Group { terms, places: places.map(place => place.unbooked()) }
+}
+
+// A newcomer lowers every share, but on a trip of a few pounds, rounding can still ask a booked
+// party for a piastre more than it pays. That falls on the last booked party that would pay less.
+fn within_bookings(places: [Place]) -> List<Place> {
+  proved require places.sum(place => place.fare.units)
+    == places.sum(place => place.booked_piastres())
+  proved require every place in places { place.is_within_limit() }
+  claim result.size == places.size
+  claim result.sum(place => place.fare.units) == places.sum(place => place.fare.units)
+  claim every at, place in result {
+    place.party == places[at].party
+      and place.agreement == places[at].agreement
+      and place.is_within_limit()
+      and place.is_within_booking()
+  }
+
+  var moved = places.map(place => place.capped())
+  var unpaid = places.sum(place => place.fare.units) - moved.sum(place => place.fare.units)
+  for at in reverse 0..moved.size {
+    invariant moved.size == places.size
+    invariant 0 <= unpaid <= moved[..at].sum(place => place.room())
+    invariant moved.sum(place => place.fare.units) + unpaid == places.sum(place => place.fare.units)
+    invariant every i, place in moved {
+      place.party == places[i].party
+        and place.agreement == places[i].agreement
+        and place.is_within_limit()
+        and place.room() >= 0
+    }
+
+    more = min(unpaid, moved[at].room())
+    moved[at].fare += Pounds.units(more)
+    unpaid -= more
+  }
+
+  moved
+}
+
+fn Place.capped(self) -> Place {
+  if @agreement is :booked(most) { Place { ..self, fare: min(@fare, most) } } else { self }
+}
+
+// How many piastres a booked party's share is under its booked fare.
+fn Place.room(self) -> Int {
+  if @agreement is :booked(most) { most.units - @fare.units } else { 0 }
 }
 
 fn Place.booked(self) -> Place { Place { ..self, agreement: :booked(@fare) } }
