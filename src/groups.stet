@@ -2,7 +2,7 @@
 import json { Json }
 import sql { Row }
 import ./fares { Party, Pounds, Price, Terms }
-import ./search
+import ./search { has_group }
 
 // A party is booked once everyone in its group has confirmed. Its booked fare is what it pays if
 // nothing more happens, even while a newcomer is still being asked.
@@ -58,6 +58,13 @@ spec fn Place.is_not_raised_from(self, earlier: [Place]) -> Bool {
   @agreement is :unanswered or any was in earlier { @is_no_more_than(was) }
 }
 
+// The party has the same confirmation as before, or has just been booked at no more than that.
+spec fn Place.keeps_answer_of(self, was: Place) -> Bool {
+  @party == was.party
+    and (@confirmed_fare() == was.confirmed_fare()
+      or (@agreement == :booked(@fare) and @is_no_more_than(was)))
+}
+
 spec fn fit_in_boat(terms: Terms, places: [Place]) -> Bool {
   places.sum(place => place.party.people) <= terms.seats
 }
@@ -73,6 +80,7 @@ spec fn bookings_add_up(terms: Terms, places: [Place]) -> Bool {
 
 // The places are in the order that their parties joined.
 pub type Group { pub readonly terms: Terms, pub readonly places: List<Place> }
+  claim @places.all_distinct(place => place.party.id)
   claim fit_in_boat(@terms, @places)
   claim fares_add_up(@terms, @places)
   claim bookings_add_up(@terms, @places)
@@ -84,13 +92,26 @@ pub fn Group.new(terms: Terms) -> Group { Group { terms, places: [] } }
 // Returns none if the places break one of the group's rules.
 pub fn Group.restore(terms: Terms, take places: List<Place>) -> Group? {
   price = terms.price.units
-  is_sound = places.all(place => place.is_affordable())
+  is_sound = has_each_party_once(places)
+    and places.all(place => place.is_affordable())
     and places.all(place => place.has_agreed() or not place.is_booked())
     and places.sum(place => place.party.people) <= terms.seats
     and (places.is_empty() or places.sum(place => place.fare.units) == price)
     and (places.all(place => not place.is_booked())
       or places.sum(place => place.booked_piastres()) == price)
   if is_sound { Group { terms, places } } else { none }
+}
+
+fn has_each_party_once(places: [Place]) -> Bool {
+  claim result == places.all_distinct(place => place.party.id)
+
+  for at, place in places {
+    invariant places[..at].all_distinct(each => each.party.id)
+
+    if places[..at].any(earlier => earlier.party.id == place.party.id) { return false }
+  }
+
+  true
 }
 
 pub fn Group.has(self, party_id: Int) -> Bool { @places.any(place => place.party.id == party_id) }
@@ -100,17 +121,50 @@ pub fn Group.is_booked(self) -> Bool { @places.any(place => place.is_booked()) }
 // Takes in the waiting parties that it can, after dropping the leaver, if there is one. Those who
 // are already in the group come first. If no group works any more, it's left empty.
 pub fn Group.regroup(edit self, waiting: [Party], leaver: Int? = none) {
+  proved require waiting.all_distinct(party => party.id)
   claim @terms == old @terms
   claim every place in @places { place.is_not_raised_from(old @places) }
+  claim every place in @places { place.party.id != leaver }
+  claim every place in @places { (old self).has(place.party.id) or waiting.has(place.party) }
+  claim every place in @places {
+    every was in old @places {
+      if was.party.id == place.party.id { place.keeps_answer_of(was) }
+    }
+  }
+
+  claim if has_group(@terms, (old self).queue_with(waiting, leaver)) { not @places.is_empty() }
+
+  parties = search.find_group(@terms, @queue_with(waiting, leaver))
+  self = settled(@terms, @places_for(parties))
+}
+
+// Returns everyone who could go, in turn.
+fn Group.queue_with(self, waiting: [Party], leaver: Int?) -> List<Party> {
+  claim if waiting.all_distinct(party => party.id) { result.all_distinct(party => party.id) }
+  claim every party: Party {
+    result.has(party)
+      == (party.id != leaver
+        and if @has(party.id) {
+          any place in @places { place.party == party }
+        } else {
+          waiting.has(party)
+        })
+  }
 
   staying = @places.map(place => place.party).filter(party => party.id != leaver)
-  parties = search.find_group(@terms, staying + waiting)
-  self = settled(@terms, @places_for(parties))
+  staying + waiting.filter(party => party.id != leaver and not @has(party.id))
 }
 
 fn Group.places_for(self, parties: [Party]) -> List<Place> {
   proved require parties.is_empty() or @terms.is_workable(parties)
   claim fit_in_boat(@terms, result) and fares_add_up(@terms, result)
+  claim result.size == parties.size
+  claim every at, place in result {
+    place.party == parties[at] and every was in @places {
+      if was.party == place.party { was.agreement == place.agreement }
+    }
+  }
+
   claim every place in result {
     place.is_within_limit() and place.is_not_raised_from(@places)
   }
@@ -122,6 +176,12 @@ fn Group.places_for(self, parties: [Party]) -> List<Place> {
   for at, party in parties {
     invariant places.sum(place => place.party.people) == parties[..at].sum(each => each.people)
     invariant every place in places { place.is_within_limit() }
+    invariant places.size == at
+    invariant every i, place in places {
+      place.party == parties[i] and every was in @places {
+        if was.party == place.party { was.agreement == place.agreement }
+      }
+    }
 
     agreement = @places.first_where(place => place.party == party)?.agreement else :unanswered
     places.push(Place { party, fare: shares[at], agreement })
@@ -144,6 +204,17 @@ pub fn Group.confirm(edit self, party_id: Int, fare: Pounds) {
         and agreed <= fare)
   }
 
+  claim @places.size == old @places.size
+  claim every at, was in old @places {
+    if succeeds and was.party.id == party_id {
+      @places[at].party == was.party and @places[at].status() != :asked
+    } else {
+      @places[at].keeps_answer_of(was)
+    }
+  }
+
+  claim if fails { self == old self }
+
   at = @places.find_where(place => place.party.id == party_id and place.fare == fare)
     else fail NotTheFareAsked {}
   if @places[at].has_agreed() { return }
@@ -158,6 +229,13 @@ pub fn Group.close(edit self) {
   claim @terms == old @terms
   claim every place in @places { place.agreement == :booked(place.fare) }
   claim every place in @places { place.is_not_raised_from(old @places) }
+  claim every was in old @places {
+    if was.agreement is :booked(fare) {
+      @places.has(Place { ..was, fare })
+    } else {
+      not @has(was.party.id)
+    }
+  }
 
   var aboard = List<Place>()
   for at, place in @places {
@@ -171,6 +249,14 @@ pub fn Group.close(edit self) {
     }
 
     invariant every each in aboard { each.is_not_raised_from(@places) }
+    invariant aboard.all_distinct(each => each.party.id)
+    invariant every each in aboard {
+      any was in @places[..at] { was.is_booked() and was.party == each.party }
+    }
+
+    invariant every was in @places[..at] {
+      if was.agreement is :booked(fare) { aboard.has(Place { ..was, fare }) }
+    }
 
     if place.agreement is :booked(fare) { aboard.push(Place { ..place, fare }) }
   }
@@ -181,11 +267,17 @@ pub fn Group.close(edit self) {
 // Books everyone at their present fares if all have agreed. Otherwise the bookings that were made
 // stand for as long as they pay for the whole trip.
 fn settled(terms: Terms, places: [Place]) -> Group {
+  proved require places.all_distinct(place => place.party.id)
   proved require fit_in_boat(terms, places) and fares_add_up(terms, places)
   proved require every place in places { place.is_within_limit() }
   claim result.terms == terms and result.places.size == places.size
   claim every at, place in result.places {
     place.is_no_more_than(places[at]) or place.agreement is :unanswered
+  }
+
+  claim every at, place in result.places { place.keeps_answer_of(places[at]) }
+  claim every at, place in result.places {
+    if places[at].has_agreed() { place.has_agreed() }
   }
 
   if places.all(place => place.has_agreed()) {
@@ -212,6 +304,7 @@ fn within_bookings(places: [Place]) -> List<Place> {
       and place.agreement == places[at].agreement
       and place.is_within_limit()
       and place.is_within_booking()
+      and (place.is_booked() or place.fare == places[at].fare)
   }
 
   var moved = places.map(place => place.capped())
@@ -225,6 +318,7 @@ fn within_bookings(places: [Place]) -> List<Place> {
         and place.agreement == places[i].agreement
         and place.is_within_limit()
         and place.room() >= 0
+        and (place.is_booked() or place.fare == places[i].fare)
     }
 
     more = min(unpaid, moved[at].room())

@@ -30,10 +30,16 @@ pub type Queue {
   by_declined_trip: Map<Int, BitSet> = Map(),
   placed: BitSet = BitSet(),
 }
+  claim @parties.all_distinct(party => party.id)
 
 pub fn Queue.new(waiting: [Waiting]) -> Queue {
+  require every i in 1..waiting.size { waiting[i - 1].party.id < waiting[i].party.id }
+
   var queue = Queue {}
   for at, each in waiting {
+    invariant queue.parties.size == at and queue.parties.all_distinct(party => party.id)
+    invariant every party in queue.parties { party.id <= waiting[at - 1].party.id }
+
     queue.parties.push(each.party)
     for day in each.free_days { queue.by_free_day.get_or_insert(day, BitSet()).add(at) }
     for id in each.landing_ids { queue.by_landing.get_or_insert(id, BitSet()).add(at) }
@@ -45,6 +51,8 @@ pub fn Queue.new(waiting: [Waiting]) -> Queue {
 
 // Returns the parties that would go on this trip at the right price, oldest first.
 pub fn Queue.candidates(self, trip: Trip) -> List<Party> {
+  claim result.all_distinct(party => party.id)
+
   var suited = copy (@by_landing.get(trip.landing_id) else return [])
   for day in trip.day.through(trip.last_day) {
     free = @by_free_day.get(day) else return []
