@@ -1,8 +1,10 @@
 // The group on one departure: who is in it, what they're asked to pay and what they've agreed to.
+part proofs/groups
+
 import json { Json }
 import sql { Row }
 import ./fares { Party, Pounds, Price, Terms }
-import ./search { has_group }
+import ./search { front_is_group, has_group }
 
 // A party is booked once everyone in its group has confirmed. Its booked fare is what it pays if
 // nothing more happens, even while a newcomer is still being asked.
@@ -78,6 +80,23 @@ spec fn bookings_add_up(terms: Terms, places: [Place]) -> Bool {
     or places.sum(place => place.booked_piastres()) == terms.price.units
 }
 
+spec fn parties_in(places: [Place]) -> [Party] { places.map(place => place.party) }
+
+spec fn all_can_go(terms: Terms, places: [Place]) -> Bool {
+  places.size == 0 or front_is_group(terms, parties_in(places), places.size)
+}
+
+spec fn count_booked(places: [Place]) -> Int {
+  places.find_where(place => not place.is_booked()) else places.size
+}
+
+// The booked parties are ahead of any newcomers, and could go without them.
+spec fn booked_can_go(terms: Terms, places: [Place]) -> Bool {
+  count = count_booked(places)
+  (every i in count..places.size { not places[i].is_booked() })
+    and (count == 0 or front_is_group(terms, parties_in(places), count))
+}
+
 // The places are in the order that their parties joined.
 pub type Group { pub readonly terms: Terms, pub readonly places: List<Place> }
   claim @places.all_distinct(place => place.party.id)
@@ -86,19 +105,23 @@ pub type Group { pub readonly terms: Terms, pub readonly places: List<Place> }
   claim bookings_add_up(@terms, @places)
   claim every place in @places { place.is_within_limit() }
   claim every place in @places { place.is_within_booking() }
+  claim all_can_go(@terms, @places) and booked_can_go(@terms, @places)
 
 pub fn Group.new(terms: Terms) -> Group { Group { terms, places: [] } }
 
 // Returns none if the places break one of the group's rules.
 pub fn Group.restore(terms: Terms, take places: List<Place>) -> Group? {
   price = terms.price.units
+  parties = places.map(place => place.party)
+  booked = places.find_where(place => not place.is_booked()) else places.size
   is_sound = has_each_party_once(places)
+    and (places.is_empty() or terms.is_workable(parties))
+    and (booked == 0 or terms.is_workable(parties[..booked]))
+    and places[booked..].all(place => not place.is_booked())
     and places.all(place => place.is_affordable())
     and places.all(place => place.has_agreed() or not place.is_booked())
-    and places.sum(place => place.party.people) <= terms.seats
     and (places.is_empty() or places.sum(place => place.fare.units) == price)
-    and (places.all(place => not place.is_booked())
-      or places.sum(place => place.booked_piastres()) == price)
+    and (booked == 0 or places.sum(place => place.booked_piastres()) == price)
   if is_sound { Group { terms, places } } else { none }
 }
 
@@ -134,8 +157,39 @@ pub fn Group.regroup(edit self, waiting: [Party], leaver: Int? = none) {
 
   claim if has_group(@terms, (old self).queue_with(waiting, leaver)) { not @places.is_empty() }
 
-  parties = search.find_group(@terms, @queue_with(waiting, leaver))
-  self = settled(@terms, @places_for(parties))
+  // An arrival pushes nobody out.
+  claim if leaver is none { parties_in(old @places).is_prefix_of(parties_in(@places)) }
+
+  // Only a booked party's own leaving undoes a booking.
+  claim if every was in old @places { not was.is_booked() or was.party.id != leaver } {
+    every at, was in old @places {
+      if was.is_booked() {
+        at < @places.size and @places[at].party == was.party and @places[at].is_booked()
+      }
+    }
+  }
+
+  queue = @queue_with(waiting, leaver)
+  parties = search.find_group(@terms, queue)
+  var places = @places_for(parties)
+  prove if leaver is none and not @places.is_empty() {
+    parties_in(@places).is_prefix_of(parties)
+  } by {
+    same_front(@terms, parties_in(@places), queue, @places.size)
+  }
+
+  if @places.any(place => place.is_booked() and place.party.id == leaver) {
+    places = places.map(place => place.unbooked())
+  } else {
+    spec booked = count_booked(@places)
+    prove if booked > 0 { parties_in(@places)[..booked].is_prefix_of(parties) } by {
+      same_front(@terms, parties_in(@places), queue, booked)
+    }
+
+    proof booking_stands(@terms, @places, places)
+  }
+
+  self = settled(@terms, places)
 }
 
 // Returns everyone who could go, in turn.
@@ -151,6 +205,21 @@ fn Group.queue_with(self, waiting: [Party], leaver: Int?) -> List<Party> {
         })
   }
 
+  claim every count in 0..=@places.size {
+    if every place in @places[..count] { place.party.id != leaver } {
+      parties_in(@places)[..count].is_prefix_of(result)
+    }
+  }
+
+  prove every count in 0..=@places.size {
+    if every place in @places[..count] { place.party.id != leaver } {
+      parties_in(@places)[..count]
+        .is_prefix_of(parties_in(@places).filter(party => party.id != leaver))
+    }
+  } by {
+    front_stays(parties_in(@places), count, leaver)
+  }
+
   staying = @places.map(place => place.party).filter(party => party.id != leaver)
   staying + waiting.filter(party => party.id != leaver and not @has(party.id))
 }
@@ -158,7 +227,7 @@ fn Group.queue_with(self, waiting: [Party], leaver: Int?) -> List<Party> {
 fn Group.places_for(self, parties: [Party]) -> List<Place> {
   proved require parties.is_empty() or @terms.is_workable(parties)
   claim fit_in_boat(@terms, result) and fares_add_up(@terms, result)
-  claim result.size == parties.size
+  claim parties_in(result) == parties and all_can_go(@terms, result)
   claim every at, place in result {
     place.party == parties[at] and every was in @places {
       if was.party == place.party { was.agreement == place.agreement }
@@ -213,6 +282,15 @@ pub fn Group.confirm(edit self, party_id: Int, fare: Pounds) {
     }
   }
 
+  claim every at, was in old @places {
+    if was.is_booked() { @places[at].is_booked() }
+  }
+
+  // The last confirmation books the trip.
+  claim if self != old self and every place in @places { place.status() != :asked } {
+    every place in @places { place.agreement == :booked(place.fare) }
+  }
+
   claim if fails { self == old self }
 
   at = @places.find_where(place => place.party.id == party_id and place.fare == fare)
@@ -221,6 +299,7 @@ pub fn Group.confirm(edit self, party_id: Int, fare: Pounds) {
 
   var places = copy @places
   places[at].agreement = :confirmed(fare)
+  prove parties_in(places) == parties_in(@places) and count_booked(places) == count_booked(@places)
   self = settled(@terms, places)
 }
 
@@ -244,6 +323,7 @@ pub fn Group.close(edit self) {
       == @places[..at].sum(each => each.booked_piastres())
     invariant aboard.sum(each => each.fare.units) == aboard.sum(each => each.booked_piastres())
     invariant aboard.is_empty() or @is_booked()
+    invariant parties_in(aboard) == parties_in(@places)[..min(at, count_booked(@places))]
     invariant every each in aboard {
       each.agreement == :booked(each.fare) and each.is_within_limit()
     }
@@ -264,10 +344,11 @@ pub fn Group.close(edit self) {
   @places = aboard
 }
 
-// Books everyone at their present fares if all have agreed. Otherwise the bookings that were made
-// stand for as long as they pay for the whole trip.
+// Books everyone at their present fares if all have agreed. Otherwise any booking stands.
 fn settled(terms: Terms, places: [Place]) -> Group {
   proved require places.all_distinct(place => place.party.id)
+  proved require bookings_add_up(terms, places)
+  proved require all_can_go(terms, places) and booked_can_go(terms, places)
   proved require fit_in_boat(terms, places) and fares_add_up(terms, places)
   proved require every place in places { place.is_within_limit() }
   claim result.terms == terms and result.places.size == places.size
@@ -280,15 +361,22 @@ fn settled(terms: Terms, places: [Place]) -> Group {
     if places[at].has_agreed() { place.has_agreed() }
   }
 
-  if places.all(place => place.has_agreed()) {
-    return Group { terms, places: places.map(place => place.booked()) }
+  claim parties_in(result.places) == parties_in(places)
+  claim every at, place in result.places {
+    if places[at].is_booked() { place.is_booked() }
   }
 
-  if places.sum(place => place.booked_piastres()) == terms.price.units {
-    return Group { terms, places: within_bookings(places) }
+  claim if every place in result.places { place.has_agreed() } {
+    every place in result.places { place.agreement == :booked(place.fare) }
   }
 
-  Group { terms, places: places.map(place => place.unbooked()) }
+  evened = if places.any(place => place.is_booked()) { within_bookings(places) } else { places }
+  prove parties_in(evened) == parties_in(places) and count_booked(evened) == count_booked(places)
+  if not evened.all(place => place.has_agreed()) { return Group { terms, places: evened } }
+
+  booked = evened.map(place => place.booked())
+  prove parties_in(booked) == parties_in(places) and count_booked(booked) == places.size
+  Group { terms, places: booked }
 }
 
 // A newcomer lowers every share, but on a trip of a few pounds, rounding can still ask a booked

@@ -1,3 +1,5 @@
+import ./fares { Headcount }
+
 const terms = Terms { price: 2400, seats: 8 }
 
 fn couple(id: Int, max_per_person: Price) -> Party { Party { id, people: 2, max_per_person } }
@@ -106,4 +108,17 @@ test "only a booked party's leaving undoes a booking, and an arrival pushes nobo
       }
     }
   }
+}
+
+test "a newcomer who has confirmed is booked when the other leaves, however the fares round" {
+  var group = Group(Terms { price: 1, seats: 60 })
+  sizes: List<Headcount> = [17, 3, 14, 1, 1]
+  parties = List.filled_by(5, id => Party { id, people: sizes[id], max_per_person: 1 })
+  group.regroup(parties[..3])
+  for place in copy group.places { group.confirm(place.party.id, place.fare) }
+
+  group.regroup(parties[3..])
+  group.confirm(3, group.places[3].fare)
+  group.regroup([], leaver: 4)
+  expect group.agreements() == [:booked(0.48), :booked(0.08), :booked(0.41), :booked(0.03)]
 }
