@@ -237,18 +237,63 @@ fn pick_exactly(price: Price, aboard: Headcount, queue: [Party]) -> Pick? {
 pub data Shortfall { people_needed: Int, people_ready: Int, price_per_person: Pounds }
 pub Shortfall is Json
 
+spec fn Shortfall.is_true_of(self, terms: Terms, queue: [Party]) -> Bool {
+  aboard = @people_needed + @people_ready
+  @people_needed >= 1
+    and @people_ready >= 1
+    and aboard <= terms.seats
+    and can_seat(@people_ready, queue, terms.price, aboard)
+    and @price_per_person.units == terms.price.units.ceil_div(aboard)
+}
+
+spec fn needs_no_more(
+  best: Shortfall?,
+  terms: Terms,
+  queue: [Party],
+  ready: Int,
+  aboard: Int,
+) -> Bool {
+  not can_seat(ready, queue, terms.price, aboard)
+    or (best is some(short) and short.people_needed <= aboard - ready)
+}
+
 // Returns the fewest newcomers who would make a group with some of the queue, at the lowest price
 // that so few can reach. Returns none if nobody in the queue could go even in a full boat.
 pub fn shortfall(terms: Terms, queue: [Party]) -> Shortfall? {
+  // The price is a share of the boat's, and so isn't taken from anyone's limit.
+  claim if result is some(short) { short.is_true_of(terms, queue) }
+  claim every aboard in 1..=terms.seats {
+    every ready in 1..aboard {
+      if can_seat(ready, queue, terms.price, aboard) {
+        result is some(short) and short.people_needed <= aboard - ready
+      }
+    }
+  }
+
   contenders = shortlist(terms, queue)
   var best: Shortfall? = none
-  for aboard in 1..=terms.seats {
+  for aboard in 1..terms.seats + 1 {
+    invariant if best is some(short) { short.is_true_of(terms, queue) }
+    invariant every n in 1..aboard {
+      every ready in 1..n { needs_no_more(best, terms, queue, ready, n) }
+    }
+
     var totals = Totals {}
-    for party in contenders {
+    for at, party in reverse contenders {
+      invariant totals.are_of(contenders[at..], terms.price, aboard)
+
+      proof totals_with_first(totals, contenders[at..], terms.price, aboard)
       if party.can_afford(terms.price, aboard) { totals = totals.adding(party) }
     }
 
     for people_ready in 1..aboard {
+      invariant if best is some(short) { short.is_true_of(terms, queue) }
+      invariant every n in 1..aboard {
+        every ready in 1..n { needs_no_more(best, terms, queue, ready, n) }
+      }
+
+      invariant every ready in 1..people_ready { needs_no_more(best, terms, queue, ready, aboard) }
+
       people_needed = aboard - people_ready
       if not totals.has(people_ready) { continue }
       if best is some(found) and found.people_needed < people_needed { continue }

@@ -32,13 +32,11 @@ proof fn totals_with_first(later: Totals, queue: [Party], price: Price, aboard: 
 
 // ## The shortlist
 
-// Any number of seats that `queue` can fill at any headcount, `kept` can too.
+// At each headcount, the two can fill the same numbers of seats.
 spec fn seats_as_many(terms: Terms, kept: [Party], queue: [Party]) -> Bool {
   every aboard in 1..=terms.seats {
     every people in 0..=terms.seats {
-      if can_seat(people, queue, terms.price, aboard) {
-        can_seat(people, kept, terms.price, aboard)
-      }
+      can_seat(people, queue, terms.price, aboard) == can_seat(people, kept, terms.price, aboard)
     }
   }
 }
@@ -99,9 +97,8 @@ proof fn keeping_loses_nothing(terms: Terms, kept: [Party], seen: [Party], party
 
   prove every aboard in 1..=terms.seats {
     every people in 0..=terms.seats {
-      if can_seat(people, seen + [party], terms.price, aboard) {
-        can_seat(people, kept + [party], terms.price, aboard)
-      }
+      can_seat(people, seen + [party], terms.price, aboard)
+        == can_seat(people, kept + [party], terms.price, aboard)
     }
   } by {
     seating_with_last(people, seen, party, terms.price, aboard)
@@ -127,13 +124,13 @@ proof fn skipping_loses_nothing(
 
   prove every aboard in 1..=terms.seats {
     every people in 0..=terms.seats {
-      if can_seat(people, seen + [party], terms.price, aboard) {
-        can_seat(people, kept, terms.price, aboard)
-      }
+      can_seat(people, seen + [party], terms.price, aboard)
+        == can_seat(people, kept, terms.price, aboard)
     }
   } by {
     seating_with_last(people, seen, party, terms.price, aboard)
-    if not can_seat(people, seen, terms.price, aboard) {
+    if can_seat(people, seen + [party], terms.price, aboard)
+        and not can_seat(people, seen, terms.price, aboard) {
       one_is_spare(people - party.people, kept, party.people, terms.price, fewest, aboard)
     }
   }
