@@ -1,7 +1,9 @@
 import keys
 import server/access_test { Customer }
+import server/db { Schema }
 import server/request_search
-import server/scenarios { anonymous }
+import server/scenarios { TestClient, anonymous }
+import server/test_db
 import ./scenes {
   add_account, admin, agree, enter, offer, standing, test_keys, with_booked_trip, with_crew,
   with_server,
@@ -63,18 +65,38 @@ test "a withdrawal happens whole or not at all, whatever fails" {
 fn set_up_pair(name: Str) -> Customer {
   (host, captain) = (add_account("{name} house", "host"), add_account("{name} boat", "captain"))
   first_day = if name == access_test.names[0] { 5 } else { 15 }
-  for day in first_day..first_day + 3 {
-    departure_id = offer(captain, day).int_at("id")
-    ids = [2, 2, 2, 2].map(people => enter(host, people, 600, [day], name: name).int_at("id"))
-    _ = agree(host, ids[0], 600, departure_id)
-    _ = host.post("/parties/{ids[1]}/decline", "\{\"departure_id\":{departure_id}}")
-    _ = captain.delete("/departures/{departure_id}/parties/{ids[2]}")
-  }
+  groups = [0, 1, 2].map(n => {
+    departure_id = offer(captain, first_day + n).int_at("id")
+    ids = [2, 2, 2, 2].map(
+      people => enter(host, people, 600, [first_day + n], name: name).int_at("id")
+    )
+    (departure_id, ids)
+  })
 
   _ = offer(captain, first_day + 3)
   _ = enter(host, 2, 600, [first_day + 3], name: name)
+  read_second_pages(host, captain)
+
+  // The answers come last, so that the test can have others try them first.
+  for (departure_id, ids) in groups {
+    expect captain.delete("/departures/{departure_id}/parties/{ids[2]}").status() == 204
+  }
+
+  for (departure_id, ids) in groups {
+    expect agree(host, ids[0], 800, departure_id).status() == 200
+    expect host.post("/parties/{ids[1]}/decline", "\{\"departure_id\":{departure_id}}").status()
+      == 200
+  }
+
+  as_customer(host, captain)
+}
+
+fn read_second_pages(host: TestClient, captain: TestClient) {
   _ = host.get("/parties?after={host.get("/parties?limit=1").text_at("next")}")
   _ = captain.get("/departures?after={captain.get("/departures?limit=1").text_at("next")}")
+}
+
+fn as_customer(host: TestClient, captain: TestClient) -> Customer {
   Customer {
     people: [host, captain],
     staff: [admin()],
@@ -88,9 +110,46 @@ test "each route keeps hosts and captains to their own parties and departures" {
   access_test.run(with_server, set_up_pair, [
     :shared("GET /landings"),
     // A new party or departure is meant to be matched with anyone's, which would look like a leak
-    // in every other route. Neither takes anyone's id, and scenes test who may send them.
+    // in every other route. The next test covers these two.
     :untested("POST /parties"),
     :untested("POST /departures"),
+  ])
+}
+
+const esna = 901
+
+// The access test would take a landing with a low id for the party or the departure with that id.
+fn with_only_esna(scene: fn()) {
+  test_db.run(
+    main,
+    database.Migrations.steps,
+    inserts: ["insert into landing values (901, 'Esna')"],
+    scene,
+  )
+}
+
+// No party can afford any boat, so nobody has a reason to be shown anyone else.
+fn set_up_unmatched_pair(name: Str) -> Customer {
+  (host, captain) = (add_account("{name} house", "host"), add_account("{name} boat", "captain"))
+  for day in [5, 6] {
+    _ = offer(captain, day, landing_id: esna)
+    _ = enter(host, 2, 100, [day], [esna], name)
+  }
+
+  read_second_pages(host, captain)
+  as_customer(host, captain)
+}
+
+test "adding a party or a departure shows and changes nobody else's, unless they share a boat" {
+  set_time_limit(10m)
+  access_test.run(with_only_esna, set_up_unmatched_pair, [
+    :shared("GET /landings"),
+    // These need a group, and the test above covers them.
+    :untested("GET /departures/:id"),
+    :untested("POST /parties/:id/confirm"),
+    :untested("POST /parties/:id/decline"),
+    :untested("DELETE /departures/:id/parties/:party_id"),
+    :untested("GET /departures/near-misses"),
   ])
 }
 
