@@ -1,6 +1,6 @@
 import keys
 import tasks
-import server/scenarios
+import server/scenarios { Reply, TestClient }
 import ./scenes {
   add_account, agree, departure_json, edfu, enter, offer, standing, test_keys, with_booked_trip,
   with_crew,
@@ -37,10 +37,23 @@ test "a new departure takes those who were waiting" {
   })
 }
 
-test "parties that are entered at once find each other, and don't overfill the boat" {
+// Each draw of these gives a race new timing, and a new order of the server's tasks.
+type Delay = Int where 0 <= it <= 20
+
+fn after(delay: Delay, send: fn() -> Reply) -> Reply {
+  scenarios.wait(1ms * delay)
+  send()
+}
+
+test "parties that are entered at once find each other, and don't overfill the boat" (
+  delays: [Delay; 3],
+) {
   with_crew((karim, hoda) => {
     _ = offer(karim)
-    statuses = simulate(only: [], () => tasks.map_index(3, _ => enter(hoda, 3, 400).status()))
+    statuses = simulate(
+      only: [],
+      () => tasks.map(delays, delay => after(delay, () => enter(hoda, 3, 400)).status()),
+    )
     expect statuses == [201, 201, 201]
     expect karim.get("/departures/1").int_at("parties.size") == 2
   })
@@ -73,11 +86,14 @@ test "a booked trip stays booked while a newcomer is asked, and is cheaper once 
   })
 }
 
-test "two last confirmations at once book the trip" {
+test "two last confirmations at once book the trip" (delays: [Delay; 2]) {
   with_crew((karim, hoda) => {
     _ = offer(karim)
     for _ in 0..2 { _ = enter(hoda, 2, 600) }
-    _ = simulate(only: [], () => tasks.map_index(2, i => agree(hoda, i + 1, 1200)))
+    _ = simulate(
+      only: [],
+      () => tasks.map_index(2, i => after(delays[i], () => agree(hoda, i + 1, 1200))),
+    )
     expect standing(karim, 1) == "booked, 1 booked 1200, 2 booked 1200"
   })
 }
@@ -124,12 +140,17 @@ test "when a captain cancels, his parties are asked afresh for another departure
   })
 }
 
-test "a confirmation that races with a withdrawal never counts for the higher fare" {
+test "a confirmation that races with a withdrawal never counts for the higher fare" (
+  delays: [Delay; 2],
+) {
   with_crew((karim, hoda) => {
     _ = offer(karim)
     for _ in 0..2 { _ = enter(hoda, 2, 1200) }
     (confirmed, _) = simulate(only: [], () => {
-      tasks.all(() => agree(hoda, 1, 1200), () => hoda.delete("/parties/2"))
+      tasks.all(
+        () => after(delays[0], () => agree(hoda, 1, 1200)),
+        () => after(delays[1], () => hoda.delete("/parties/2")),
+      )
     })
 
     expect (confirmed.status(), standing(karim, 1)) is (
@@ -230,7 +251,7 @@ test "rounding never asks a booked party for more when a newcomer comes" {
   })
 }
 
-fn agree_as_asked(host: scenarios.TestClient, party_id: Int) -> scenarios.Reply {
+fn agree_as_asked(host: TestClient, party_id: Int) -> Reply {
   fare = host.get("/parties/{party_id}").json_at("place.fare")
   host.post("/parties/{party_id}/confirm", "\{\"departure_id\":1,\"fare\":{fare}}")
 }
