@@ -205,6 +205,17 @@ test "a captain's alternatives wait while one has his boat, and get it when that
   })
 }
 
+test "a boat that a decline frees goes to an alternative that leaves the day before" {
+  with_crew((karim, hoda) => {
+    _ = offer(karim, day: 6)
+    _ = offer(karim, day: 5, nights: 1, landing_id: edfu)
+    _ = enter(hoda, 4, 600, days: [6])
+    expect enter(hoda, 4, 600, days: [5, 6], landing_ids: [edfu]).text_at("status") == "waiting"
+    _ = hoda.post("/parties/1/decline", `{"departure_id":1}`)
+    expect [1, 2].map(id => standing(karim, id)) == ["boat_taken", "confirming, 2 asked 2400"]
+  })
+}
+
 fn pass_the_5th_at_nine() { scenarios.move_clock(scenarios.day * 4 - 2h) }
 
 test "a booked trip sails at its booked fares, without a newcomer who never answered" {

@@ -124,38 +124,42 @@ fn pounds(piastres: Int) -> Text { "{piastres / 100}.{(piastres % 100).zero_pad(
 
 fn one_of<T: Copy>(edit rng: random.Rng, choices: [T]) -> T { choices[rng.below(choices.size)] }
 
-pub fn draw_offer(edit rng: random.Rng, model: Model) -> Request {
+fn draw_offer(edit rng: random.Rng, model: Model) -> Request {
   :offer(Departure {
-    captain: one_of(edit rng, captains),
-    landing_id: one_of(edit rng, [kom_ombo, kom_ombo, edfu]),
-    day: model.today + one_of(edit rng, [1, 1, 2, 2, 3]),
-    nights: one_of(edit rng, [0, 0, 1]),
+    captain: one_of(edit rng, captains[..1] + captains),
+    landing_id: one_of(edit rng, [kom_ombo, edfu]),
+    day: model.today + one_of(edit rng, [1, 2, 2, 3]),
+    nights: one_of(edit rng, [0, 1]),
     seats: one_of(edit rng, [4, 6, 7]),
     price: one_of(edit rng, [100_000, 120_000, 120_000]),
   })
 }
 
-pub fn draw_entry(edit rng: random.Rng, model: Model) -> Request {
-  days = [1, 2, 3, 4].filter(_ => rng.below(4) > 0).map(ahead => model.today + ahead)
+fn draw_entry(edit rng: random.Rng, model: Model) -> Request {
+  days = [1, 2, 3, 4].filter(_ => rng.below(6) > 0).map(ahead => model.today + ahead)
+  landings: List<List<Int>> = [[kom_ombo], [edfu], [kom_ombo, edfu]]
   :enter(Party {
     host: one_of(edit rng, hosts),
     people: one_of(edit rng, [1, 1, 2, 2, 3, 4]),
     days: if days.is_empty() { [model.today] } else { days },
-    landing_ids: [kom_ombo, edfu].filter(id => id == kom_ombo or rng.below(2) == 0),
+    landing_ids: one_of(edit rng, landings),
     limit: one_of(edit rng, [20_000, 25_000, 30_000, 33_333, 33_334, 40_000, 60_000]),
   })
 }
 
 // Most of these are about a party on a boat, and are sent by someone who may send them.
 pub fn draw_request(edit rng: random.Rng, model: Model) -> Request {
-  held = model.departures.filter(departure => not departure.places.is_empty())
-  if held.is_empty() or rng.below(10) < 3 {
-    return if rng.below(3) == 0 { draw_offer(edit rng, model) } else { draw_entry(edit rng, model) }
+  held = model.departures.filter(departure => {
+    not departure.places.is_empty() and (departure.day > model.today or rng.below(5) == 0)
+  })
+
+  if held.is_empty() or rng.below(10) < 4 {
+    return if rng.below(5) < 2 { draw_offer(edit rng, model) } else { draw_entry(edit rng, model) }
   }
 
   departure = one_of(edit rng, held)
   asked = departure.places.filter(place => place.status() == "asked")
-  if not asked.is_empty() and rng.below(10) < 6 {
+  if not asked.is_empty() and rng.below(2) == 0 {
     place = one_of(edit rng, asked)
     return :confirm(place.party.host, place.party.id, departure.id, place.fare)
   }
