@@ -57,6 +57,8 @@ pub fn Terms.split(self, parties: [Party]) -> List<Pounds> {
   }
 
   aboard: Headcount = parties.sum(party => party.people)
+
+  // Rounding every share down gives no more than the price, and rounding up gives no less.
   proof roundings_surround_share(@price, aboard, parties)
 
   var surplus = parties.sum(party => share_up(@price, aboard, party)) - @price.units

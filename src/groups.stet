@@ -129,8 +129,6 @@ fn has_each_party_once(places: [Place]) -> Bool {
   claim result == places.all_distinct(place => place.party.id)
 
   for at, place in places {
-    invariant places[..at].all_distinct(each => each.party.id)
-
     if places[..at].any(earlier => earlier.party.id == place.party.id) { return false }
   }
 

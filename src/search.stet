@@ -53,9 +53,9 @@ fn shortlist(terms: Terms, queue: [Party]) -> List<Party> {
   var willing = [[u8(0); max_seats + 1]; max_seats + 1]
   var kept = List<Party>()
   for at, party in queue {
-    invariant every each in kept { queue[..at].has(each) }
-    invariant if queue.all_distinct(each => each.id) { kept.all_distinct(each => each.id) }
+    // Those who were kept can do all that those who were seen can.
     invariant seats_as_many(terms, kept, queue[..at])
+    invariant every each in kept { queue[..at].has(each) }
     invariant every count in 1..=queue.size {
       if front_is_group(terms, queue, count) {
         if at <= count { kept == queue[..at] } else { queue[..count].is_prefix_of(kept) }
@@ -71,7 +71,6 @@ fn shortlist(terms: Terms, queue: [Party]) -> List<Party> {
     fewest_aboard = terms.price.units.ceil_div(party.max_per_person.units)
     boatful = terms.seats / party.people
     edit counts = willing[party.people]
-    proof pays_from_fewest(party, terms.price, fewest_aboard)
     if fewest_aboard > terms.seats or counts[fewest_aboard] >= boatful {
       proof skipping_loses_nothing(terms, kept, queue[..at], party, fewest_aboard)
       prove every count in at + 1..=queue.size { not front_is_group(terms, queue, count) } by {
@@ -112,15 +111,16 @@ pub fn find_group(terms: Terms, queue: [Party]) -> List<Party> {
   contenders = shortlist(terms, queue)
   var best = Pick {}
   for aboard in 1..terms.seats + 1 {
+    // If any smaller headcount works, a group has been found.
+    invariant every n in 1..aboard {
+      if can_seat(n, contenders, terms.price, n) { not best.parties.is_empty() }
+    }
+
     invariant best.is_from(contenders)
     invariant every count in 1..=contenders.size {
       if front_is_group(terms, contenders, count) and people_in(contenders[..count]) < aboard {
         best.has_front(count)
       }
-    }
-
-    invariant every n in 1..aboard {
-      if can_seat(n, contenders, terms.price, n) { not best.parties.is_empty() }
     }
 
     if pick_exactly(terms.price, aboard, contenders) is some(pick) and pick.is_ahead_of(best) {
@@ -130,11 +130,6 @@ pub fn find_group(terms: Terms, queue: [Party]) -> List<Party> {
 
   prove every count in 1..=queue.size {
     if front_is_group(terms, queue, count) { queue[..count].is_prefix_of(best.parties) }
-  } by {
-    prove contenders[..count] == queue[..count]
-    prove front_is_group(terms, contenders, count)
-    prove people_in(contenders[..count]) >= 1
-    prove best.has_front(count)
   }
 
   best.parties
@@ -153,8 +148,6 @@ fn Pick.is_ahead_of(self, other: Pick) -> Bool {
   }
 
   for i, position in @positions {
-    invariant i <= other.positions.size and every j in 0..i { @positions[j] == other.positions[j] }
-
     theirs = other.positions.get(i) else return true
     if position != theirs { return position < theirs }
   }
@@ -181,7 +174,6 @@ fn pick_exactly(price: Price, aboard: Headcount, queue: [Party]) -> Pick? {
 
   var totals_from = List.filled(queue.size + 1, Totals {})
   for at, party in reverse queue {
-    invariant totals_from.size == queue.size + 1
     invariant every from in at..=queue.size {
       totals_from[from].are_of(queue[from..], price, aboard)
     }
@@ -208,10 +200,6 @@ fn pick_exactly(price: Price, aboard: Headcount, queue: [Party]) -> Pick? {
     invariant people_in(picked.parties) == aboard - missing
     invariant every each in picked.parties {
       would_pay(each, price, aboard) and queue[..at].has(each)
-    }
-
-    invariant if queue.all_distinct(each => each.id) {
-      picked.parties.all_distinct(each => each.id)
     }
 
     prove every count in at + 1..=queue.size {
@@ -274,9 +262,6 @@ pub fn shortfall(terms: Terms, queue: [Party]) -> Shortfall? {
   var best: Shortfall? = none
   for aboard in 1..terms.seats + 1 {
     invariant if best is some(short) { short.is_true_of(terms, queue) }
-    invariant every n in 1..aboard {
-      every ready in 1..n { needs_no_more(best, terms, queue, ready, n) }
-    }
 
     var totals = Totals {}
     for at, party in reverse contenders {
@@ -288,9 +273,6 @@ pub fn shortfall(terms: Terms, queue: [Party]) -> Shortfall? {
 
     for people_ready in 1..aboard {
       invariant if best is some(short) { short.is_true_of(terms, queue) }
-      invariant every n in 1..aboard {
-        every ready in 1..n { needs_no_more(best, terms, queue, ready, n) }
-      }
 
       invariant every ready in 1..people_ready { needs_no_more(best, terms, queue, ready, aboard) }
 

@@ -4,11 +4,6 @@ part of groups
 proof fn front_stays(parties: [Party], count: Int, leaver: Int?) {
   require 0 <= count <= parties.size, every party in parties[..count] { party.id != leaver }
   claim parties[..count].is_prefix_of(parties.filter(party => party.id != leaver))
-
-  prove parties == parties[..count] + parties[count..]
-
-  filter_join(parties[..count], parties[count..], party => party.id != leaver)
-  filter_all(parties[..count], party => party.id != leaver)
 }
 
 proof fn same_front(terms: Terms, parties: [Party], other: [Party], count: Int) {
@@ -39,7 +34,6 @@ proof fn booking_stands(terms: Terms, before: [Place], after: [Place]) {
   prove every i in booked..after.size { not after[i].is_booked() }
   prove count_booked(after) == booked
   if booked > 0 {
-    same_front(terms, parties_in(before), parties_in(after), booked)
     prove after[..booked].sum(place => place.booked_piastres())
       == before[..booked].sum(place => place.booked_piastres())
     prove after[booked..].sum(place => place.booked_piastres()) == 0

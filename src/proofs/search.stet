@@ -7,26 +7,12 @@ spec fn Totals.are_of(self, queue: [Party], price: Price, aboard: Int) -> Bool {
   every people in 0..=max_seats { @has(people) == can_seat(people, queue, price, aboard) }
 }
 
-proof fn adding_shifts(totals: Totals, party: Party, people: Int) {
-  require 0 <= people <= max_seats
-  claim totals.adding(party).has(people)
-    == (totals.has(people) or (people >= party.people and totals.has(people - party.people)))
-}
-
 proof fn totals_with_first(later: Totals, queue: [Party], price: Price, aboard: Int) {
   require queue.size > 0, later.are_of(queue[1..], price, aboard)
   claim if would_pay(queue[0], price, aboard) {
     later.adding(queue[0]).are_of(queue, price, aboard)
   } else {
     later.are_of(queue, price, aboard)
-  }
-
-  prove every people in 0..=max_seats {
-    if would_pay(queue[0], price, aboard) {
-      later.adding(queue[0]).has(people) == can_seat(people, queue, price, aboard)
-    }
-  } by {
-    adding_shifts(later, queue[0], people)
   }
 }
 
@@ -45,19 +31,12 @@ spec fn count_willing(queue: [Party], size: Int, price: Price, aboard: Int) -> I
   queue.count(party => party.people == size and would_pay(party, price, aboard))
 }
 
-proof fn pays_from_fewest(party: Party, price: Price, fewest: Int) {
-  require fewest == price.units.ceil_div(party.max_per_person.units)
-  claim fewest >= 1
-  claim every aboard in 1..=max_seats { would_pay(party, price, aboard) == (aboard >= fewest) }
-}
-
 proof fn seating_with_last(people: Int, queue: [Party], last: Party, price: Price, aboard: Int) {
   claim can_seat(people, queue + [last], price, aboard)
     == (can_seat(people, queue, price, aboard)
       or (would_pay(last, price, aboard) and can_seat(people - last.people, queue, price, aboard)))
 
   if queue.size > 0 {
-    prove (queue + [last])[1..] == queue[1..] + [last]
     seating_with_last(people, queue[1..], last, price, aboard)
     seating_with_last(people - queue[0].people, queue[1..], last, price, aboard)
   }
@@ -80,9 +59,6 @@ proof fn one_is_spare(
     first = queue[0]
     rest = queue[1..]
     is_like = first.people == size and would_pay(first, price, fewest)
-    prove count_willing(queue, size, price, fewest)
-      == count_willing(rest, size, price, fewest) + Int(is_like)
-    prove if is_like { would_pay(first, price, aboard) }
     if can_seat(people, rest, price, aboard) {
       if not is_like { one_is_spare(people, rest, size, price, fewest, aboard) }
     } else {
@@ -175,7 +151,6 @@ proof fn front_is_kept(terms: Terms, queue: [Party], count: Int, at: Int, fewest
     < terms.seats / queue[at].people
 
   willing_are_among_people(queue[..at], queue[at].people, terms.price, fewest)
-  prove people_in(queue[..at]) + queue[at].people <= people_in(queue[..count])
 }
 
 proof fn willing_are_among_people(queue: [Party], size: Int, price: Price, aboard: Int) {
