@@ -111,6 +111,8 @@ pub fn Group.new(terms: Terms) -> Group { Group { terms, places: [] } }
 
 // Returns none if the places break one of the group's rules.
 pub fn Group.restore(terms: Terms, take places: List<Place>) -> Group? {
+  claim if result is some(group) { group.terms == terms and group.places == old places }
+
   price = terms.price.units
   parties = places.map(place => place.party)
   booked = places.find_where(place => not place.is_booked()) else places.size
@@ -123,6 +125,11 @@ pub fn Group.restore(terms: Terms, take places: List<Place>) -> Group? {
     and (places.is_empty() or places.sum(place => place.fare.units) == price)
     and (booked == 0 or places.sum(place => place.booked_piastres()) == price)
   if is_sound { Group { terms, places } } else { none }
+}
+
+// So loading can't refuse a group that was saved faithfully.
+pub proof fn every_group_is_restored(group: Group) {
+  claim Group.restore(group.terms, group.places) is not none
 }
 
 fn has_each_party_once(places: [Place]) -> Bool {

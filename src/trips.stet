@@ -51,7 +51,7 @@ pub fn load(edit tx: Tx, which: sql.Where<Departures>) -> List<Trip> {
     day: row.day,
     last_day: row.last_day,
     group: Group.restore(row.terms, places.swap_remove(row.id) else [])
-      else panic("the database keeps a group's rules"),
+      else panic("a group is loaded as it was saved"),
   })
 }
 
