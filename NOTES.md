@@ -5,6 +5,7 @@
 - **Is the captain's minimum also the trip's price?** Taken as yes. More passengers lower the fares, and don't raise his takings.
 - **How long may a party take to answer?** Until the boat leaves, or the captain gives up on it. It holds its seats meanwhile, and its group holds the boat.
 - **How do people hear of a change?** They look. Nothing is sent to them, even when a booking is undone, and no money is collected.
+- **May a captain work out a party's limit by trying prices?** Nothing stops him. It's never shown, but he can offer and cancel departures, and see at which price the party is asked.
 - **Is there one captain or several?** Any number, each with one boat.
 
 ## What must always hold
