@@ -225,6 +225,9 @@ fn Group.queue_with(self, waiting: [Party], leaver: Int?) -> List<Party> {
     front_stays(parties_in(@places), count, leaver)
   }
 
+  // Most boats are empty, and sifting a long queue for each of them would be slow.
+  if @places.is_empty() and leaver is none { return waiting }
+
   staying = @places.map(place => place.party).filter(party => party.id != leaver)
   staying + waiting.filter(party => party.id != leaver and not @has(party.id))
 }
