@@ -178,5 +178,20 @@ pub Migrations is db.Schema {
           check (status = 'asked' or fare <= confirmed_fare)
         """,
     ),
+    // A change may begin in time and end too late, so these read the clock in a subquery, which
+    // runs at the commit. Every save of a group updates its departure, and closing one sets
+    // `has_left`.
+    db_rules.on_update(
+      "changed_before_leaving",
+      "departure",
+      "new.has_left or new.leaves_at > (select clock_timestamp())",
+      message: "A boat left before this could be saved, so nothing was changed.",
+    ),
+    db_rules.on_delete(
+      "canceled_before_leaving",
+      "departure",
+      "old.has_left or old.leaves_at > (select clock_timestamp())",
+      message: "A boat left before this could be saved, so nothing was changed.",
+    ),
   ]
 }

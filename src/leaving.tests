@@ -1,7 +1,8 @@
 // Requests that are under way just as a boat leaves.
 import keys
 import tasks
-import server/scenarios { TestClient, checkpoint }
+import server/scenarios { Reply, TestClient, checkpoint }
+import server/test_db
 import ./scenes { agree, departure_json, enter, standing, test_keys, with_crew }
 
 with scenarios
@@ -44,5 +45,55 @@ test "a withdrawal that's still waiting for its turn when the boat leaves is ref
     scenarios.set_peer("sql", :ok)
     expect standing(karim, 1) == "booked, 1 booked 1200, 2 booked 1200"
     expect withdrawal.text_at("code") == "has_left"
+  })
+}
+
+// Each of these would change departure 1, once a third couple is being asked.
+type Change = arrive | confirm | decline | withdraw | give_up | cancel
+
+fn Change.send(self, karim: TestClient, hoda: TestClient) -> Reply {
+  match self {
+    :arrive => enter(hoda, 2, 600, days: [1])
+    :confirm => agree(hoda, 3, 800)
+    :decline => hoda.post("/parties/1/decline", `{"departure_id":1}`)
+    :withdraw => hoda.delete("/parties/1")
+    :give_up => karim.delete("/departures/1/parties/3")
+    :cancel => karim.delete("/departures/1")
+  }
+}
+
+// This doesn't wait for the slow database.
+fn saved_group() -> List<List<Text?>> {
+  test_db.rows("select * from departure left join place on departure_id = id order by party_id")
+}
+
+// The boat leaves during each of a change's round trips to the database, and after all of them.
+const most_round_trips = 24
+
+test "a departure stays as it was when its time came, whatever was under way" {
+  set_time_limit(10m)
+  (change, head_start) = (each(Change.all), each(0..=most_round_trips))
+  with_boat_at_the_quay((karim, hoda) => {
+    _ = enter(hoda, 2, 600, days: [1])
+    before = saved_group()
+    scenarios.set_peer("sql", :slow(500ms))
+    (reply, as_it_left) = tasks.all(
+      () => {
+        wait_until(before_leaving: 500ms * head_start + 250ms)
+        change.send(karim, hoda)
+      },
+      () => {
+        wait_until(before_leaving: 0s)
+        saved_group()
+      },
+    )
+
+    expect saved_group() == as_it_left
+    if head_start == most_round_trips { expect as_it_left != before }
+    if as_it_left != before {
+      expect reply.status() is 200 | 201 | 204
+    } else {
+      expect reply.status() == 409 or (change is :arrive and reply.text_at("status") == "waiting")
+    }
   })
 }
