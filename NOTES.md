@@ -30,7 +30,7 @@
 - If a booked party withdraws or declines, the trip is no longer booked until the rest cover the price again. Waiting parties may fill the gap. Those who can't afford what's left go back to waiting, and keep their turn.
 - A party that declined a departure, or was given up on, isn't asked about it again or counted toward its shortfall.
 - A captain may offer alternatives for the same days. The first to get a group takes the boat, for whole days.
-- Nothing on a departure can be changed once its time comes. In about a minute, its parties that aren't booked go back to waiting.
+- Nothing on a departure can be changed once its time comes, even by a request that was sent before. If that comes while a change to it is being saved, the whole request gets a 409 with no code, and can be sent again. In about a minute, its parties that aren't booked go back to waiting.
 - A shortfall counts only parties that have no place, and needs at least one. The same party may count toward several departures. Its price tells the captain that they'd pay that much, but not who they are.
 - A captain sees the names, hosts, sizes and fares of the parties on his boat. A host sees the captain's name, and nothing of other hosts' parties.
 - Parties and departures can't be edited. Withdrawing or canceling deletes one, and entering it again starts afresh.

@@ -207,7 +207,8 @@ pub fn all_places() -> sql.Rows<Places> { Places.rows().read_only() }
 pub fn all_declines() -> sql.Rows<Declines> { Declines.rows().read_only() }
 
 // Almost any two changes could want the same party, so they take turns, across all copies of the
-// server. A change takes its turn before it reads parties or departures, and has it until it ends.
+// server. A change takes its turn before it reads parties, departures or the clock, and has it
+// until it ends.
 pub check Turn {}
 
 pub fn take_turn(edit tx: Tx) -> Turn {

@@ -7,7 +7,10 @@ import server/row
 
 const max_days_ahead = 730
 
-pub const today: Sql = "(now() at time zone 'Africa/Cairo')::date"
+// SQL's `now()` is when the transaction began, which may be long before it got its turn.
+pub const now: Sql = "statement_timestamp()"
+
+pub const today: Sql = "({now} at time zone 'Africa/Cairo')::date"
 
 // Fails with 400 if a day is past, or so far off that it must be a slip.
 pub fn check_days(edit tx: Tx, days: [Date]) {
@@ -25,7 +28,7 @@ pub fn upcoming_moment(edit tx: Tx, day: Date, at: TimeOfDay) -> Moment {
   moment = tx.one<Moment>("""
     select moment
     from (select ({day}::date + {at}::time) at time zone 'Africa/Cairo' as moment) given
-    where moment > now()
+    where moment > {now}
     """)
   moment else fail error.bad_request("That time has passed.", code: "bad_day")
 }

@@ -55,12 +55,13 @@ data DepartureView { departure: Flat<Departure>, parties: List<Passengers>, shor
 DepartureView is Json { writes_null = true }
 
 fn add_departure(captain: Captain, edit tx: Tx, new: NewDeparture) -> Created<DepartureView> {
+  turn = access.take_turn(edit tx)
   leaves_at = calendar.upcoming_moment(edit tx, new.day, new.time)
   landings.check_listed(edit tx, [new.landing_id])
 
-  turn = access.take_turn(edit tx)
   own = access.own_departures(captain)
-  upcoming = row.required(tx.one<Int>("select count(*) from {own} where leaves_at > now()"))
+  upcoming =
+    row.required(tx.one<Int>("select count(*) from {own} where leaves_at > {calendar.now}"))
   if upcoming >= max_upcoming {
     fail error.conflict("You have too many upcoming departures.", code: "quota")
   }

@@ -12,10 +12,14 @@ with Keys, keys.KeyChecks = test_keys()
 // departures.
 const leaves_at_ms = 1_803_891_640_000
 
+fn offer_soon(captain: TestClient) -> Reply {
+  captain.post("/departures", departure_json(day: 1).replace("09:00", "11:00:40"))
+}
+
 // Starts with two couples booked on departure 1, which is about to leave.
 fn with_boat_at_the_quay(scene: fn(TestClient, TestClient)) {
   with_crew((karim, hoda) => {
-    _ = karim.post("/departures", departure_json(day: 1).replace("09:00", "11:00:40"))
+    _ = offer_soon(karim)
     for _ in 0..2 { _ = enter(hoda, 2, 600, days: [1]) }
     for id in [1, 2] { _ = agree(hoda, id, 1200) }
     expect standing(karim, 1) == "booked, 1 booked 1200, 2 booked 1200"
@@ -27,24 +31,35 @@ fn wait_until(before_leaving: Duration) {
   scenarios.wait(Duration.from_ms(leaves_at_ms - checkpoint().at) - before_leaving)
 }
 
+// Sends a request in time, while another party's entry keeps the turn until the boat has left.
+fn behind_a_slow_change(host: TestClient, send: fn() -> Reply) -> Reply {
+  scenarios.set_peer("sql", :slow(500ms))
+  (_, reply) = tasks.all(
+    () => {
+      wait_until(before_leaving: 4s)
+      enter(host, 2, 600, days: [2])
+    },
+    () => {
+      wait_until(before_leaving: 2s)
+      send()
+    },
+  )
+
+  scenarios.set_peer("sql", :ok)
+  reply
+}
+
 test "a withdrawal that's still waiting for its turn when the boat leaves is refused" {
   with_boat_at_the_quay((karim, hoda) => {
-    // A slow database has another party's entry keep the turn until after the boat has left.
-    scenarios.set_peer("sql", :slow(500ms))
-    (_, withdrawal) = tasks.all(
-      () => {
-        wait_until(before_leaving: 4s)
-        enter(hoda, 2, 600, days: [2])
-      },
-      () => {
-        wait_until(before_leaving: 2s)
-        hoda.delete("/parties/1")
-      },
-    )
-
-    scenarios.set_peer("sql", :ok)
+    withdrawal = behind_a_slow_change(hoda, () => hoda.delete("/parties/1"))
     expect standing(karim, 1) == "booked, 1 booked 1200, 2 booked 1200"
     expect withdrawal.text_at("code") == "has_left"
+  })
+}
+
+test "a departure whose time comes while it waits for its turn is refused" {
+  with_boat_at_the_quay((karim, hoda) => {
+    expect behind_a_slow_change(hoda, () => offer_soon(karim)).text_at("code") == "bad_day"
   })
 }
 

@@ -60,10 +60,10 @@ PartyView is Json { writes_null = true }
 fn add_party(host: Host, edit tx: Tx, new: NewParty) -> Created<PartyView> {
   free_days = Set.of(new.free_days).keys().sorted()
   landing_ids = Set.of(new.landing_ids).keys().sorted()
+  turn = access.take_turn(edit tx)
   calendar.check_days(edit tx, free_days)
   landings.check_listed(edit tx, landing_ids)
 
-  turn = access.take_turn(edit tx)
   own = access.own_parties(host)
   current = tx.one<Int>("select count(*) from {own} where last_free_day >= {calendar.today}")
   if row.required(current) >= max_current {

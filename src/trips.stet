@@ -5,6 +5,7 @@ import sql { Row }
 import time { Date }
 import server/db { Tx }
 import ./access { Departures, Host, Parties, Turn }
+import ./calendar
 import ./fares { Party, Pounds, Terms }
 import ./groups { Agreement, Group, Place, PlaceStatus }
 import ./matching { Queue, Trip, Waiting }
@@ -15,7 +16,7 @@ pub type Status = open | confirming | booked | boat_taken | sailed | lapsed
 pub Status is Json, Row
 
 // The departures whose groups may still change.
-pub const upcoming: Sql = "not has_left and leaves_at > now()"
+pub const upcoming: Sql = "not has_left and leaves_at > {calendar.now}"
 
 data TripRow is Row {
   id: Int,
@@ -143,7 +144,8 @@ pub fn record_confirmation(edit tx: Tx, turn: Turn, host: Host, party_id: Int, f
 // Marks the departures whose time has come, and returns their ids.
 pub fn mark_left(edit tx: Tx, turn: Turn) -> List<Int> {
   tx.execute_all<Int>("""
-    update {turn.departures()} set has_left = true where not has_left and leaves_at <= now()
+    update {turn.departures()} set has_left = true
+    where not has_left and leaves_at <= {calendar.now}
     returning id
     """)
 }
