@@ -3,12 +3,15 @@
 import error
 import sql
 import server/db { Tx }
-import server/jobs_sql
 import ./access { Departures, Host, Turn }
 import ./fares { Pounds }
 import ./matching { Trip }
 import ./search { Shortfall }
 import ./trips
+
+// Matching can take seconds on a slow machine, if thousands of parties are waiting for thousands of
+// departures.
+pub const max_matching_time = 20s
 
 pub fn place_parties(edit tx: Tx, turn: Turn, party_ids: [Int]) {
   fill(edit tx, turn, trips.wanted_by(party_ids))
@@ -86,23 +89,20 @@ pub fn cancel(edit tx: Tx, turn: Turn, departure_id: Int) {
   place_freed(edit tx, turn, [before])
 }
 
-// Runs for as long as the server does, and frees the parties that weren't booked when a boat left.
-pub fn close_departures() {
-  jobs_sql.every("close departures", 1m, tx => {
-    turn = access.take_turn(edit tx)
-    ids = trips.mark_left(edit tx, turn)
-    var changed = List<Trip>()
-    for before in trips.load(edit tx, "id = any({ids})") {
-      var trip = copy before
-      trip.group.close()
-      if trip.group.places == before.group.places { continue }
+// Frees the parties that weren't booked when their boats left.
+pub fn close_departures(edit tx: Tx, turn: Turn) {
+  ids = trips.mark_left(edit tx, turn)
+  var changed = List<Trip>()
+  for before in trips.load(edit tx, "id = any({ids})") {
+    var trip = copy before
+    trip.group.close()
+    if trip.group.places == before.group.places { continue }
 
-      trips.save(edit tx, turn, trip)
-      changed.push(before)
-    }
+    trips.save(edit tx, turn, trip)
+    changed.push(before)
+  }
 
-    if not changed.is_empty() { place_freed(edit tx, turn, changed) }
-  })
+  if not changed.is_empty() { place_freed(edit tx, turn, changed) }
 }
 
 fn regroup_without(edit tx: Tx, turn: Turn, take trip: Trip, party_id: Int) {

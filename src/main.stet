@@ -2,7 +2,8 @@
 //
 // The rules are pure, and build on each other: fares.stet, search.stet, groups.stet and then
 // matching.stet. dispatch.stet applies them to the rows that trips.stet loads and saves.
-// database.stet has the tables, access.stet says who may reach them, and the rest serve the routes.
+// database.stet has the tables, access.stet says who may reach them, closing.stet is the one job,
+// and the rest serve the routes.
 
 import cores
 import keys
@@ -13,19 +14,16 @@ import server/db { Db, Tx }
 import server/http
 import ./access { Role }
 import ./accounts
+import ./closing
 import ./database
 import ./departures
-import ./dispatch
+import ./dispatch { max_matching_time }
 import ./landings
 import ./parties
 import ./trips
 
 // No other route or job can record that a party has agreed to a fare.
 claim never uses trips.record_confirmation except [parties.confirm_fare]
-
-// Matching can take seconds on a slow machine, if thousands of parties are waiting for thousands of
-// departures.
-const max_matching_time = 20s
 
 fn add_routes(edit router: http.Router<Text>) {
   accounts.add_routes(edit router)
@@ -36,7 +34,7 @@ fn add_routes(edit router: http.Router<Text>) {
     parties.add_routes(edit group)
   })
 
-  router.background(dispatch.close_departures)
+  closing.add_jobs(edit router)
   router.health("/healthz", () => true)
 }
 
@@ -50,7 +48,11 @@ fn main() {
     fail config.invalid("ADMIN_TOKEN", "it's under 16 bytes, so it could be guessed")
   }
 
-  http_config = http.Config { max_body: 65_536, staff_role: Int(Role.staff) }
+  http_config = http.Config {
+    max_body: 65_536,
+    staff_role: Int(Role.staff),
+    max_background_slice: max_matching_time,
+  }
 
   // Check the settings first, since a migration can't be undone.
   http_config.validate(host)
