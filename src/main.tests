@@ -23,6 +23,14 @@ test "only staff hand out tokens, and a new token ends the last one" {
   })
 }
 
+test "the admin's token is a setting, so nobody can issue that account another" {
+  with_server(() => {
+    refusal = add_account("samir", "staff").post("/accounts/1/token", "")
+    expect refusal.status() == 409 and refusal.text_at("code") == "is_admin"
+    expect admin().get("/landings").status() == 200
+  })
+}
+
 test "staff keep the list of landings, and everyone who is signed in reads it" {
   with_server(() => {
     hoda = add_account("hoda", "host")
