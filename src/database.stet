@@ -193,5 +193,14 @@ pub Migrations is db.Schema {
       "old.has_left or old.leaves_at > (select clock_timestamp())",
       message: "A boat left before this could be saved, so nothing was changed.",
     ),
+    // The admin's token is a setting, and a stored one would outlast a change to that.
+    db.step(
+      "admin_has_no_stored_token",
+      """
+        update account set token_hash = null where id = 1;
+        alter table account add constraint admin_has_no_stored_token
+          check (id <> 1 or token_hash is null)
+        """,
+    ),
   ]
 }

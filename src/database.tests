@@ -97,3 +97,11 @@ test "a booking that was saved before confirmations were counted goes on from wh
     expect agree(hoda, 2, 2400).text_at("status") == "booked"
   })
 }
+
+test "a token that was once issued for the admin is ended" {
+  issued: Sql = "update account set token_hash = 'a hash'"
+  test_db.run(main.main, Migrations.steps[..15], inserts: [issued], () => {
+    expect admin().get("/landings").status() == 200
+    expect test_db.rows("select id from account where token_hash is not null").is_empty()
+  })
+}

@@ -6,7 +6,7 @@ import server/scenarios { TestClient, anonymous }
 import server/test_db
 import ./scenes {
   add_account, admin, agree, enter, offer, standing, test_keys, with_booked_trip, with_crew,
-  with_server,
+  with_server, with_token,
 }
 
 with scenarios
@@ -20,6 +20,17 @@ test "only staff hand out tokens, and a new token ends the last one" {
     expect hoda.post("/accounts", `{"name":"me","role":"staff"}`).status() == 403
     expect admin().post("/accounts/2/token", "").status() == 201
     expect hoda.post("/accounts/2/token", "").status() == 401
+  })
+}
+
+test "whoever's token is issued, that account has just one that works" {
+  with_server(() => {
+    holders = [admin()] + Role.all.map(role => add_account("a {role.name}", role.name))
+    at = each(0..4)
+    reply = admin().post("/accounts/{at + 1}/token", "")
+    var tokens: List<TestClient> = [holders[at]]
+    if reply.status() == 201 { tokens.push(with_token("new", reply.text_at("token"))) }
+    expect tokens.count(holder => holder.get("/landings").status() == 200) == 1
   })
 }
 
