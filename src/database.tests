@@ -105,3 +105,24 @@ test "a token that was once issued for the admin is ended" {
     expect test_db.rows("select id from account where token_hash is not null").is_empty()
   })
 }
+
+// Builds from before the migration add_confirmations could round a booked party's share up.
+test "the server starts on a booking that an older build had asked for a piastre more" {
+  saved: Sql = """
+    insert into account (name, role) values ('karim', 'captain'), ('hoda', 'host');
+    insert into landing (name) values ('Kom Ombo');
+    insert into departure (captain_id, landing_id, day, time, nights, leaves_at, seats, price)
+      values (2, 1, '2027-03-05', '09:00', 0, '2027-03-05 07:00Z', 35, 1);
+    insert into party (host_id, name, people, free_days, landing_ids, max_per_person)
+      select 3, n, n, array[date '2027-03-05'], array[1], 1 from unnest(array[17, 3, 14, 1]) n;
+    with trip as (update departure set status = 'booked')
+    insert into place values
+      (1, 1, 0, 'booked', 0.48, 0.50), (2, 1, 1, 'booked', 0.09, 0.08),
+      (3, 1, 2, 'booked', 0.40, 0.42), (4, 1, 3, 'asked', 0.03, null)
+    """
+  test_db.run(main.main, Migrations.steps[..15], inserts: [saved], () => {
+    karim = with_token("karim", admin().post("/accounts/2/token", "").text_at("token"))
+    expect standing(karim, 1)
+      == "booked, 1 booked 0.48 (agreed 0.50), 2 booked 0.08, 3 booked 0.41 (agreed 0.42), 4 asked 0.03"
+  })
+}
