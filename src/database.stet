@@ -171,6 +171,27 @@ pub Migrations is db.Schema {
             or (new.confirmations > old.confirmations and new.confirmed_fare = old.fare))
         """,
     ),
+    // An older build could round a booked party's share over its booked fare, which the next step
+    // refuses. This moves those piastres as a Group does, and books any group that has then agreed.
+    db.step(
+      "keep_shares_within_bookings",
+      """
+        with booked as (
+          select party_id, greatest(confirmed_fare - fare, 0) as room,
+            sum(greatest(fare - confirmed_fare, 0)) over (partition by departure_id) as unpaid,
+            sum(greatest(confirmed_fare - fare, 0))
+              over (partition by departure_id order by position desc) as room_from_here
+          from place where status = 'booked')
+        update place
+        set fare = least(fare, confirmed_fare) + least(room, greatest(unpaid - room_from_here + room, 0))
+        from booked where booked.party_id = place.party_id and unpaid > 0;
+
+        update place set status = 'booked', confirmed_fare = fare
+        where departure_id in (
+          select departure_id from place group by departure_id
+          having bool_or(status = 'confirmed') and not bool_or(status = 'asked'))
+        """,
+    ),
     db.step(
       "only_asked_owes_answer",
       """

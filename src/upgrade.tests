@@ -3,6 +3,7 @@
 import keys
 import random
 import sql
+import time { Date }
 import server/db { Schema }
 import server/scenarios
 import server/test_db
@@ -43,15 +44,16 @@ fn draw_booking(edit rng: random.Rng, first_id: Int) -> Booking {
 }
 
 fn save(edit tx: db.Tx, id: Int, booking: Booking) {
+  day = Date.of(2027, 3, 1)?.plus_days(id) else panic("it's a date")
   tx.execute("""
     insert into departure (id, captain_id, landing_id, day, time, nights, leaves_at, seats, price, status)
-    values ({id}, 1, 1, current_date + {id}::int, '09:00', 0, current_date + {id}::int, 60,
+    values ({id}, 1, 1, {day}, '09:00', 0, {day}::date, 60,
       {booking.now.terms.price}, 'booked')
     """)
   for position, place in booking.then {
     tx.execute("""
       insert into party (id, host_id, name, people, free_days, landing_ids, max_per_person)
-      values ({place.party.id}, 1, 'guests', {place.party.people}, array[current_date + {id}::int], array[1], 2)
+      values ({place.party.id}, 1, 'guests', {place.party.people}, array[{day}::date], array[1], 2)
       """)
     tx.execute("""
       insert into place values ({place.party.id}, {id}, {position}, {place.status()}, {place.fare},
