@@ -162,6 +162,11 @@ pub fn Group.regroup(edit self, waiting: [Party], leaver: Int? = none) {
 
   claim if has_group(@terms, (old self).queue_with(waiting, leaver)) { not @places.is_empty() }
 
+  // If the last party to be asked leaves, the others aren't left unbooked with nobody to wait for.
+  claim if every place in @places { place.status() != :asked } {
+    every place in @places { place.agreement == :booked(place.fare) }
+  }
+
   // An arrival pushes nobody out.
   claim if leaver is none { parties_in(old @places).is_prefix_of(parties_in(@places)) }
 
