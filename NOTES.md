@@ -5,7 +5,10 @@
 - **Is the captain's minimum also the trip's price?** Taken as yes. More passengers lower the fares, and don't raise his takings.
 - **How long may a party take to answer?** Until the boat leaves, or the captain gives up on it. It holds its seats meanwhile, and its group holds the boat.
 - **How do people hear of a change?** They look. Nothing is sent to them, even when a booking is undone, and no money is collected.
-- **May a captain work out a party's limit by trying prices?** Nothing stops him. It's never shown, but he can offer and cancel departures, and see at which price the party is asked.
+- **May a captain work out a party's limit by trying prices?** Nothing stops him, and 18 offers find it to the piastre. He can see at which price the party is asked, or at which it counts toward a shortfall, which its host never sees. A limit on offers would only slow him, and rounding limits down would lose some groups.
+- **May staff act for a host?** They can. Whoever issues an account's token can use it, to see limits and to confirm. The host only notices that her old one has stopped working. Staff can also add staff, and no route lists or removes accounts.
+- **Should a newcomer's withdrawal undo a booking?** It does, if the newcomer had confirmed. Two couples who were booked at 1,200 drop to 800 with a third, and when it leaves, even a minute before sailing, both have to agree to 1,200 again. The alternative is to let their first confirmation stand.
+- **Are "Kom Ombo" and "kom ombo " one landing?** Taken as two. Parties for one never match departures for the other, and a landing can't be renamed or removed.
 - **Is there one captain or several?** Any number, each with one boat.
 
 ## What must always hold
