@@ -40,12 +40,14 @@ test "after each request and each day, everyone is shown just what the model say
 // A request and the answer that it got, or the job that closes departures.
 type Event = answered(Request, Text) | closing
 
-// Returns the model after some order of the events that explains their answers and these lists.
-fn explain(model: Model, events: [Event], lists: [Text]) -> Model? {
+// Returns the model after each order of the events that explains their answers and these lists.
+// They may differ in what no list shows yet, such as who joined a group first.
+fn explain(model: Model, events: [Event], lists: [Text]) -> List<Model> {
   if events.is_empty() {
-    return if expected_lists(model) == lists { model } else { none }
+    return if expected_lists(model) == lists { [model] } else { [] }
   }
 
+  var found = List<Model>()
   for at, event in events {
     var next = copy model
     match event {
@@ -53,10 +55,10 @@ fn explain(model: Model, events: [Event], lists: [Text]) -> Model? {
       :closing => next.close_departures()
     }
 
-    if explain(next, events[..at] + events[at + 1..], lists) is some(found) { return found }
+    found += explain(next, events[..at] + events[at + 1..], lists)
   }
 
-  none
+  found
 }
 
 // Each seed has its own requests, and its own order of the server's tasks.
@@ -64,18 +66,18 @@ test "requests that race each other and a boat's leaving act as if they came in 
   set_time_limit(5m)
   with_server(() => {
     town = Town()
-    var rng = random.new(seed), model = Model {}
+    var rng = random.new(seed), models: List<Model> = [Model {}]
     for round in 1..=10 {
       is_new_day = round % 5 == 0
       calls = List.filled_by(4, _ => {
-        (draw_request(edit rng, model), 1ms * rng.below(if is_new_day { 10_000 } else { 3 }))
+        (draw_request(edit rng, models[0]), 1ms * rng.below(if is_new_day { 10_000 } else { 3 }))
       })
 
       if is_new_day {
         // A slow database stretches each transaction, so that the job often falls inside one.
         scenarios.set_peer("sql", :slow(100ms))
         scenarios.move_clock(scenarios.day)
-        model.today += 1
+        for edit model in models { model.today += 1 }
       }
 
       var events = tasks.map(calls, ((request, delay)) => {
@@ -90,7 +92,10 @@ test "requests that race each other and a boat's leaving act as if they came in 
       }
 
       lists = town.lists()
-      model = explain(model, events, lists) else panic("no order of {events} gives {lists}")
+      explained = models.flat_map(model => explain(model, events, lists))
+      if explained.is_empty() { panic("no order of {events} gives {lists}") }
+      models.clear()
+      for model in explained { models.push_unique(model) }
     }
   })
 }
