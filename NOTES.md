@@ -1,16 +1,5 @@
 # Notes
 
-## Open questions
-- **Does everyone pay the same per person?** Taken as yes. A party with a high limit never pays extra to carry one with a low limit.
-- **Is the captain's minimum also the trip's price?** Taken as yes. More passengers lower the fares, and don't raise his takings.
-- **How long may a party take to answer?** Until the boat leaves, or the captain gives up on it. It holds its seats meanwhile, and its group holds the boat.
-- **How do people hear of a change?** They look. Nothing is sent to them, even when a booking is undone, and no money is collected.
-- **May a captain work out a party's limit by trying prices?** Nothing stops him, and 18 offers find it to the piastre. He can see at which price the party is asked, or at which it counts toward a shortfall, which its host never sees. A limit on offers would only slow him, and rounding limits down would lose some groups.
-- **May staff act for a host?** They can. Whoever issues an account's token can use it, to see limits and to confirm. The host only notices that her old one has stopped working. Staff can also add staff, and no route lists or removes accounts.
-- **Should a newcomer's withdrawal undo a booking?** It does, if the newcomer had confirmed. Two couples who were booked at 1,200 drop to 800 with a third, and when it leaves, even a minute before sailing, both have to agree to 1,200 again. The alternative is to let their first confirmation stand.
-- **Are "Kom Ombo" and "kom ombo " one landing?** Taken as two. Parties for one never match departures for the other, and a landing can't be renamed or removed.
-- **Is there one captain or several?** Any number, each with one boat.
-
 ## What must always hold
 1. My party travels together on one boat, or not at all.
 2. My boat never carries more people than its limit.
@@ -18,9 +7,17 @@
 4. We're never asked for more than our limit, nor for a day or a landing place that we didn't choose.
 5. The fare that we confirmed never goes up unless we agree again, whoever withdraws.
 6. My boat is never promised to two groups on one day.
-7. Only our own host answers for us, and nobody else is shown our limit.
+7. Only our own host answers for us, and nobody else is shown our limit. Staff are trusted with her token.
+8. Every landing that a party or a departure names is on the list, even when requests race.
+9. No new landing has the same name as a listed one, once white space and the case of A to Z are ignored.
+10. Only the admin can give anyone the powers of staff.
 
 ## Other rules
+- Everyone pays the same per person. A party with a high limit never pays extra to carry one with a low limit.
+- The captain's minimum is the trip's price. More passengers lower the fares, and don't raise his takings.
+- There may be any number of captains, each with one boat.
+- A party may answer until the boat leaves, or the captain gives up on it. It holds its seats meanwhile, and its group holds the boat.
+- People look for changes. Nothing is sent to them, even when a booking is undone, and no money is collected.
 - Groups are first come, first served. Those already in the group come first, and then the longest waiting. A party is passed over only if no group works with it and those taken before it, even if others would fill the boat better.
 - A party gets the earliest day that works. Within a day it joins a boat that has a group before it starts another, and then the lowest price for the boat comes first. It isn't moved if something better turns up.
 - A party has to be free on every day of a trip, including the day that it lands.
@@ -31,6 +28,7 @@
 - Whenever everyone in a group has agreed, each confirmed fare drops to the party's share. Going back up takes fresh agreement.
 - A booked trip with spare seats takes newcomers, and stays booked while they're asked. Fares drop only once all of them have confirmed.
 - If a booked party withdraws or declines, the trip is no longer booked until the rest cover the price again. Waiting parties may fill the gap. Those who can't afford what's left go back to waiting, and keep their turn.
+- That goes for a booked newcomer too. Two couples at 1,200 drop to 800 with a third, and if it leaves, both have to agree to 1,200 afresh, since they've been told 800.
 - A party that declined a departure, or was given up on, isn't asked about it again or counted toward its shortfall.
 - A captain may offer alternatives for the same days. The first to get a group takes the boat, for whole days.
 - Nothing on a departure can be changed once its time comes, even by a request that was sent before. If that comes while a change to it is being saved, the whole request gets a 409 with no code, and can be sent again. In about a minute, its parties that aren't booked go back to waiting.
