@@ -27,6 +27,8 @@ pub fn with_server(scene: fn()) {
   )
 }
 
+pub fn with_no_landings(scene: fn()) { test_db.run(main.main, database.Migrations.steps, scene) }
+
 pub fn with_token(name: Str, token: Str) -> TestClient {
   as_user(name).with_header("authorization", "Bearer {token}")
 }
@@ -37,6 +39,19 @@ pub fn add_account(name: Str, role: Str) -> TestClient {
   body = json.object().text("name", name).text("role", role).finish()
   id = admin().post("/accounts", body).int_at("id")
   with_token(name, admin().post("/accounts/{id}/token", "").text_at("token"))
+}
+
+pub fn post_landing(name: Str) -> Reply {
+  admin().post("/landings", json.object().text("name", name).finish())
+}
+
+// As in "201" or "409 name_taken".
+pub fn outcome(reply: Reply) -> Text {
+  if reply.status() is 400 | 409 {
+    "{reply.status()} {reply.text_at("code")}"
+  } else {
+    "{reply.status()}"
+  }
 }
 
 pub fn march(day: Int) -> Text { "2027-03-{day.zero_pad(2)}" }
