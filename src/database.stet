@@ -223,5 +223,25 @@ pub Migrations is db.Schema {
           check (id <> 1 or token_hash is null)
         """,
     ),
+    // Two names are the same landing if they have the same key. It leaves out Unicode's white
+    // space, and under the collation "C" only A to Z have a case. No snapshot reads this table, so
+    // it can be rewritten while an older build is serving.
+    db.step(
+      "add_landing_key",
+      """
+        create function landing_key(name text) returns text language sql immutable
+          return regexp_replace(
+            lower(name collate "C"),
+            '[\\t-\\r \\u0085\\u00a0\\u1680\\u2000-\\u200a\\u2028\\u2029\\u202f\\u205f\\u3000]', '', 'g');
+        alter table landing add name_key text not null generated always as (landing_key(name)) stored;
+        create index landing_by_key on landing (name_key)
+        """,
+    ).rewrite_while_serving(),
+    // This can't be a unique index, since the doubles that older builds listed have to stay.
+    db_rules.on_insert(
+      "new_landing_is_no_double",
+      "landing",
+      "not exists (select 1 from landing other where other.name_key = new.name_key and other.id <> new.id)",
+    ),
   ]
 }

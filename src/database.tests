@@ -4,7 +4,10 @@ import server/db { Schema }
 import server/scenarios
 import server/test_db
 import ./main
-import ./scenes { admin, agree, enter, offer, standing, test_keys, with_booked_trip, with_token }
+import ./model
+import ./scenes {
+  admin, agree, enter, offer, standing, test_keys, with_booked_trip, with_server, with_token,
+}
 
 with scenarios
 with Keys, keys.KeyChecks = test_keys()
@@ -76,6 +79,35 @@ test "a fare that has dropped can't be put back on the strength of the old confi
     _ = agree(hoda, 4, 600)
     _ = hoda.delete("/parties/4")
     expect refusal_of("update place set confirmed_fare = 800").contains("fare_rises_by_agreement")
+  })
+}
+
+test "the database refuses a landing's double" {
+  with_server(() => {
+    rule = "new_landing_is_no_double"
+    expect refusal_of("insert into landing (name) values ('komombo')").contains(rule)
+    expect refusal_of("insert into landing (name) values ('Esna'), ('ESNA')").contains(rule)
+    expect refusal_of("insert into landing (name) values ('Kom Umbu')") == "accepted"
+  })
+}
+
+test "a landing's key treats every character as the model does" {
+  var expected = List<List<Text?>>()
+  for code in 1..=0x10ffff {
+    char = Char.of(u32(code)) else continue
+    letters = model.letters_of("{char}")
+    if letters != [char] {
+      expected.push(["{code}", letters.map(letter => "{letter}").join("")])
+    }
+  }
+
+  with_server(() => {
+    changed = test_db.rows("""
+      select code, landing_key(chr(code)) from generate_series(1, 1114111) code
+      where case when code not between 55296 and 57343 then landing_key(chr(code)) <> chr(code) end
+      order by code
+      """)
+    expect changed == expected
   })
 }
 

@@ -27,10 +27,14 @@ pub data Departure {
   places: List<Place> = [],
 }
 
+pub data Landing { id: Int, name: Text }
+
 pub data Model {
   today: Int = 1,
+  landings: List<Landing> = [Landing { id: 1, name: "Kom Ombo" }, Landing { id: 2, name: "Edfu" }],
   parties: List<Party> = [],
   departures: List<Departure> = [],
+  last_landing_id: Int = 2,
   last_party_id: Int = 0,
   last_departure_id: Int = 0,
 }
@@ -43,6 +47,14 @@ pub type Request =
   | withdraw(host: Text, party_id: Int)
   | give_up(captain: Text, party_id: Int, departure_id: Int)
   | cancel(captain: Text, departure_id: Int)
+  | add_landing(name: Text)
+
+// ## Landings
+
+// Two names are the same landing if these match.
+pub fn letters_of(name: Str) -> List<Char> {
+  name.char_list().filter(char => not char.is_space()).map(char => char.lower_ascii())
+}
 
 // ## Groups
 
@@ -240,6 +252,11 @@ fn Model.carry_out(edit self, request: Request) {
       @check_captain(captain, departure_id)
       refuse_unless(@departures[@position_of(departure_id)].day > @today, "has_left")
       @departures.retain(departure => departure.id != departure_id)
+    }
+    :add_landing(name) => {
+      refuse_unless(@landings.all(each => letters_of(each.name) != letters_of(name)), "name_taken")
+      @last_landing_id += 1
+      @landings.push(Landing { id: @last_landing_id, name })
     }
   }
 }

@@ -5,7 +5,7 @@ import tasks
 import server/scenarios
 import ./model { Model, Request }
 import ./scenes { test_keys, with_server }
-import ./towns { Town, draw_request, expected_lists }
+import ./towns { Town, draw_office_request, draw_request, expected_lists }
 
 with scenarios
 with Keys, keys.KeyChecks = test_keys()
@@ -13,8 +13,7 @@ with Keys, keys.KeyChecks = test_keys()
 // The job that closes departures starts up to ten seconds after it's due.
 const job_delay = 15s
 
-test "after each request and each day, everyone is shown just what the model says" (seed: u64) {
-  set_time_limit(5m)
+fn compare_in_turn(seed: u64, draw: fn(edit random.Rng, Model) -> Request) {
   with_server(() => {
     town = Town()
     var rng = random.new(seed), model = Model {}
@@ -25,7 +24,7 @@ test "after each request and each day, everyone is shown just what the model say
         model.today += 1
         model.close_departures()
       } else {
-        request = draw_request(edit rng, model)
+        request = draw(edit rng, model)
         expect (request, town.answer(request)) == (request, model.answer(request))
       }
 
@@ -33,6 +32,16 @@ test "after each request and each day, everyone is shown just what the model say
       for at, list in town.lists() { expect (step, list) == (step, expected[at]) }
     }
   })
+}
+
+test "after each request and each day, everyone is shown just what the model says" (seed: u64) {
+  set_time_limit(5m)
+  compare_in_turn(seed, draw_request)
+}
+
+test "the office's requests do just what the model says" (seed: u64) {
+  set_time_limit(5m)
+  compare_in_turn(seed, draw_office_request)
 }
 
 // ## Races
@@ -62,15 +71,14 @@ fn explain(model: Model, events: [Event], lists: [Text]) -> List<Model> {
 }
 
 // Each seed has its own requests, and its own order of the server's tasks.
-test "requests that race each other and a boat's leaving act as if they came in turn" (seed: u64) {
-  set_time_limit(5m)
+fn compare_in_races(seed: u64, draw: fn(edit random.Rng, Model) -> Request) {
   with_server(() => {
     town = Town()
     var rng = random.new(seed), models: List<Model> = [Model {}]
     for round in 1..=10 {
       is_new_day = round % 5 == 0
       calls = List.filled_by(4, _ => {
-        (draw_request(edit rng, models[0]), 1ms * rng.below(if is_new_day { 10_000 } else { 3 }))
+        (draw(edit rng, models[0]), 1ms * rng.below(if is_new_day { 10_000 } else { 3 }))
       })
 
       if is_new_day {
@@ -98,4 +106,14 @@ test "requests that race each other and a boat's leaving act as if they came in 
       for model in explained { models.push_unique(model) }
     }
   })
+}
+
+test "requests that race each other and a boat's leaving act as if they came in turn" (seed: u64) {
+  set_time_limit(5m)
+  compare_in_races(seed, draw_request)
+}
+
+test "the office's requests act as if they came in turn, when they race" (seed: u64) {
+  set_time_limit(5m)
+  compare_in_races(seed, draw_office_request)
 }

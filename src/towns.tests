@@ -3,8 +3,8 @@
 import json
 import random
 import server/scenarios { TestClient }
-import ./model { Departure, Model, Party, Place, Request }
-import ./scenes { add_account, edfu, kom_ombo, march }
+import ./model { Departure, Landing, Model, Party, Place, Request }
+import ./scenes { add_account, admin, edfu, kom_ombo, march, post_landing }
 
 const hosts: List<Text> = ["hoda", "mona"]
 const captains: List<Text> = ["karim", "sayed"]
@@ -34,6 +34,7 @@ pub fn Town.answer(self, request: Request) -> Text {
     :give_up(captain, party_id, id) =>
       @client(captain).delete("/departures/{id}/parties/{party_id}")
     :cancel(captain, id) => @client(captain).delete("/departures/{id}")
+    :add_landing(name) => post_landing(name)
   }
 
   match reply.status() {
@@ -44,11 +45,12 @@ pub fn Town.answer(self, request: Request) -> Text {
   }
 }
 
-// Each host's list, and then each captain's list and his near misses.
+// Each host's list, each captain's list and his near misses, and then the landings.
 pub fn Town.lists(self) -> List<Text> {
   hosts.map(name => @client(name).get("/parties").body)
     + captains.map(name => @client(name).get("/departures").body)
     + captains.map(name => @client(name).get("/departures/near-misses").body)
+    + [admin().get("/landings").body]
 }
 
 // ## What the model says that they're shown
@@ -59,6 +61,11 @@ pub fn expected_lists(model: Model) -> List<Text> {
   hosts.map(name => "\{\"items\":[{parties_of(model, name)}]}")
     + captains.map(name => "\{\"items\":[{departures_of(model, name, by_day)}]}")
     + captains.map(name => "\{\"items\":[{departures_of(model, name, near)}]}")
+    + ["\{\"items\":[{model.landings.map(landing => landing_view(landing)).join(",")}]}"]
+}
+
+fn landing_view(landing: Landing) -> Text {
+  "\{\"id\":{landing.id},\"name\":{json.quote(landing.name)}}"
 }
 
 fn parties_of(model: Model, host: Str) -> Text {
@@ -182,6 +189,23 @@ pub fn draw_request(edit rng: random.Rng, model: Model) -> Request {
     7 | 8 => :give_up(named.captain, party.id, named.id)
     else => :cancel(named.captain, named.id)
   }
+}
+
+// One of a few names, some of which are nearly alike, with drawn capitals and white space.
+fn draw_name(edit rng: random.Rng) -> Text {
+  names: List<Text> = ["edfu", "édfu", "Édfu", "komombo", "komumbu", "kom-ombo", "إدفو"]
+  spaces: List<Text> = [" ", "  ", "\t", "\r\n", "\u{a0}", "\u{202f}", "\u{3000}"]
+  var name = ""
+  for char in one_of(edit rng, names).char_list() {
+    if rng.below(6) == 0 { name += one_of(edit rng, spaces) }
+    name += if rng.below(3) == 0 { "{char}".upper_ascii() } else { "{char}" }
+  }
+
+  if rng.below(3) == 0 { name + one_of(edit rng, spaces) } else { name }
+}
+
+pub fn draw_office_request(edit rng: random.Rng, _model: Model) -> Request {
+  :add_landing(draw_name(edit rng))
 }
 
 test "drawn requests get every answer, and reach every status" {
