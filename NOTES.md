@@ -1,5 +1,8 @@
 # Notes
 
+## Open questions
+- **Is a character with no width white space?** Taken as no. White space is what Unicode calls so. A zero-width space (U+200B, U+FEFF) or a direction mark makes another spelling, though the two names look alike.
+
 ## What must always hold
 1. My party travels together on one boat, or not at all.
 2. My boat never carries more people than its limit.
@@ -35,5 +38,6 @@
 - A shortfall counts only parties that have no place, and needs at least one. The same party may count toward several departures. Its price tells the captain that they'd pay that much, but not who they are.
 - A captain sees the names, hosts, sizes and fares of the parties on his boat. A host sees the captain's name, and nothing of other hosts' parties.
 - Parties and departures can't be edited. Withdrawing or canceling deletes one, and entering it again starts afresh.
+- A landing's name is shown as it was entered. Doubles that an older build listed stay separate landings, with their own parties and departures.
 - Sizes: 60 seats, 30 nights, prices and limits from 1 to 10,000,000 pounds, 100 free days and 100 landings for a party, and days up to two years ahead.
 - Quotas: 1,000 upcoming departures for a captain, and 500 parties with a free day still to come for a host.

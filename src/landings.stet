@@ -2,6 +2,7 @@
 // captain's "Kom Umbu".
 import error
 import json { Json }
+import sql { Row }
 import server/db { Page, Tx }
 import server/http { Created, SignedIn, Staff }
 import server/verbs { Verbs }
@@ -19,12 +20,24 @@ fn list_landings(_: SignedIn<Text>, paging: Paging) -> Page<Landing> {
 
 data NewLanding is Json { name: Name }
 
+data Added is Row { landing: Landing, name_key: Text }
+
+// Only the database works out a name's key, so a double is added first, and then rolled back.
 fn add_landing(staff: Staff<Text>, edit tx: Tx, new: NewLanding) -> Created<Landing> {
-  added = tx.execute_one<Landing>("""
-    insert into {access.landings_for_staff(staff)} (name) values ({new.name})
-    on conflict (name) do nothing returning *
-    """)
-  Created(added else fail error.conflict("That landing is already listed.", code: "name_taken"))
+  // Additions take turns with each other, and needn't wait for the matching.
+  tx.execute("select pg_advisory_xact_lock(hashtext(current_schema() || ' landings'))")
+  listed = access.landings_for_staff(staff)
+  added = tx.execute_one<Added>(
+    "insert into {listed} (name) values ({new.name}) on conflict (name) do nothing returning *"
+  ) else fail name_taken()
+
+  namesakes = tx.all<Int>("select id from {listed} where name_key = {added.name_key}")
+  if namesakes.size > 1 { fail name_taken() }
+  Created(added.landing)
+}
+
+fn name_taken() -> error.Error {
+  error.conflict("That landing is already listed.", code: "name_taken")
 }
 
 // Fails with 400 unless each id is a landing's.

@@ -254,8 +254,8 @@ fn Model.carry_out(edit self, request: Request) {
       @departures.retain(departure => departure.id != departure_id)
     }
     :add_landing(name) => {
+      @last_landing_id += 1  // Even a name that's refused uses up an id.
       refuse_unless(@landings.all(each => letters_of(each.name) != letters_of(name)), "name_taken")
-      @last_landing_id += 1
       @landings.push(Landing { id: @last_landing_id, name })
     }
   }
