@@ -38,6 +38,7 @@
 - A shortfall counts only parties that have no place, and needs at least one. The same party may count toward several departures. Its price tells the captain that they'd pay that much, but not who they are.
 - A captain sees the names, hosts, sizes and fares of the parties on his boat. A host sees the captain's name, and nothing of other hosts' parties.
 - Parties and departures can't be edited. Withdrawing or canceling deletes one, and entering it again starts afresh.
-- A landing's name is shown as it was entered. Doubles that an older build listed stay separate landings, with their own parties and departures.
+- A landing's name is shown as it was entered. Doubles that an older build listed stay separate landings, with their own parties and departures. Their name is taken until the last is removed.
+- A removed landing's name can be added again, under a new id.
 - Sizes: 60 seats, 30 nights, prices and limits from 1 to 10,000,000 pounds, 100 free days and 100 landings for a party, and days up to two years ahead.
 - Quotas: 1,000 upcoming departures for a captain, and 500 parties with a free day still to come for a host.

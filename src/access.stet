@@ -95,6 +95,14 @@ pub fn landings_for_staff(staff: Staff<Text>) -> sql.Writable<Landings, sql.Ever
   Landings.whole().for_staff(staff)
 }
 
+// Anyone's departure or party names the landing, past ones included.
+pub fn is_landing_in_use() -> sql.Where<Landings> {
+  """
+    exists (select 1 from {Departures.rows()} where departure.landing_id = landing.id)
+      or exists (select 1 from {Parties.rows()} where landing.id = any(party.landing_ids))
+    """
+}
+
 pub type Departures {}
 
 Departures is tables.Shared {
@@ -127,7 +135,7 @@ pub type Parties {}
 
 Parties is tables.Shared {
   name = "party"
-  fixed = ["host_id", "people", "max_per_person"]
+  fixed = ["host_id", "people", "landing_ids", "max_per_person"]
 }
 
 pub Parties is row_ids.Table {

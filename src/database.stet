@@ -243,5 +243,17 @@ pub Migrations is db.Schema {
       "landing",
       "not exists (select 1 from landing other where other.name_key = new.name_key and other.id <> new.id)",
     ),
+    // These stand in for a foreign key, which an array can't have. No statement may change a
+    // party's landings (access.stet). With `always`, each new landing would check every party.
+    db_rules.on_insert(
+      "party_names_listed_landings",
+      "party",
+      "new.landing_ids <@ array(select id from landing where id = any(new.landing_ids))",
+    ),
+    db_rules.on_delete(
+      "removed_landing_is_unused",
+      "landing",
+      "not exists (select 1 from party where old.id = any(party.landing_ids))",
+    ),
   ]
 }

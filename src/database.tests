@@ -6,7 +6,8 @@ import server/test_db
 import ./main
 import ./model
 import ./scenes {
-  admin, agree, enter, offer, standing, test_keys, with_booked_trip, with_server, with_token,
+  admin, agree, edfu, enter, offer, standing, test_keys, with_booked_trip, with_crew, with_server,
+  with_token,
 }
 
 with scenarios
@@ -88,6 +89,21 @@ test "the database refuses a landing's double" {
     expect refusal_of("insert into landing (name) values ('komombo')").contains(rule)
     expect refusal_of("insert into landing (name) values ('Esna'), ('ESNA')").contains(rule)
     expect refusal_of("insert into landing (name) values ('Kom Umbu')") == "accepted"
+  })
+}
+
+test "the database keeps every landing that a party or a departure names on the list" {
+  with_crew((karim, hoda) => {
+    _ = enter(hoda, 2, 400)
+    _ = offer(karim, landing_id: edfu)
+    expect refusal_of("delete from landing where id = 1").contains("removed_landing_is_unused")
+    expect refusal_of("delete from landing where id = 2")
+      == "a link to another record doesn't allow this change"
+    expect refusal_of("""
+      insert into party (host_id, name, people, free_days, landing_ids, max_per_person)
+      select host_id, name, people, free_days, array[1, 3], max_per_person from party
+      """)
+      .contains("party_names_listed_landings")
   })
 }
 

@@ -57,7 +57,7 @@ DepartureView is Json { writes_null = true }
 fn add_departure(captain: Captain, edit tx: Tx, new: NewDeparture) -> Created<DepartureView> {
   turn = access.take_turn(edit tx)
   leaves_at = calendar.upcoming_moment(edit tx, new.day, new.time)
-  landings.check_listed(edit tx, [new.landing_id])
+  landings.check_listed(edit tx, turn, [new.landing_id])
 
   own = access.own_departures(captain)
   upcoming =

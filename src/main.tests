@@ -119,7 +119,7 @@ fn as_customer(host: TestClient, captain: TestClient) -> Customer {
   Customer {
     people: [host, captain],
     staff: [admin()],
-    staff_only: ["/accounts/*", "POST /landings"],
+    staff_only: ["/accounts/*", "POST /landings", "DELETE /landings/:id"],
     refused: [(host, "/departures/*"), (captain, "/parties/*")],
   }
 }

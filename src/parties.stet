@@ -62,7 +62,7 @@ fn add_party(host: Host, edit tx: Tx, new: NewParty) -> Created<PartyView> {
   landing_ids = Set.of(new.landing_ids).keys().sorted()
   turn = access.take_turn(edit tx)
   calendar.check_days(edit tx, free_days)
-  landings.check_listed(edit tx, landing_ids)
+  landings.check_listed(edit tx, turn, landing_ids)
 
   own = access.own_parties(host)
   current = tx.one<Int>("select count(*) from {own} where last_free_day >= {calendar.today}")
