@@ -48,12 +48,20 @@ pub type Request =
   | give_up(captain: Text, party_id: Int, departure_id: Int)
   | cancel(captain: Text, departure_id: Int)
   | add_landing(name: Text)
+  | remove_landing(id: Int)
 
 // ## Landings
 
 // Two names are the same landing if these match.
 pub fn letters_of(name: Str) -> List<Char> {
   name.char_list().filter(char => not char.is_space()).map(char => char.lower_ascii())
+}
+
+fn Model.is_listed(self, landing_id: Int) -> Bool { @landings.any(each => each.id == landing_id) }
+
+fn Model.is_in_use(self, landing_id: Int) -> Bool {
+  @departures.any(departure => departure.landing_id == landing_id)
+    or @parties.any(party => party.landing_ids.has(landing_id))
 }
 
 // ## Groups
@@ -211,11 +219,13 @@ fn Model.carry_out(edit self, request: Request) {
   match request {
     :offer(departure) => {
       refuse_unless(departure.day > @today, "bad_day")
+      refuse_unless(@is_listed(departure.landing_id), "unknown_landing")
       @last_departure_id += 1
       @departures.push(Departure { ..departure, id: @last_departure_id })
     }
     :enter(party) => {
       refuse_unless(party.days.all(day => day >= @today), "bad_day")
+      refuse_unless(party.landing_ids.all(id => @is_listed(id)), "unknown_landing")
       @last_party_id += 1
       @parties.push(Party { ..party, id: @last_party_id })
     }
@@ -257,6 +267,11 @@ fn Model.carry_out(edit self, request: Request) {
       @last_landing_id += 1  // Even a name that's refused uses up an id.
       refuse_unless(@landings.all(each => letters_of(each.name) != letters_of(name)), "name_taken")
       @landings.push(Landing { id: @last_landing_id, name })
+    }
+    :remove_landing(id) => {
+      refuse_unless(@is_listed(id), "not_found")
+      refuse_unless(not @is_in_use(id), "in_use")
+      @landings.retain(landing => landing.id != id)
     }
   }
 }

@@ -35,6 +35,7 @@ pub fn Town.answer(self, request: Request) -> Text {
       @client(captain).delete("/departures/{id}/parties/{party_id}")
     :cancel(captain, id) => @client(captain).delete("/departures/{id}")
     :add_landing(name) => post_landing(name)
+    :remove_landing(id) => admin().delete("/landings/{id}")
   }
 
   match reply.status() {
@@ -131,27 +132,27 @@ fn pounds(piastres: Int) -> Text { "{piastres / 100}.{(piastres % 100).zero_pad(
 
 fn one_of<T: Copy>(edit rng: random.Rng, choices: [T]) -> T { choices[rng.below(choices.size)] }
 
-fn draw_offer(edit rng: random.Rng, model: Model) -> Request {
-  :offer(Departure {
+fn draw_departure(edit rng: random.Rng, model: Model) -> Departure {
+  Departure {
     captain: one_of(edit rng, captains[..1] + captains),
     landing_id: one_of(edit rng, [kom_ombo, edfu]),
     day: model.today + one_of(edit rng, [1, 2, 2, 3]),
     nights: one_of(edit rng, [0, 1]),
     seats: one_of(edit rng, [4, 6, 7]),
     price: one_of(edit rng, [100_000, 120_000, 120_000]),
-  })
+  }
 }
 
-fn draw_entry(edit rng: random.Rng, model: Model) -> Request {
+fn draw_party(edit rng: random.Rng, model: Model) -> Party {
   days = [1, 2, 3, 4].filter(_ => rng.below(6) > 0).map(ahead => model.today + ahead)
   landings: List<List<Int>> = [[kom_ombo], [edfu], [kom_ombo, edfu]]
-  :enter(Party {
+  Party {
     host: one_of(edit rng, hosts),
     people: one_of(edit rng, [1, 1, 2, 2, 3, 4]),
     days: if days.is_empty() { [model.today] } else { days },
     landing_ids: one_of(edit rng, landings),
     limit: one_of(edit rng, [20_000, 25_000, 30_000, 33_333, 33_334, 40_000, 60_000]),
-  })
+  }
 }
 
 // Most of these are about a party on a boat, and are sent by someone who may send them.
@@ -161,7 +162,11 @@ pub fn draw_request(edit rng: random.Rng, model: Model) -> Request {
   })
 
   if held.is_empty() or rng.below(10) < 4 {
-    return if rng.below(5) < 2 { draw_offer(edit rng, model) } else { draw_entry(edit rng, model) }
+    return if rng.below(5) < 2 {
+      :offer(draw_departure(edit rng, model))
+    } else {
+      :enter(draw_party(edit rng, model))
+    }
   }
 
   departure = one_of(edit rng, held)
@@ -204,8 +209,35 @@ fn draw_name(edit rng: random.Rng) -> Text {
   if rng.below(3) == 0 { name + one_of(edit rng, spaces) } else { name }
 }
 
-pub fn draw_office_request(edit rng: random.Rng, _model: Model) -> Request {
-  :add_landing(draw_name(edit rng))
+// Most are among the newest, so that requests often name the same one.
+fn draw_landing_id(edit rng: random.Rng, model: Model) -> Int {
+  if model.landings.is_empty() or rng.below(5) == 0 {
+    return 1 + rng.below(model.last_landing_id + 1)
+  }
+
+  one_of(edit rng, model.landings.last_items(3)).id
+}
+
+// Staff's requests, and those that make and end a landing's uses.
+pub fn draw_office_request(edit rng: random.Rng, model: Model) -> Request {
+  id = draw_landing_id(edit rng, model)
+  match rng.below(10) {
+    0 => :offer(Departure { ..draw_departure(edit rng, model), landing_id: id })
+    1 => {
+      landing_ids = Set.of([id, draw_landing_id(edit rng, model)]).keys().sorted()
+      :enter(Party { ..draw_party(edit rng, model), landing_ids })
+    }
+    2 if model.departures.last() is some(departure) => :cancel(departure.captain, departure.id)
+    3 if model.parties.last() is some(party) => :withdraw(party.host, party.id)
+    4..=6 => :remove_landing(id)
+    else => :add_landing(draw_name(edit rng))
+  }
+}
+
+test "the office's drawn requests get every answer" {
+  var rng = random.new(0), model = Model {}, seen = Set<Text>()
+  for _ in 0..200 { seen.add(model.answer(draw_office_request(edit rng, model))) }
+  expect seen.keys().sorted() == ["done", "in_use", "name_taken", "not_found", "unknown_landing"]
 }
 
 test "drawn requests get every answer, and reach every status" {
