@@ -159,17 +159,47 @@ fn set_up_unmatched_pair(name: Str) -> Customer {
   as_customer(host, captain)
 }
 
+fn set_up_with_office(name: Str) -> Customer {
+  pair = set_up_unmatched_pair(name)
+  office = add_account("{name} office", "staff")
+  Customer {
+    ..pair,
+    staff: [admin(), office],
+    never_changes: [
+      (
+        pair.people + [office],
+        "select account::text from account where role = 'staff' order by id",
+      ),
+    ],
+  }
+}
+
+// These need a group, and the first access test covers them.
+const routes_for_groups: List<access_test.Exception> = [
+  :untested("GET /departures/:id"),
+  :untested("POST /parties/:id/confirm"),
+  :untested("POST /parties/:id/decline"),
+  :untested("DELETE /departures/:id/parties/:party_id"),
+  :untested("GET /departures/near-misses"),
+]
+
 test "adding a party or a departure shows and changes nobody else's, unless they share a boat" {
   set_time_limit(10m)
-  access_test.run(with_only_esna, set_up_unmatched_pair, [
-    :shared("GET /landings"),
-    // These need a group, and the test above covers them.
-    :untested("GET /departures/:id"),
-    :untested("POST /parties/:id/confirm"),
-    :untested("POST /parties/:id/decline"),
-    :untested("DELETE /departures/:id/parties/:party_id"),
-    :untested("GET /departures/near-misses"),
-  ])
+  access_test.run(
+    with_only_esna,
+    set_up_unmatched_pair,
+    routes_for_groups + [:shared("GET /landings")],
+  )
+}
+
+test "no route lets anyone but the admin add or change a staff account" {
+  set_time_limit(10m)
+  access_test.run(
+    with_only_esna,
+    set_up_with_office,
+    routes_for_groups + [:shared("GET /landings")],
+    read_rows: test_db.rows,
+  )
 }
 
 test "no sequence of requests breaks a rule of the database, or gets a 500" (
