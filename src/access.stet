@@ -72,8 +72,18 @@ pub type Accounts {}
 
 Accounts is tables.Shared { name = "account" }
 
-pub fn accounts_for_staff(staff: Staff<Text>) -> sql.Writable<Accounts, sql.Everyone> {
-  Accounts.whole().for_staff(staff)
+// An account as staff see it, which is without its token's hash.
+pub data Account is Json, Row { id: Int, name: Text, role: Role }
+
+pub fn accounts_for_staff(staff: Staff<Text>) -> sql.Rows<Account> {
+  "select id, name, role from {Accounts.whole().for_staff(staff)}"
+}
+
+// The only way to add or change an account. Those of staff are the admin's alone, or someone who
+// had been locked out could have left himself a way back in.
+pub fn accounts_to_change(staff: Staff<Text>, role: Role) -> sql.Writable<Accounts, sql.Everyone> {
+  if role is :staff and staff.id != "{admin_id}" { fail error.forbidden() }
+  Accounts.whole().for_staff(staff).restrict_to("role = {role}")
 }
 
 pub type Landings {}

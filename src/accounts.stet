@@ -7,7 +7,7 @@ import server/db { Tx }
 import server/http { Created, Staff }
 import server/row
 import server/verbs { Verbs }
-import ./access { Role }
+import ./access { Account, Role }
 import ./inputs { Name }
 
 pub fn add_routes(edit router: http.Router<Text>) {
@@ -21,21 +21,25 @@ data NewAccount is Json { name: Name, role: Role }
 data Added is Json, Row { id: Int }
 
 fn add_account(staff: Staff<Text>, edit tx: Tx, new: NewAccount) -> Created<Added> {
-  Created(row.required(tx.execute_one<Added>("""
-    insert into {access.accounts_for_staff(staff)} (name, role) values ({new.name}, {new.role})
-    returning *
-    """)))
+  accounts = access.accounts_to_change(staff, new.role)
+  Created(
+    row.required(
+      tx.execute_one<Added>(
+        "insert into {accounts} (name, role) values ({new.name}, {new.role}) returning *"
+      )
+    )
+  )
 }
 
-// The account's last token stops working. `must_change` fails with 404 if no row matches.
+// The account's last token stops working.
 fn replace_token(staff: Staff<Text>, edit tx: Tx, id: Int) -> http.Response {
   if id == access.admin_id {
     fail error.conflict("The admin's token is changed by setting ADMIN_TOKEN.", code: "is_admin")
   }
 
+  account = error.found(tx.find<Account>(access.accounts_for_staff(staff), id))
+  accounts = access.accounts_to_change(staff, account.role)
   token = auth.new_token()
-  tx.must_change(
-    "update {access.accounts_for_staff(staff)} set token_hash = {token.hash} where id = {id}"
-  )
+  tx.must_change("update {accounts} set token_hash = {token.hash} where id = {id}")
   http.json_with_token(201, "token", token)
 }
