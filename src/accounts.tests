@@ -1,7 +1,8 @@
 import json
 import keys
-import server/scenarios { Reply, TestClient }
-import ./scenes { admin, outcome, test_keys, with_server }
+import tasks
+import server/scenarios { Reply, TestClient, anonymous }
+import ./scenes { admin, outcome, test_keys, with_server, with_token }
 
 with scenarios
 with Keys, keys.KeyChecks = test_keys()
@@ -29,5 +30,50 @@ test "only the admin adds staff or issues their tokens, so a new token locks one
 
     expect issue_token(admin(), 2).status() == 201
     expect samir.get("/landings").status() == 401
+  })
+}
+
+test "staff are shown every account's id, name and role, a page at a time" {
+  with_server(() => {
+    office = scenes.add_account("Office", "staff")
+    (host, captain) =
+      (scenes.add_account("Nubian House", "host"), scenes.add_account("Karim", "captain"))
+    accounts: List<Text> = [
+      `{"id":1,"name":"admin","role":"staff"}`,
+      `{"id":2,"name":"Office","role":"staff"}`,
+      `{"id":3,"name":"Nubian House","role":"host"}`,
+      `{"id":4,"name":"Karim","role":"captain"}`,
+    ]
+
+    expect office.get("/accounts").body == "\{\"items\":[{accounts.join(",")}]}"
+    first = office.get("/accounts?limit=3")
+    expect first.json_at("items") == "[{accounts[..3].join(",")}]"
+    expect office.get("/accounts?limit=3&after={first.text_at("next")}").body
+      == "\{\"items\":[{accounts[3]}]}"
+    expect [host, captain, anonymous()].map(who => who.get("/accounts").status()) == [403, 403, 401]
+  })
+}
+
+// These are the steps that README.md gives. He drags out a request that he began while he could.
+test "someone who is locked out gets no token that works from a request that was under way" {
+  (dragged_out, minute) = (each(2s, 20s, 62s, 10m), scenarios.minute)
+  with_server(() => {
+    samir = scenes.add_account("samir", "staff").with_timeout(dragged_out + minute)
+    _ = scenes.add_account("hoda", "host")
+    (his, hers) = tasks.all(
+      () => samir.with_slow_body(over: dragged_out).post("/accounts/3/token", " ".repeat(100)),
+      () => {
+        scenarios.wait(1s)
+        _ = issue_token(admin(), 2)
+        scenarios.wait(minute)
+        issue_token(admin(), 3)
+      },
+    )
+
+    expect is_signed_in(with_token("hoda", hers.text_at("token")))
+    expect his.status() == if dragged_out == 2s { 201 } else { 503 }
+    if his.status() == 201 {
+      expect not is_signed_in(with_token("samir", his.text_at("token")))
+    }
   })
 }
