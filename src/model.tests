@@ -1,7 +1,7 @@
 // The whole service as README.md and NOTES.md describe it, on plain lists. It shares no code with
 // the program. After each change it looks at every departure, and tries every set of parties.
 //
-// Money is in piastres, days are those of March 2027, and hosts and captains go by their names.
+// Money is in piastres, days are those of March 2027, and callers go by their names.
 
 pub data Party {
   host: Text,
@@ -29,8 +29,21 @@ pub data Departure {
 
 pub data Landing { id: Int, name: Text }
 
+// Its id is its place in the list, from 1.
+pub data Account { name: Text, role: Text }
+
+pub const first_accounts: List<Account> = [
+  Account { name: "admin", role: "staff" },
+  Account { name: "hoda", role: "host" },
+  Account { name: "mona", role: "host" },
+  Account { name: "karim", role: "captain" },
+  Account { name: "sayed", role: "captain" },
+  Account { name: "samir", role: "staff" },
+]
+
 pub data Model {
   today: Int = 1,
+  accounts: List<Account> = first_accounts,
   landings: List<Landing> = [Landing { id: 1, name: "Kom Ombo" }, Landing { id: 2, name: "Edfu" }],
   parties: List<Party> = [],
   departures: List<Departure> = [],
@@ -49,6 +62,8 @@ pub type Request =
   | cancel(captain: Text, departure_id: Int)
   | add_landing(name: Text)
   | remove_landing(id: Int)
+  | add_account(by: Text, role: Text)
+  | issue_token(by: Text, id: Int)
 
 // ## Landings
 
@@ -197,7 +212,7 @@ pub fn Model.status_of(self, departure: Departure) -> Text {
 
 data Refusal { answer: Text }
 
-// Returns "done", "not_found" or the code of the refusal.
+// Returns "done", "forbidden", "not_found" or the code of the refusal.
 pub fn Model.answer(edit self, request: Request) -> Text {
   _ = @carry_out(request) catch refusal { return refusal.answer }
   @match_everyone()
@@ -273,6 +288,17 @@ fn Model.carry_out(edit self, request: Request) {
       refuse_unless(not @is_in_use(id), "in_use")
       @landings.retain(landing => landing.id != id)
     }
+    :add_account(by, role) => {
+      @check_staff(by)
+      refuse_unless(role != "staff" or by == "admin", "forbidden")
+      @accounts.push(Account { name: "new", role })
+    }
+    :issue_token(by, id) => {
+      @check_staff(by)
+      refuse_unless(id != 1, "is_admin")
+      account = @accounts.get(id - 1) else fail Refusal { answer: "not_found" }
+      refuse_unless(account.role != "staff" or by == "admin", "forbidden")
+    }
   }
 }
 
@@ -287,6 +313,10 @@ fn Model.decline(edit self, party_id: Int, departure_id: Int) {
 fn Model.upcoming_place(self, party_id: Int, departure_id: Int) -> Place {
   upcoming = @departures.first_where(each => each.id == departure_id and each.day > @today)
   upcoming?.place_of(party_id) else fail Refusal { answer: "no_place" }
+}
+
+fn Model.check_staff(self, name: Str) {
+  refuse_unless(@accounts.any(each => each.name == name and each.role == "staff"), "forbidden")
 }
 
 fn Model.check_host(self, host: Str, party_id: Int) {

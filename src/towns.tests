@@ -1,21 +1,24 @@
 // Helpers that hold the real server beside model.tests: they draw requests, send them, and say
-// what each host and captain should then be shown, byte for byte.
+// what everyone should then be shown, byte for byte.
 import json
 import random
 import server/scenarios { TestClient }
-import ./model { Departure, Landing, Model, Party, Place, Request }
+import ./model { Departure, Landing, Model, Party, Place, Request, first_accounts }
 import ./scenes { add_account, admin, edfu, kom_ombo, march, post_landing }
 
 const hosts: List<Text> = ["hoda", "mona"]
 const captains: List<Text> = ["karim", "sayed"]
 
-// A client for each host and captain of a running server.
+// A client for each of the first accounts of a running server.
 pub type Town { clients: Map<Text, TestClient> }
 
 pub fn Town.new() -> Town {
   var clients = Map<Text, TestClient>()
-  for name in hosts { clients[name] = add_account(name, "host") }
-  for name in captains { clients[name] = add_account(name, "captain") }
+  clients["admin"] = admin()
+  for account in first_accounts[1..] {
+    clients[account.name] = add_account(account.name, account.role)
+  }
+
   Town { clients }
 }
 
@@ -36,22 +39,26 @@ pub fn Town.answer(self, request: Request) -> Text {
     :cancel(captain, id) => @client(captain).delete("/departures/{id}")
     :add_landing(name) => post_landing(name)
     :remove_landing(id) => admin().delete("/landings/{id}")
+    :add_account(by, role) =>
+      @client(by).post("/accounts", "\{\"name\":\"new\",\"role\":\"{role}\"}")
+    :issue_token(by, id) => @client(by).post("/accounts/{id}/token", "")
   }
 
   match reply.status() {
     200 | 201 | 204 => "done"
+    403 => "forbidden"
     404 => "not_found"
     400 | 409 => reply.text_at("code")
     else => "{reply.status()} {reply.body}"
   }
 }
 
-// Each host's list, each captain's list and his near misses, and then the landings.
+// Each host's list, each captain's list and his near misses, the landings and the accounts.
 pub fn Town.lists(self) -> List<Text> {
   hosts.map(name => @client(name).get("/parties").body)
     + captains.map(name => @client(name).get("/departures").body)
     + captains.map(name => @client(name).get("/departures/near-misses").body)
-    + [admin().get("/landings").body]
+    + [admin().get("/landings").body, @client("samir").get("/accounts").body]
 }
 
 // ## What the model says that they're shown
@@ -63,6 +70,16 @@ pub fn expected_lists(model: Model) -> List<Text> {
     + captains.map(name => "\{\"items\":[{departures_of(model, name, by_day)}]}")
     + captains.map(name => "\{\"items\":[{departures_of(model, name, near)}]}")
     + ["\{\"items\":[{model.landings.map(landing => landing_view(landing)).join(",")}]}"]
+    + ["\{\"items\":[{accounts_of(model)}]}"]
+}
+
+fn accounts_of(model: Model) -> Text {
+  views = List.filled_by(model.accounts.size, at => {
+    account = model.accounts[at]
+    "\{\"id\":{at + 1},\"name\":\"{account.name}\",\"role\":\"{account.role}\"}"
+  })
+
+  views.join(",")
 }
 
 fn landing_view(landing: Landing) -> Text {
@@ -218,10 +235,20 @@ fn draw_landing_id(edit rng: random.Rng, model: Model) -> Int {
   one_of(edit rng, model.landings.last_items(3)).id
 }
 
+// The town's own clients keep their tokens, so an id is the admin's, a later account's or nobody's.
+fn draw_account_request(edit rng: random.Rng, model: Model) -> Request {
+  callers: List<Text> = ["admin", "admin", "samir", "samir", "samir", "hoda", "karim"]
+  roles: List<Text> = ["host", "captain", "staff", "staff"]
+  by = one_of(edit rng, callers)
+  if rng.below(2) == 0 { return :add_account(by, one_of(edit rng, roles)) }
+  later = rng.below(model.accounts.size - first_accounts.size + 2)
+  :issue_token(by, if later == 0 { 1 } else { first_accounts.size + later })
+}
+
 // Staff's requests, and those that make and end a landing's uses.
 pub fn draw_office_request(edit rng: random.Rng, model: Model) -> Request {
   id = draw_landing_id(edit rng, model)
-  match rng.below(10) {
+  match rng.below(13) {
     0 => :offer(Departure { ..draw_departure(edit rng, model), landing_id: id })
     1 => {
       landing_ids = Set.of([id, draw_landing_id(edit rng, model)]).keys().sorted()
@@ -230,6 +257,7 @@ pub fn draw_office_request(edit rng: random.Rng, model: Model) -> Request {
     2 if model.departures.last() is some(departure) => :cancel(departure.captain, departure.id)
     3 if model.parties.last() is some(party) => :withdraw(party.host, party.id)
     4..=6 => :remove_landing(id)
+    7..=9 => draw_account_request(edit rng, model)
     else => :add_landing(draw_name(edit rng))
   }
 }
@@ -237,7 +265,8 @@ pub fn draw_office_request(edit rng: random.Rng, model: Model) -> Request {
 test "the office's drawn requests get every answer" {
   var rng = random.new(0), model = Model {}, seen = Set<Text>()
   for _ in 0..200 { seen.add(model.answer(draw_office_request(edit rng, model))) }
-  expect seen.keys().sorted() == ["done", "in_use", "name_taken", "not_found", "unknown_landing"]
+  expect seen.keys().sorted()
+    == ["done", "forbidden", "in_use", "is_admin", "name_taken", "not_found", "unknown_landing"]
 }
 
 test "drawn requests get every answer, and reach every status" {
