@@ -57,3 +57,9 @@ added=$(jq .id reply); silent=$(jq '.parties[0].id' reply)
 if call "$captain" POST /departures "$departure"; then exit 1; fi; expect '.code == "quota"'
 call "$captain" DELETE "/departures/$added/parties/$silent"
 call "$captain" DELETE "/departures/$added"
+
+# To remove a landing, every party's hundred have to be searched.
+call "$ADMIN_TOKEN" POST /landings "$(jq -nc '{name: ("𓊝" * 100)}')"
+call "$ADMIN_TOKEN" DELETE "/landings/$(jq .id reply)"
+if call "$ADMIN_TOKEN" DELETE /landings/99; then exit 1; fi; expect '.code == "in_use"'
+call "$ADMIN_TOKEN" GET /accounts; expect '.items | length == 21'

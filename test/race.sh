@@ -64,3 +64,12 @@ withdraw() { call "$1" "$host" DELETE "/parties/$1"; }
 together withdraw $(seq 1 3 25)
 expect_departures 'map(.parties | length) | sort == [0, 0, 0, 4, 4, 4, 4, 4, 4, 4]'
 expect_departures 'map(.shortfall.people_needed | values) == [2, 2, 2]'
+
+# Twenty spellings of one landing race, and just one is listed.
+spell() {
+  curl -sS -o /dev/null -w '%{http_code}\n' -H "Authorization: Bearer $ADMIN_TOKEN" \
+    "$(url_of "$1")/landings" --json "{\"name\": \"$(printf "Ed%${1}s" fu)\"}" >> statuses
+}
+together spell $(seq 2 21)
+jq -se 'sort == [201] + [range(19) | 409]' statuses > /dev/null || { sort statuses; exit 1; }
+call 1 "$host" GET /landings | jq -e '.items | length == 2' > /dev/null
