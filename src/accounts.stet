@@ -27,13 +27,10 @@ data Added is Json, Row { id: Int }
 
 fn add_account(staff: Staff<Text>, edit tx: Tx, new: NewAccount) -> Created<Added> {
   accounts = access.accounts_to_change(staff, new.role)
-  Created(
-    row.required(
-      tx.execute_one<Added>(
-        "insert into {accounts} (name, role) values ({new.name}, {new.role}) returning *"
-      )
-    )
+  added = tx.execute_one<Added>(
+    "insert into {accounts} (name, role) values ({new.name}, {new.role}) returning *"
   )
+  Created(row.required(added))
 }
 
 // The account's last token stops working.
