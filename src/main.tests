@@ -159,9 +159,10 @@ fn set_up_unmatched_pair(name: Str) -> Customer {
   as_customer(host, captain)
 }
 
+// The test copies a route's first request, so the first token that's issued is that of staff.
 fn set_up_with_office(name: Str) -> Customer {
-  pair = set_up_unmatched_pair(name)
   office = add_account("{name} office", "staff")
+  pair = set_up_unmatched_pair(name)
   Customer {
     ..pair,
     staff: [admin(), office],

@@ -39,6 +39,7 @@ pub const first_accounts: List<Account> = [
   Account { name: "karim", role: "captain" },
   Account { name: "sayed", role: "captain" },
   Account { name: "samir", role: "staff" },
+  Account { name: "laila", role: "staff" },
 ]
 
 pub data Model {

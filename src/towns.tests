@@ -235,14 +235,14 @@ fn draw_landing_id(edit rng: random.Rng, model: Model) -> Int {
   one_of(edit rng, model.landings.last_items(3)).id
 }
 
-// The town's own clients keep their tokens, so an id is the admin's, a later account's or nobody's.
+// Laila is the last of the first accounts, and sends nothing. The others have to keep their tokens.
 fn draw_account_request(edit rng: random.Rng, model: Model) -> Request {
   callers: List<Text> = ["admin", "admin", "samir", "samir", "samir", "hoda", "karim"]
   roles: List<Text> = ["host", "captain", "staff", "staff"]
   by = one_of(edit rng, callers)
   if rng.below(2) == 0 { return :add_account(by, one_of(edit rng, roles)) }
-  later = rng.below(model.accounts.size - first_accounts.size + 2)
-  :issue_token(by, if later == 0 { 1 } else { first_accounts.size + later })
+  (laila, newest) = (first_accounts.size, model.accounts.size)
+  :issue_token(by, one_of(edit rng, [1, laila, laila, newest, newest, newest + 1]))
 }
 
 // Staff's requests, and those that make and end a landing's uses.
