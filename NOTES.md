@@ -1,7 +1,8 @@
 # Notes
 
 ## Open questions
-- **Is a character with no width white space?** Taken as no. White space is what Unicode calls so. A zero-width space (U+200B, U+FEFF) or a direction mark makes another spelling, though the two names look alike.
+- **When several boats lose parties at once, who is offered those that one of them lets go?** Taken as the later of those boats, before any other departure. So such a party may fill a gap on a later day than the earliest that would work for it.
+- **Is a party still paused after its last free day?** It's shown as `expired`, so resuming it gets `not_paused`. It was never resumed, so confirming or declining for it still gets `paused`.
 
 ## What must always hold
 1. My party travels together on one boat, or not at all.
@@ -14,12 +15,18 @@
 8. Every landing that a party or a departure names is on the list, even when requests race.
 9. No new landing has the same name as a listed one, once white space and the case of A to Z are ignored.
 10. Only the admin can give anyone the powers of staff.
+11. We're never paused before the `answer_by` that we were shown, nor while we're confirmed or booked.
+12. A confirmation that races its deadline either counts, and we aren't paused, or is refused and counts for nothing.
+13. A paused party has no place until its own host resumes it.
 
 ## Other rules
 - Everyone pays the same per person. A party with a high limit never pays extra to carry one with a low limit.
 - The captain's minimum is the trip's price. More passengers lower the fares, and don't raise his takings.
 - There may be any number of captains, each with one boat.
-- A party may answer until the boat leaves, or the captain gives up on it. It holds its seats meanwhile, and its group holds the boat.
+- A party may answer until its `answer_by`, or until the captain gives up on it. It holds its seats meanwhile, and its group holds the boat.
+- All who are overdue are paused together, before any later change, so each group is made again once. Their boats are refilled in the order in which they're offered to parties. A fare that ends that no higher than it began hasn't risen.
+- A request that's refused saves nothing, not even a pause. So a party may be refused as `paused` up to a minute before the lists say so. If its boat's time comes first, it goes back to waiting instead.
+- A captain who gives up on a party after its `answer_by` gets `no_place`, and the party isn't barred.
 - People look for changes. Nothing is sent to them, even when a booking is undone, and no money is collected.
 - Groups are first come, first served. Those already in the group come first, and then the longest waiting. A party is passed over only if no group works with it and those taken before it, even if others would fill the boat better.
 - A party gets the earliest day that works. Within a day it joins a boat that has a group before it starts another, and then the lowest price for the boat comes first. It isn't moved if something better turns up.
@@ -35,7 +42,7 @@
 - A party that declined a departure, or was given up on, isn't asked about it again or counted toward its shortfall.
 - A captain may offer alternatives for the same days. The first to get a group takes the boat, for whole days.
 - Nothing on a departure can be changed once its time comes, even by a request that was sent before. If that comes while a change to it is being saved, the whole request gets a 409 with no code, and can be sent again. In about a minute, its parties that aren't booked go back to waiting.
-- A shortfall counts only parties that have no place, and needs at least one. The same party may count toward several departures. Its price tells the captain that they'd pay that much, but not who they are.
+- A shortfall counts only parties that are waiting, and needs at least one. The same party may count toward several departures. Its price tells the captain that they'd pay that much, but not who they are.
 - A captain sees the names, hosts, sizes and fares of the parties on his boat. A host sees the captain's name, and nothing of other hosts' parties.
 - Parties and departures can't be edited. Withdrawing or canceling deletes one, and entering it again starts afresh.
 - A landing's name is shown as it was entered. Doubles that an older build listed stay separate landings, with their own parties and departures. Their name is taken until the last is removed.
