@@ -107,7 +107,7 @@ pub fn close_departures(edit tx: Tx, turn: Turn) {
 
 fn regroup_without(edit tx: Tx, turn: Turn, take trip: Trip, party_id: Int) {
   waiting = trips.load_waiting(edit tx, [trip])
-  trip.group.regroup(waiting.candidates(trip), leaver: party_id)
+  trip.group.regroup(waiting.candidates(trip), leavers: [party_id])
   trips.save(edit tx, turn, trip)
 }
 

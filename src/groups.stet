@@ -146,13 +146,13 @@ pub fn Group.has(self, party_id: Int) -> Bool { @places.any(place => place.party
 
 pub fn Group.is_booked(self) -> Bool { @places.any(place => place.is_booked()) }
 
-// Takes in the waiting parties that it can, after dropping the leaver, if there is one. Those who
+// Takes in the waiting parties that it can, after dropping any leavers, all at once. Those who
 // are already in the group come first. If no group works any more, it's left empty.
-pub fn Group.regroup(edit self, waiting: [Party], leaver: Int? = none) {
+pub fn Group.regroup(edit self, waiting: [Party], leavers: [Int] = []) {
   proved require waiting.all_distinct(party => party.id)
   claim @terms == old @terms
   claim every place in @places { place.is_not_raised_from(old @places) }
-  claim every place in @places { place.party.id != leaver }
+  claim every place in @places { not leavers.has(place.party.id) }
   claim every place in @places { (old self).has(place.party.id) or waiting.has(place.party) }
   claim every place in @places {
     every was in old @places {
@@ -160,7 +160,7 @@ pub fn Group.regroup(edit self, waiting: [Party], leaver: Int? = none) {
     }
   }
 
-  claim if has_group(@terms, (old self).queue_with(waiting, leaver)) { not @places.is_empty() }
+  claim if has_group(@terms, (old self).queue_with(waiting, leavers)) { not @places.is_empty() }
 
   // If the last party to be asked leaves, the others aren't left unbooked with nobody to wait for.
   claim if every place in @places { place.status() != :asked } {
@@ -168,10 +168,10 @@ pub fn Group.regroup(edit self, waiting: [Party], leaver: Int? = none) {
   }
 
   // An arrival pushes nobody out.
-  claim if leaver is none { parties_in(old @places).is_prefix_of(parties_in(@places)) }
+  claim if leavers.is_empty() { parties_in(old @places).is_prefix_of(parties_in(@places)) }
 
   // Only a booked party's own leaving undoes a booking.
-  claim if every was in old @places { not was.is_booked() or was.party.id != leaver } {
+  claim if every was in old @places { not was.is_booked() or not leavers.has(was.party.id) } {
     every at, was in old @places {
       if was.is_booked() {
         at < @places.size and @places[at].party == was.party and @places[at].is_booked()
@@ -179,16 +179,16 @@ pub fn Group.regroup(edit self, waiting: [Party], leaver: Int? = none) {
     }
   }
 
-  queue = @queue_with(waiting, leaver)
+  queue = @queue_with(waiting, leavers)
   parties = search.find_group(@terms, queue)
   var places = @places_for(parties)
-  prove if leaver is none and not @places.is_empty() {
+  prove if leavers.is_empty() and not @places.is_empty() {
     parties_in(@places).is_prefix_of(parties)
   } by {
     same_front(@terms, parties_in(@places), queue, @places.size)
   }
 
-  if @places.any(place => place.is_booked() and place.party.id == leaver) {
+  if @places.any(place => place.is_booked() and leavers.has(place.party.id)) {
     places = places.map(place => place.unbooked())
   } else {
     spec booked = count_booked(@places)
@@ -203,11 +203,11 @@ pub fn Group.regroup(edit self, waiting: [Party], leaver: Int? = none) {
 }
 
 // Returns everyone who could go, in turn.
-fn Group.queue_with(self, waiting: [Party], leaver: Int?) -> List<Party> {
+fn Group.queue_with(self, waiting: [Party], leavers: [Int]) -> List<Party> {
   claim if waiting.all_distinct(party => party.id) { result.all_distinct(party => party.id) }
   claim every party: Party {
     result.has(party)
-      == (party.id != leaver
+      == (not leavers.has(party.id)
         and if @has(party.id) {
           any place in @places { place.party == party }
         } else {
@@ -216,25 +216,25 @@ fn Group.queue_with(self, waiting: [Party], leaver: Int?) -> List<Party> {
   }
 
   claim every count in 0..=@places.size {
-    if every place in @places[..count] { place.party.id != leaver } {
+    if every place in @places[..count] { not leavers.has(place.party.id) } {
       parties_in(@places)[..count].is_prefix_of(result)
     }
   }
 
   prove every count in 0..=@places.size {
-    if every place in @places[..count] { place.party.id != leaver } {
+    if every place in @places[..count] { not leavers.has(place.party.id) } {
       parties_in(@places)[..count]
-        .is_prefix_of(parties_in(@places).filter(party => party.id != leaver))
+        .is_prefix_of(parties_in(@places).filter(party => not leavers.has(party.id)))
     }
   } by {
-    front_stays(parties_in(@places), count, leaver)
+    front_stays(parties_in(@places), count, leavers)
   }
 
   // Most boats are empty, and sifting a long queue for each of them would be slow.
-  if @places.is_empty() and leaver is none { return waiting }
+  if @places.is_empty() and leavers.is_empty() { return waiting }
 
-  staying = @places.map(place => place.party).filter(party => party.id != leaver)
-  staying + waiting.filter(party => party.id != leaver and not @has(party.id))
+  staying = @places.map(place => place.party).filter(party => not leavers.has(party.id))
+  staying + waiting.filter(party => not leavers.has(party.id) and not @has(party.id))
 }
 
 fn Group.places_for(self, parties: [Party]) -> List<Place> {

@@ -27,14 +27,14 @@ test "a group is booked by its last confirmation, of the fare that was asked" {
 
 test "after a withdrawal, the others are asked for the higher fare" {
   var group = booked_group([couple(1, 600), couple(2, 600), couple(3, 600)])
-  group.regroup([], leaver: 2)
+  group.regroup([], leavers: [2])
   expect group.places.map(place => place.fare) == [1200, 1200]
   expect group.agreements() == [:confirmed(800), :confirmed(800)]
 }
 
 test "if a waiting party fills the gap, only it is asked" {
   var group = booked_group([couple(1, 600), couple(2, 600)])
-  group.regroup([couple(3, 600)], leaver: 1)
+  group.regroup([couple(3, 600)], leavers: [1])
   expect not group.is_booked()
   group.confirm(3, 1200)
   expect group.agreements() == [:booked(1200), :booked(1200)]
@@ -42,8 +42,17 @@ test "if a waiting party fills the gap, only it is asked" {
 
 test "a withdrawal lets go of those who can't afford what's left" {
   var group = booked_group([couple(1, 400), couple(2, 1200), couple(3, 600)])
-  group.regroup([], leaver: 3)
+  group.regroup([], leavers: [3])
   expect group.places == [Place { party: couple(2, 1200), fare: 2400, agreement: :confirmed(800) }]
+}
+
+test "parties that leave together make room for one that neither's seats would hold" {
+  var group = Group(Terms { price: 2400, seats: 6 })
+  group.regroup([couple(1, 400), couple(2, 400), couple(3, 400)])
+  group.confirm(1, 800)
+  group.regroup([couple(4, 400), Party { id: 5, people: 4, max_per_person: 400 }], leavers: [2, 3])
+  expect group.places.map(place => (place.party.id, place.fare)) == [(1, 800), (5, 1600)]
+  expect group.agreements() == [:confirmed(800), :unanswered]
 }
 
 test "a newcomer who says no leaves the booking as it was" {
@@ -53,7 +62,7 @@ test "a newcomer who says no leaves the booking as it was" {
   group.confirm(1, 800)
   expect group.agreements() == [:booked(1200), :booked(1200), :unanswered]
 
-  group.regroup([], leaver: 3)
+  group.regroup([], leavers: [3])
   expect group == before
 }
 
@@ -63,7 +72,7 @@ test "a fare that a newcomer lowered doesn't go back up unasked" {
   group.confirm(3, 800)
   expect group.agreements() == [:booked(800), :booked(800), :booked(800)]
 
-  group.regroup([], leaver: 3)
+  group.regroup([], leavers: [3])
   expect group.agreements() == [:confirmed(800), :confirmed(800)]
 }
 
@@ -92,7 +101,7 @@ test "only a booked party's leaving undoes a booking, and an arrival pushes nobo
         expect group.places.all(place => place.agreement == :booked(place.fare))
       }
       :leave(at) => if before.places.get(at) is some(place) {
-        group.regroup([], leaver: place.party.id)
+        group.regroup([], leavers: [place.party.id])
         expect not group.has(place.party.id)
         may_unbook = place.is_booked()
       }
@@ -119,6 +128,6 @@ test "a newcomer who has confirmed is booked when the other leaves, however the 
 
   group.regroup(parties[3..])
   group.confirm(3, group.places[3].fare)
-  group.regroup([], leaver: 4)
+  group.regroup([], leavers: [4])
   expect group.agreements() == [:booked(0.48), :booked(0.08), :booked(0.41), :booked(0.03)]
 }

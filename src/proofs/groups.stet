@@ -1,9 +1,9 @@
 // Why a booking outlasts what newcomers do.
 part of groups
 
-proof fn front_stays(parties: [Party], count: Int, leaver: Int?) {
-  require 0 <= count <= parties.size, every party in parties[..count] { party.id != leaver }
-  claim parties[..count].is_prefix_of(parties.filter(party => party.id != leaver))
+proof fn front_stays(parties: [Party], count: Int, leavers: [Int]) {
+  require 0 <= count <= parties.size, every party in parties[..count] { not leavers.has(party.id) }
+  claim parties[..count].is_prefix_of(parties.filter(party => not leavers.has(party.id)))
 }
 
 proof fn same_front(terms: Terms, parties: [Party], other: [Party], count: Int) {
