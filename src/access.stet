@@ -117,7 +117,7 @@ pub type Departures {}
 
 Departures is tables.Shared {
   name = "departure"
-  fixed = ["captain_id", "seats", "price"]
+  fixed = ["captain_id", "seats", "price", "answer_minutes"]
 }
 
 pub Departures is row_ids.Table {

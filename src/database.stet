@@ -255,5 +255,9 @@ pub Migrations is db.Schema {
       "landing",
       "not exists (select 1 from party where old.id = any(party.landing_ids))",
     ),
+    db.step(
+      "add_answer_minutes",
+      "alter table departure add answer_minutes integer check (answer_minutes > 0)",
+    ),
   ]
 }

@@ -11,6 +11,7 @@ import server/row_ids { Id }
 import server/verbs { Verbs }
 import ./access { Captain, Departures, Passengers }
 import ./calendar
+import ./deadlines { AnswerMinutes }
 import ./dispatch
 import ./fares { Headcount, Price }
 import ./inputs { Paging }
@@ -38,9 +39,10 @@ data NewDeparture is Json {
   nights: Nights = 0,
   seats: Headcount,
   price: Price,
+  answer_minutes: AnswerMinutes?,
 }
 
-data Departure is Json, Row {
+data Departure is Row {
   id: Id<Departures>,
   landing_id: Int,
   day: Date,
@@ -48,8 +50,11 @@ data Departure is Json, Row {
   nights: Int,
   seats: Headcount,
   price: Price,
+  answer_minutes: AnswerMinutes?,
   status: Status,
 }
+
+Departure is Json { writes_null = true }
 
 data DepartureView { departure: Flat<Departure>, parties: List<Passengers>, shortfall: Shortfall? }
 DepartureView is Json { writes_null = true }
@@ -67,9 +72,10 @@ fn add_departure(captain: Captain, edit tx: Tx, new: NewDeparture) -> Created<De
   }
 
   id = row.required(tx.execute_one<Int>("""
-    insert into {own} (captain_id, landing_id, day, time, nights, leaves_at, seats, price)
+    insert into {own}
+      (captain_id, landing_id, day, time, nights, leaves_at, seats, price, answer_minutes)
     values ({captain.id}, {new.landing_id}, {new.day}, {new.time}, {new.nights}, {leaves_at},
-      {new.seats}, {new.price})
+      {new.seats}, {new.price}, {new.answer_minutes})
     returning id
     """))
   dispatch.fill_departure(edit tx, turn, id)
@@ -129,7 +135,7 @@ fn show_departure(captain: Captain, edit tx: Tx, id: Int) -> DepartureView {
 fn listed(captain: Captain) -> sql.Rows<Departure> {
   own = access.own_departures(captain)
   """
-    select id, landing_id, day, time, nights, seats, price,
+    select id, landing_id, day, time, nights, seats, price, answer_minutes,
       case
         when has_left and status = 'booked' then 'sailed'
         when has_left then 'lapsed'

@@ -23,6 +23,7 @@ pub data Departure {
   nights: Int,
   seats: Int,
   price: Int,
+  answer_minutes: Int? = none,
   id: Int = 0,
   places: List<Place> = [],
 }

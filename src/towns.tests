@@ -134,7 +134,8 @@ fn route(departure: Departure) -> Text {
 }
 
 fn terms(departure: Departure) -> Text {
-  "{route(departure)},\"seats\":{departure.seats},\"price\":{pounds(departure.price)}"
+  "{route(departure)},\"seats\":{departure.seats},\"price\":{pounds(departure.price)},"
+    + "\"answer_minutes\":{json.encode(departure.answer_minutes)}"
 }
 
 fn standing(place: Place) -> Text {
