@@ -12,6 +12,7 @@ import server/http { SignedIn, Staff }
 import server/row_ids { Id }
 import server/tables
 import server/verbs { NoDatabase }
+import ./calendar
 import ./fares { Pounds }
 import ./groups { PlaceStatus }
 
@@ -176,6 +177,7 @@ pub data Berth is Row {
   status: PlaceStatus,
   fare: Pounds,
   confirmed_fare: Pounds?,
+  answer_by: Text?,
 }
 
 pub Berth is Json { writes_null = true }
@@ -183,7 +185,7 @@ pub Berth is Json { writes_null = true }
 pub fn own_berths(host: Host) -> sql.Rows<Berth> {
   """
     select party_id, departure_id, account.name as captain, landing_id, day, time, nights,
-      place.status, fare, confirmed_fare
+      place.status, fare, confirmed_fare, {calendar.shown_answer_by} as answer_by
     from {own_parties(host)}
       join {Places.rows()} on party_id = party.id
       join {Departures.rows()} on departure.id = departure_id
@@ -201,6 +203,7 @@ pub data Passengers is Row {
   status: PlaceStatus,
   fare: Pounds,
   confirmed_fare: Pounds?,
+  answer_by: Text?,
 }
 
 pub Passengers is Json { writes_null = true }
@@ -208,7 +211,7 @@ pub Passengers is Json { writes_null = true }
 pub fn own_passengers(captain: Captain) -> sql.Rows<Passengers> {
   """
     select party.id, departure_id, party.name, account.name as host, people,
-      place.status, fare, confirmed_fare
+      place.status, fare, confirmed_fare, {calendar.shown_answer_by} as answer_by
     from {own_departures(captain)}
       join {Places.rows()} on departure_id = departure.id
       join {Parties.rows()} on party.id = party_id
@@ -226,12 +229,13 @@ pub fn all_declines() -> sql.Rows<Declines> { Declines.rows().read_only() }
 
 // Almost any two changes could want the same party, so they take turns, across all copies of the
 // server. A change takes its turn before it reads parties, departures or the clock, and has it
-// until it ends.
-pub check Turn {}
+// until it ends. All of its deadlines go by `began_at`, so parties that are asked together share
+// one.
+pub check Turn { pub readonly began_at: Moment }
 
 pub fn take_turn(edit tx: Tx) -> Turn {
   tx.execute("select pg_advisory_xact_lock(hashtext(current_schema() || ' matching'))")
-  Turn {}
+  Turn { began_at: calendar.read_clock(edit tx) }
 }
 
 pub fn Turn.departures(self) -> sql.Writable<Departures, sql.Everyone> { Departures.rows() }

@@ -12,6 +12,14 @@ pub const now: Sql = "statement_timestamp()"
 
 pub const today: Sql = "({now} at time zone 'Africa/Cairo')::date"
 
+// A place's deadline, as in 2027-03-08T11:00:00+02:00.
+pub const shown_answer_by: Sql = """
+  btrim(to_json(answer_by at time zone 'Africa/Cairo')::text, '"')
+    || to_char((answer_by at time zone 'Africa/Cairo') - (answer_by at time zone 'UTC'), '+HH24:MI')
+  """
+
+pub fn read_clock(edit tx: Tx) -> Moment { row.required(tx.one<Moment>("select {now}")) }
+
 // Fails with 400 if a day is past, or so far off that it must be a slip.
 pub fn check_days(edit tx: Tx, days: [Date]) {
   first = row.required(tx.one<Date>("select {today}"))

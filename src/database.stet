@@ -259,5 +259,18 @@ pub Migrations is db.Schema {
       "add_answer_minutes",
       "alter table departure add answer_minutes integer check (answer_minutes > 0)",
     ),
+    // An older build asks a party without giving it a time, which the constraint refuses.
+    db.step(
+      "add_answer_by",
+      """
+        alter table place add answer_by timestamptz,
+          add constraint only_asked_has_deadline
+            check ((status = 'asked') = (answer_by is not null)) not valid;
+        create index place_by_deadline on place (answer_by) where answer_by is not null;
+        update place set answer_by = (select leaves_at from departure where id = departure_id)
+        where status = 'asked'
+        """,
+    ).block_rollback(),
+    db.step("check_answer_by", "alter table place validate constraint only_asked_has_deadline"),
   ]
 }

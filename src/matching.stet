@@ -2,11 +2,21 @@
 import bitset { BitSet }
 import sql { Row }
 import time { Date }
+import ./deadlines { Asking, Timing }
 import ./fares { Party }
 import ./groups { Group }
 
 // A departure, which is on the river from `day` through `last_day`.
-pub data Trip { id: Int, captain_id: Int, landing_id: Int, day: Date, last_day: Date, group: Group }
+pub data Trip {
+  id: Int,
+  captain_id: Int,
+  landing_id: Int,
+  day: Date,
+  last_day: Date,
+  timing: Timing,
+  group: Group,
+  askings: Map<Int, Asking> = Map(),  // By party, as they stood before this change.
+}
 
 // In order, which the database relies on when it checks a place.
 type Days = List<Date> where every i in 1..it.size { it[i - 1] < it[i] }

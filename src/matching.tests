@@ -11,6 +11,7 @@ fn trip_on(id: Int, days: [Int]) -> Trip {
     landing_id: 1,
     day: march(days[0]),
     last_day: march(days[days.size - 1]),
+    timing: Timing { leaves_at: march(days[0]).start_of_day(), answer_minutes: none },
     group,
   }
 }

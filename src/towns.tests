@@ -101,7 +101,7 @@ fn party_view(model: Model, party: Party) -> Text {
   if model.departure_of(party.id) is some(trip) and trip.place_of(party.id) is some(place) {
     status = place.status()
     berth = "\{\"party_id\":{party.id},\"departure_id\":{trip.id},\"captain\":\"{trip.captain}\","
-      + "{route(trip)},{standing(place)}}"
+      + "{route(trip)},{standing(trip, place)}}"
   }
 
   "\{\"id\":{party.id},{wishes(party)},\"status\":\"{status}\",\"place\":{berth}}"
@@ -110,7 +110,8 @@ fn party_view(model: Model, party: Party) -> Text {
 fn departure_view(model: Model, departure: Departure) -> Text {
   passengers = departure.places.sorted_by(place => place.party.id).map(place => {
     "\{\"id\":{place.party.id},\"departure_id\":{departure.id},\"name\":\"guests\","
-      + "\"host\":\"{place.party.host}\",\"people\":{place.party.people},{standing(place)}}"
+      + "\"host\":\"{place.party.host}\",\"people\":{place.party.people},"
+      + "{standing(departure, place)}}"
   })
 
   shortfall = model.shortfall(departure).map(((needed, ready)) => {
@@ -138,9 +139,11 @@ fn terms(departure: Departure) -> Text {
     + "\"answer_minutes\":{json.encode(departure.answer_minutes)}"
 }
 
-fn standing(place: Place) -> Text {
+fn standing(departure: Departure, place: Place) -> Text {
+  leaves_at = "\"{march(departure.day)}T09:00:00+02:00\""
   "\"status\":\"{place.status()}\",\"fare\":{pounds(place.fare)},"
-    + "\"confirmed_fare\":{place.agreed.map(fare => pounds(fare)) else "null"}"
+    + "\"confirmed_fare\":{place.agreed.map(fare => pounds(fare)) else "null"},"
+    + "\"answer_by\":{if place.status() == "asked" { leaves_at } else { "null" }}"
 }
 
 fn pounds(piastres: Int) -> Text { "{piastres / 100}.{(piastres % 100).zero_pad(2)}" }

@@ -6,6 +6,7 @@ import time { Date }
 import server/db { Tx }
 import ./access { Departures, Host, Parties, Turn }
 import ./calendar
+import ./deadlines { Asking, Timing }
 import ./fares { Party, Pounds, Terms }
 import ./groups { Agreement, Group, Place, PlaceStatus }
 import ./matching { Queue, Trip, Waiting }
@@ -25,9 +26,16 @@ data TripRow is Row {
   day: Date,
   last_day: Date,
   terms: Terms,
+  timing: Timing,
 }
 
-data Answer is Row { status: PlaceStatus, fare: Pounds, confirmed_fare: Pounds? }
+data Answer is Row {
+  status: PlaceStatus,
+  fare: Pounds,
+  confirmed_fare: Pounds?,
+  answer_by: Moment?,
+}
+
 data PlaceRow is Row { departure_id: Int, party: Party, answer: Answer }
 
 fn Answer.agreement(self) -> Agreement {
@@ -35,25 +43,38 @@ fn Answer.agreement(self) -> Agreement {
   if @status is :booked { :booked(fare) } else { :confirmed(fare) }
 }
 
+fn PlaceRow.place(self) -> Place {
+  Place { party: @party, fare: @answer.fare, agreement: @answer.agreement() }
+}
+
 // Returns them in the order that they're offered to parties: the earliest day, then boats that
 // already have a group, and then the cheapest.
 pub fn load(edit tx: Tx, which: sql.Where<Departures>) -> List<Trip> {
   rows = tx.all<TripRow>("""
-    select id, captain_id, landing_id, day, day + nights as last_day, price, seats
+    select id, captain_id, landing_id, day, day + nights as last_day, price, seats,
+      leaves_at, answer_minutes
     from {access.all_departures().where(which)}
     order by day, status = 'open', price, id
     """)
 
   var places = load_places(edit tx, rows.map(row => row.id))
-  rows.map(row => Trip {
-    id: row.id,
-    captain_id: row.captain_id,
-    landing_id: row.landing_id,
-    day: row.day,
-    last_day: row.last_day,
-    group: Group.restore(row.terms, places.swap_remove(row.id) else [])
+  rows.map(row => row.trip(places.swap_remove(row.id) else []))
+}
+
+fn TripRow.trip(self, places: [PlaceRow]) -> Trip {
+  Trip {
+    id: @id,
+    captain_id: @captain_id,
+    landing_id: @landing_id,
+    day: @day,
+    last_day: @last_day,
+    timing: @timing,
+    group: Group.restore(@terms, places.map(row => row.place()))
       else panic("a group is loaded as it was saved"),
-  })
+    askings: Map.of_pairs(places.filter_map(row => {
+      (row.party.id, Asking { fare: row.answer.fare, answer_by: try row.answer.answer_by })
+    })),
+  }
 }
 
 pub fn find_upcoming(edit tx: Tx, id: Int) -> Trip? {
@@ -64,21 +85,15 @@ pub fn departure_of(edit tx: Tx, party_id: Int) -> Int? {
   tx.one<Int>("select departure_id from {access.all_places()} where party_id = {party_id}")
 }
 
-fn load_places(edit tx: Tx, departure_ids: [Int]) -> Map<Int, List<Place>> {
+fn load_places(edit tx: Tx, departure_ids: [Int]) -> Map<Int, List<PlaceRow>> {
   rows = tx.all<PlaceRow>("""
-    select departure_id, party.id, people, max_per_person, status, fare, confirmed_fare
+    select departure_id, party.id, people, max_per_person, status, fare, confirmed_fare, answer_by
     from {access.all_places()} join {access.all_parties()} on party.id = party_id
     where departure_id = any({departure_ids})
     order by position
     """)
 
-  var places = Map<Int, List<Place>>()
-  for row in rows {
-    place = Place { party: row.party, fare: row.answer.fare, agreement: row.answer.agreement() }
-    places.get_or_insert(row.departure_id, []).push(place)
-  }
-
-  places
+  rows.group_by(row => row.departure_id)
 }
 
 fn unplaced_parties() -> sql.Rows<Parties> {
@@ -111,13 +126,16 @@ pub fn save(edit tx: Tx, turn: Turn, trip: Trip) {
 
   // A party only ever moves up, so each position is free by the time that it's written.
   for position, place in places {
+    answer_by = trip.timing.answer_by(place, trip.askings.get(place.party.id), turn.began_at)
     tx.execute("""
-      insert into {turn.places()} (party_id, departure_id, position, status, fare, confirmed_fare)
+      insert into {turn.places()}
+        (party_id, departure_id, position, status, fare, confirmed_fare, answer_by)
       values ({place.party.id}, {trip.id}, {position}, {place.status()}, {place.fare},
-        {place.confirmed_fare()})
+        {place.confirmed_fare()}, {answer_by})
       on conflict (party_id) do update
       set departure_id = excluded.departure_id, position = excluded.position,
-        status = excluded.status, fare = excluded.fare, confirmed_fare = excluded.confirmed_fare
+        status = excluded.status, fare = excluded.fare, confirmed_fare = excluded.confirmed_fare,
+        answer_by = excluded.answer_by
       """)
   }
 
