@@ -11,3 +11,6 @@ limits src/main.stet
   only src/trips may use src/access.Turn.departures, src/access.Turn.places, src/access.Turn.parties
   only src/trips may use src/access.all_declines, src/access.Turn.declines
   nobody may use db.unchecked
+
+  // Every change to a party or a departure goes through `dispatch.take_turn`, which pauses first.
+  only src/dispatch, src/landings may use src/access.take_turn

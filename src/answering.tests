@@ -1,6 +1,7 @@
 // The time that a party has to answer, and what happens when it's missed.
 import keys
 import sql
+import tasks
 import time
 import server/db { Schema }
 import server/scenarios { Reply, TestClient, checkpoint }
@@ -8,7 +9,8 @@ import server/test_db
 import ./database { Migrations }
 import ./main
 import ./scenes {
-  admin, agree, departure_json, enter, march, offer, standing, test_keys, with_crew, with_token,
+  admin, agree, departure_json, enter, march, offer, outcome, standing, test_keys, with_crew,
+  with_token,
 }
 
 with scenarios
@@ -178,5 +180,157 @@ test "a deadline has the offset that Aswan will have then" {
     party =
       `{"name":"a","people":4,"free_days":["2027-05-09"],"landing_ids":[1],"max_per_person":600}`
     expect hoda.post("/parties", party).text_at("place.answer_by") == "2027-04-30T11:00:00+03:00"
+  })
+}
+
+// ## Missing it
+
+// The job that pauses parties starts up to ten seconds after it's due.
+fn let_the_job_run() { scenarios.wait(15s) }
+
+// Starts with two couples that were asked at 10:00. Only the first has confirmed.
+fn with_a_silent_couple(scene: fn(TestClient, TestClient)) {
+  with_timed_boat((karim, hoda) => {
+    for _ in 0..2 { _ = couple(hoda) }
+    _ = agree(hoda, 1, 1200)
+    expect deadlines(karim, hoda) == "null 11:00:00"
+    scene(karim, hoda)
+  })
+}
+
+fn decline(host: TestClient, party_id: Int, departure_id: Int = 1) -> Reply {
+  host.post("/parties/{party_id}/decline", "\{\"departure_id\":{departure_id}}")
+}
+
+test "a party that misses its time can't answer, and is paused unprompted" {
+  with_a_silent_couple((karim, hoda) => {
+    at("10:59")
+    scenarios.wait(60s)
+    expect statuses(hoda) == "confirmed asked"
+
+    scenarios.wait(600ms)
+    expect outcome(agree(hoda, 2, 1200)) == "409 paused"
+    expect outcome(decline(hoda, 2)) == "409 paused"
+    expect outcome(karim.delete("/departures/1/parties/2")) == "409 no_place"
+
+    scenarios.wait(75s)
+    expect statuses(hoda) == "waiting paused" and standing(karim, 1) == "open"
+    paused = hoda.get("/parties?status=paused")
+    expect paused.int_at("items.size") == 1 and paused.int_at("items.0.id") == 2
+    expect karim.get("/departures/1").json_at("shortfall")
+      == `{"people_needed":2,"people_ready":2,"price_per_person":600.00}`
+    expect outcome(agree(hoda, 2, 1200)) == "409 paused"
+    expect outcome(decline(hoda, 2, departure_id: 7)) == "409 paused"
+  })
+}
+
+test "those who are asked for more when a party is paused get their own time, and can miss it" {
+  with_timed_boat((karim, hoda) => {
+    for _ in 0..3 { _ = couple(hoda) }
+    for id in [1, 2] { _ = agree(hoda, id, 800) }
+    at("11:05")
+    let_the_job_run()
+    expect standing(karim, 1) == "confirming, 1 asked 1200 (agreed 800), 2 asked 1200 (agreed 800)"
+    answer_by = time.parse(hoda.get("/parties/2").text_at("place.answer_by")) else panic("a time")
+    expect moment_of("12:05:00") <= answer_by <= moment_of("12:05:15")
+
+    _ = agree(hoda, 1, 1200)
+    at("12:04")
+    let_the_job_run()
+    expect statuses(hoda) == "confirmed asked paused"
+    at("12:06")
+    let_the_job_run()
+    expect statuses(hoda) == "waiting paused paused"
+  })
+}
+
+test "all who are overdue leave together" {
+  with_crew((karim, hoda) => {
+    _ = karim.post("/departures", timed_json().replace(`"seats":8`, `"seats":6`))
+    at("10:00")
+    for _ in 0..3 { _ = couple(hoda, limit: 400) }
+    _ = agree(hoda, 1, 800)
+    for people in [2, 4] { _ = enter(hoda, people, 400, days: [9]) }
+
+    at("11:01")
+    let_the_job_run()
+    expect standing(karim, 1) == "confirming, 1 confirmed 800, 5 asked 1600"
+    expect statuses(hoda) == "confirmed paused paused waiting asked"
+  })
+}
+
+test "a party is paused before any later change" {
+  with_a_silent_couple((karim, hoda) => {
+    move_clock_to(moment_of("11:00:00.500"))
+    _ = couple(hoda)
+    expect statuses(hoda) == "asked paused asked"
+    expect standing(karim, 1) == "confirming, 1 asked 1200, 3 asked 1200"
+    expect deadlines(karim, hoda) == "12:00:01 12:00:01"
+  })
+}
+
+test "a party whose time ran out while the service was stopped is paused once it starts" {
+  with_a_silent_couple((_, hoda) => {
+    at("10:30")
+    if each(true, false) { scenarios.send_sigterm() } else { scenarios.kill() }
+    at("11:30")
+    scenarios.start([])
+    scenarios.wait(75s)
+    expect statuses(hoda) == "waiting paused"
+  })
+}
+
+test "nobody is paused once the boat's own time has come" {
+  with_crew((karim, hoda) => {
+    at("10:00")
+    _ = karim.post("/departures", timed_json(day: 2).replace("09:00", "11:15"))
+    for _ in 0..2 { _ = enter(hoda, 2, 600, days: [2]) }
+    expect deadlines(karim, hoda) == "11:00:00 11:00:00"
+
+    at("11:30")
+    expect outcome(agree(hoda, 1, 1200)) == "409 no_place"
+    let_the_job_run()
+    expect standing(karim, 1) == "lapsed" and statuses(hoda) == "waiting waiting"
+  })
+}
+
+test "a paused party is offered nothing, can be withdrawn, and expires" {
+  with_timed_boat((karim, hoda) => {
+    for _ in 0..2 { _ = enter(hoda, 4, 600, days: [9, 10]) }
+    at("11:01")
+    expect offer(karim, day: 10).text_at("status") == "open"
+    expect hoda.delete("/parties/1").status() == 204
+
+    scenarios.move_clock(scenarios.day * 8)
+    expect statuses(hoda) == "paused"
+    scenarios.move_clock(scenarios.day)
+    expect statuses(hoda) == "expired"
+  })
+}
+
+test "a confirmation that races its deadline either books the trip, or counts for nothing" {
+  set_time_limit(5m)
+  head_start = each(0..=12)
+  with_a_silent_couple((karim, hoda) => {
+    // The job is now due as well. The deadline falls in each of their round trips to the database.
+    scenarios.set_peer("sql", :slow(500ms))
+    move_clock_to(moment_of("11:00:00") - 500ms * head_start - 250ms)
+    (confirmation, _) = tasks.all(
+      () => agree(hoda, 2, 1200),
+      () => {
+        scenarios.wait(500ms * head_start)
+        enter(hoda, 2, 600, days: [3])
+      },
+    )
+
+    scenarios.set_peer("sql", :ok)
+    scenarios.wait(2m)
+    if head_start == 0 { expect confirmation.status() == 409 }
+    if head_start == 12 { expect confirmation.status() == 200 }
+    expect (outcome(confirmation), statuses(hoda), standing(karim, 1)) is (
+      "200",
+      "booked booked waiting",
+      "booked, 1 booked 1200, 2 booked 1200",
+    ) | ("409 paused", "waiting paused waiting", "open")
   })
 }

@@ -272,5 +272,22 @@ pub Migrations is db.Schema {
         """,
     ).block_rollback(),
     db.step("check_answer_by", "alter table place validate constraint only_asked_has_deadline"),
+    // An older build would offer departures to paused parties, which the next rule refuses.
+    db.step("add_is_paused", "alter table party add is_paused boolean not null default false")
+      .block_rollback(),
+    db_rules.always(
+      "paused_party_has_no_place",
+      "place",
+      "not exists (select 1 from party where party.id = place.party_id and party.is_paused)",
+    ),
+    // A party that's confirmed or booked has no deadline, so this refuses to pause one.
+    db_rules.on_delete(
+      "paused_only_when_overdue",
+      "place",
+      """
+        old.answer_by <= (select clock_timestamp())
+          or not exists (select 1 from party where party.id = old.party_id and party.is_paused)
+        """,
+    ),
   ]
 }

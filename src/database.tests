@@ -83,6 +83,34 @@ test "a fare that has dropped can't be put back on the strength of the old confi
   })
 }
 
+// Pauses every party and takes its place away, as if all were overdue.
+fn pause_everyone() -> Text {
+  refusal_of("""
+    with paused as (update party set is_paused = true), gone as (delete from place)
+    update departure set status = 'open'
+    """)
+}
+
+test "the database lets a party be paused only if it's overdue, and then has no place" {
+  with_crew((karim, hoda) => {
+    _ = offer(karim)
+    _ = enter(hoda, 4, 600)
+    expect refusal_of("update party set is_paused = true").contains("paused_party_has_no_place")
+    expect pause_everyone().contains("paused_only_when_overdue")
+
+    // This is how the library words a refusal by the constraint only_asked_has_deadline.
+    expect refusal_of("update place set answer_by = null") == "a value is invalid"
+
+    if each(true, false) {
+      _ = agree(hoda, 1, 2400)
+      expect pause_everyone().contains("paused_only_when_overdue")
+    } else {
+      expect refusal_of("update place set answer_by = '2027-03-01 08:00Z'") == "accepted"
+      expect pause_everyone() == "accepted"
+    }
+  })
+}
+
 test "the database refuses a landing's double" {
   with_server(() => {
     rule = "new_landing_is_no_double"

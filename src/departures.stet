@@ -60,7 +60,7 @@ data DepartureView { departure: Flat<Departure>, parties: List<Passengers>, shor
 DepartureView is Json { writes_null = true }
 
 fn add_departure(captain: Captain, edit tx: Tx, new: NewDeparture) -> Created<DepartureView> {
-  turn = access.take_turn(edit tx)
+  turn = dispatch.take_turn(edit tx)
   leaves_at = calendar.upcoming_moment(edit tx, new.day, new.time)
   landings.check_listed(edit tx, turn, [new.landing_id])
 
@@ -94,7 +94,7 @@ fn give_up_on(captain: Captain, edit tx: Tx, id: Int, party_id: Int) {
 
 // Another captain's departure gets 404, as if it didn't exist.
 fn take_turn_for(captain: Captain, edit tx: Tx, id: Int) -> access.Turn {
-  turn = access.take_turn(edit tx)
+  turn = dispatch.take_turn(edit tx)
   _ = error.found(tx.one<Int>("select id from {access.own_departures(captain)} where id = {id}"))
   turn
 }

@@ -13,6 +13,23 @@ import ./trips
 // departures.
 pub const max_matching_time = 20s
 
+// Every change begins with this, so none finds a party in its place after its deadline.
+pub fn take_turn(edit tx: Tx) -> Turn {
+  turn = access.take_turn(edit tx)
+  pause_overdue(edit tx, turn)
+  turn
+}
+
+fn pause_overdue(edit tx: Tx, turn: Turn) {
+  party_ids = trips.mark_paused(edit tx, turn)
+  if party_ids.is_empty() { return }
+
+  before = trips.load(edit tx, trips.holding(party_ids))
+  waiting = trips.load_waiting_and_aboard(edit tx, before)
+  for trip in matching.refill(before, waiting, party_ids) { trips.save(edit tx, turn, trip) }
+  place_freed(edit tx, turn, before)
+}
+
 pub fn place_parties(edit tx: Tx, turn: Turn, party_ids: [Int]) {
   fill(edit tx, turn, trips.wanted_by(party_ids))
 }

@@ -57,7 +57,7 @@ fn main() {
   // Check the settings first, since a migration can't be undone.
   http_config.validate(host)
 
-  // Changes to parties and departures don't overlap, since each begins with `access.take_turn`.
+  // Changes to parties and departures don't overlap, since each begins with `dispatch.take_turn`.
   var opened = db.open_from_settings(db.all_read_committed())
   opened.migrate<database.Migrations>()
 

@@ -80,6 +80,12 @@ fn Queue.remove_members(edit self, group: Group) {
   }
 }
 
+fn Queue.put_back_members(edit self, group: Group) {
+  for at, party in @parties {
+    if group.has(party.id) { @placed.remove(at) }
+  }
+}
+
 fn Trip.needs_same_boat(self, other: Trip) -> Bool {
   @captain_id == other.captain_id and @day <= other.last_day and other.day <= @last_day
 }
@@ -101,4 +107,17 @@ pub fn assign(take trips: List<Trip>, take waiting: Queue) -> List<Trip> {
   }
 
   changed
+}
+
+// Makes each trip's group again in turn, without the leavers. The queue has to have the trips'
+// other parties too, so that one which a trip lets go can be offered to the next.
+pub fn refill(take trips: List<Trip>, take queue: Queue, leavers: [Int]) -> List<Trip> {
+  for trip in trips { queue.remove_members(trip.group) }
+  for edit trip in trips {
+    queue.put_back_members(trip.group)
+    trip.group.regroup(queue.candidates(trip), leavers.filter(id => trip.group.has(id)))
+    queue.remove_members(trip.group)
+  }
+
+  trips
 }

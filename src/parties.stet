@@ -40,8 +40,8 @@ data NewParty is Json {
   max_per_person: Price,
 }
 
-// A party that has no place is waiting, until its last free day has passed.
-type Status = waiting | expired | asked | confirmed | booked
+// A party that has no place is waiting or paused, until its last free day has passed.
+type Status = waiting | paused | expired | asked | confirmed | booked
 Status is Json, Row
 
 data Entry is Json, Row {
@@ -60,7 +60,7 @@ PartyView is Json { writes_null = true }
 fn add_party(host: Host, edit tx: Tx, new: NewParty) -> Created<PartyView> {
   free_days = Set.of(new.free_days).keys().sorted()
   landing_ids = Set.of(new.landing_ids).keys().sorted()
-  turn = access.take_turn(edit tx)
+  turn = dispatch.take_turn(edit tx)
   calendar.check_days(edit tx, free_days)
   landings.check_listed(edit tx, turn, landing_ids)
 
@@ -88,7 +88,7 @@ fn confirm_fare(host: Host, edit tx: Tx, id: Int, agreed: Confirmation) -> Party
     by.id == host.id and party_id == id and fare == agreed.fare
   }
 
-  turn = take_turn_for(host, edit tx, id)
+  turn = take_turn_to_answer(host, edit tx, id)
   dispatch.confirm(edit tx, turn, host, agreed.departure_id, id, agreed.fare)
   show_party(host, edit tx, id)
 }
@@ -96,7 +96,7 @@ fn confirm_fare(host: Host, edit tx: Tx, id: Int, agreed: Confirmation) -> Party
 data Refusal is Json { departure_id: Int }
 
 fn decline(host: Host, edit tx: Tx, id: Int, refusal: Refusal) -> PartyView {
-  turn = take_turn_for(host, edit tx, id)
+  turn = take_turn_to_answer(host, edit tx, id)
   dispatch.decline(edit tx, turn, refusal.departure_id, id)
   show_party(host, edit tx, id)
 }
@@ -108,8 +108,18 @@ fn withdraw(host: Host, edit tx: Tx, id: Int) {
 
 // Another host's party gets 404, as if it didn't exist.
 fn take_turn_for(host: Host, edit tx: Tx, id: Int) -> access.Turn {
-  turn = access.take_turn(edit tx)
+  turn = dispatch.take_turn(edit tx)
   _ = error.found(tx.one<Int>("select id from {access.own_parties(host)} where id = {id}"))
+  turn
+}
+
+fn take_turn_to_answer(host: Host, edit tx: Tx, id: Int) -> access.Turn {
+  turn = take_turn_for(host, edit tx, id)
+  is_paused = tx.one<Bool>("select is_paused from {access.own_parties(host)} where id = {id}")
+  if row.required(is_paused) {
+    fail error.conflict("The party didn't answer in time, and is paused.", code: "paused")
+  }
+
   turn
 }
 
@@ -132,7 +142,10 @@ fn entries(host: Host) -> sql.Rows<Entry> {
     select id, name, people, free_days, landing_ids, max_per_person,
       coalesce(
         berth.status,
-        case when last_free_day < {calendar.today} then 'expired' else 'waiting' end) as status
+        case
+          when last_free_day < {calendar.today} then 'expired'
+          when is_paused then 'paused' else 'waiting'
+        end) as status
     from {access.own_parties(host)} left join {access.own_berths(host)} berth on party_id = id
     """
 }

@@ -96,20 +96,36 @@ fn load_places(edit tx: Tx, departure_ids: [Int]) -> Map<Int, List<PlaceRow>> {
   rows.group_by(row => row.departure_id)
 }
 
-fn unplaced_parties() -> sql.Rows<Parties> {
-  access.all_parties()
+fn unpaused_parties() -> sql.Rows<Parties> { access.all_parties().where("not is_paused") }
+
+fn waiting_parties() -> sql.Rows<Parties> {
+  unpaused_parties()
     .where("not exists (select 1 from {access.all_places()} where place.party_id = party.id)")
 }
 
-// Returns the parties with no place that are free when any of these trips leaves, oldest first.
 pub fn load_waiting(edit tx: Tx, trips: [Trip]) -> Queue {
+  load_queue(edit tx, waiting_parties(), trips)
+}
+
+// Also has the trips' own parties, unless they've been paused.
+pub fn load_waiting_and_aboard(edit tx: Tx, trips: [Trip]) -> Queue {
+  parties = unpaused_parties().where("""
+    not exists (
+      select 1 from {access.all_places()}
+      where place.party_id = party.id and place.departure_id <> all({trips.map(trip => trip.id)}))
+    """)
+  load_queue(edit tx, parties, trips)
+}
+
+// Returns those of the parties that are free when any of these trips leaves, oldest first.
+fn load_queue(edit tx: Tx, parties: sql.Rows<Parties>, trips: [Trip]) -> Queue {
   days = Set.of(trips.map(trip => trip.day)).keys()
   earliest = days.min() else return Queue([])
   waiting = tx.all<Waiting>("""
     select id, people, max_per_person, free_days, landing_ids,
       array(select departure_id from {access.all_declines()} where party_id = party.id)
         as declined_ids
-    from {unplaced_parties()}
+    from {parties}
     where last_free_day >= {earliest} and free_days && {days}::date[]
     order by id
     """)
@@ -168,6 +184,20 @@ pub fn mark_left(edit tx: Tx, turn: Turn) -> List<Int> {
     """)
 }
 
+// Marks the parties that have missed their deadlines on boats that are still to leave, and returns
+// their ids. Their places have to go before the commit.
+pub fn mark_paused(edit tx: Tx, turn: Turn) -> List<Int> {
+  tx.execute_all<Int>("""
+    update {turn.parties()} set is_paused = true
+    where id in (
+      select place.party_id
+      from {access.all_places()}
+        join {access.all_departures()} on departure.id = place.departure_id
+      where place.answer_by <= {turn.began_at} and {upcoming})
+    returning id
+    """)
+}
+
 pub fn add_decline(edit tx: Tx, turn: Turn, departure_id: Int, party_id: Int) {
   tx.execute(
     "insert into {turn.declines()} (party_id, departure_id) values ({party_id}, {departure_id})"
@@ -183,11 +213,16 @@ pub fn delete_departure(edit tx: Tx, turn: Turn, id: Int) {
   tx.must_change("delete from {turn.departures()} where id = {id}")
 }
 
-// The departures whose first day and landing suit one of these parties that has no place.
+// The departures on which one of these parties has its place.
+pub fn holding(party_ids: [Int]) -> sql.Where<Departures> {
+  "id in (select place.departure_id from {access.all_places()} where place.party_id = any({party_ids}))"
+}
+
+// The departures whose first day and landing suit one of these parties that's waiting.
 pub fn wanted_by(party_ids: [Int]) -> sql.Where<Departures> {
   """
     exists (
-      select 1 from {unplaced_parties()}
+      select 1 from {waiting_parties()}
       where party.id = any({party_ids})
         and departure.day = any(party.free_days) and departure.landing_id = any(party.landing_ids))
     """
