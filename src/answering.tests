@@ -9,20 +9,12 @@ import server/test_db
 import ./database { Migrations }
 import ./main
 import ./scenes {
-  admin, agree, departure_json, enter, march, offer, outcome, standing, test_keys, with_crew,
-  with_token,
+  add_account, admin, agree, departure_json, enter, march, offer, offer_timed, outcome, resume,
+  timed_json, standing, test_keys, with_crew, with_token,
 }
 
 with scenarios
 with Keys, keys.KeyChecks = test_keys()
-
-fn timed_json(minutes: Str = "60", day: Int = 9) -> Text {
-  departure_json(day).replace("}", ",\"answer_minutes\":{minutes}}")
-}
-
-fn offer_timed(captain: TestClient, minutes: Str = "60", day: Int = 9) -> Reply {
-  captain.post("/departures", timed_json(minutes, day))
-}
 
 fn couple(host: TestClient, limit: Int = 600) -> Reply { enter(host, 2, limit, days: [9]) }
 
@@ -304,7 +296,7 @@ test "a paused party is offered nothing, can be withdrawn, and expires" {
     scenarios.move_clock(scenarios.day * 8)
     expect statuses(hoda) == "paused"
     scenarios.move_clock(scenarios.day)
-    expect statuses(hoda) == "expired"
+    expect statuses(hoda) == "expired" and outcome(resume(hoda, 2)) == "409 not_paused"
   })
 }
 
@@ -332,5 +324,68 @@ test "a confirmation that races its deadline either books the trip, or counts fo
       "booked booked waiting",
       "booked, 1 booked 1200, 2 booked 1200",
     ) | ("409 paused", "waiting paused waiting", "open")
+  })
+}
+
+// ## Resuming
+
+test "only its own host resumes a paused party, which is then asked afresh" {
+  with_a_silent_couple((karim, hoda) => {
+    mona = add_account("mona", "host")
+    expect outcome(resume(hoda, 2)) == "409 not_paused"
+    at("11:01")
+    expect outcome(agree(hoda, 2, 1200)) == "409 paused"
+    let_the_job_run()
+    expect outcome(resume(hoda, 1)) == "409 not_paused"
+    expect [mona, karim, admin()].map(other => resume(other, 2).status()) == [404, 403, 403]
+    expect statuses(hoda) == "waiting paused"
+
+    at("11:30")
+    reply = resume(hoda, 2)
+    expect reply.status() == 200 and reply.body == hoda.get("/parties/2").body
+    expect standing(karim, 1) == "confirming, 1 asked 1200, 2 asked 1200"
+    expect deadlines(karim, hoda) == "12:30:00 12:30:00"
+    for id in [1, 2] {
+      expect hoda.get("/parties/{id}").json_at("place.confirmed_fare") == "null"
+    }
+  })
+}
+
+test "a booked trip outlasts silent newcomers, who keep their turn when they're resumed" {
+  with_timed_boat((karim, hoda) => {
+    for _ in 0..2 { _ = couple(hoda) }
+    for id in [1, 2] { _ = agree(hoda, id, 1200) }
+    for _ in 0..4 { _ = couple(hoda) }
+    booking = "booked, 1 booked 600 (agreed 1200), 2 booked 600 (agreed 1200)"
+    expect standing(karim, 1) == "{booking}, 3 asked 600, 4 asked 600"
+
+    at("11:01")
+    let_the_job_run()
+    expect statuses(hoda) == "booked booked paused paused asked asked"
+    expect standing(karim, 1) == "{booking}, 5 asked 600, 6 asked 600"
+    for id in [5, 6] { _ = agree(hoda, id, 600) }
+    expect standing(karim, 1) == "booked, 1 booked 600, 2 booked 600, 5 booked 600, 6 booked 600"
+
+    _ = couple(hoda)
+    for id in [4, 3] { _ = resume(hoda, id) }
+    expect statuses(hoda) == "booked booked waiting waiting booked booked waiting"
+    _ = hoda.delete("/parties/6")
+    expect standing(karim, 1)
+      == "confirming, 1 confirmed 600, 2 confirmed 600, 3 asked 600, 5 confirmed 600"
+  })
+}
+
+test "a resumed party's earlier declines stand, and being given up on doesn't pause it" {
+  with_timed_boat((karim, hoda) => {
+    for day in [10, 11] { _ = offer_timed(karim, day: day) }
+    _ = enter(hoda, 4, 600, days: [9, 10, 11])
+    _ = decline(hoda, 1)
+    expect karim.delete("/departures/2/parties/1").status() == 204
+    expect standing(karim, 3) == "confirming, 1 asked 2400"
+
+    // The lists don't have to show that it's paused yet.
+    at("11:01")
+    expect resume(hoda, 1).int_at("place.departure_id") == 3
+    expect deadlines(karim, hoda, departure_id: 3) == "12:01:00"
   })
 }

@@ -25,6 +25,9 @@ import ./trips
 // No other route or job can record that a party has agreed to a fare.
 claim never uses trips.record_confirmation except [parties.confirm_fare]
 
+// Nor can one end a pause.
+claim never uses trips.end_pause except [parties.resume]
+
 fn add_routes(edit router: http.Router<Text>) {
   accounts.add_routes(edit router)
   landings.add_routes(edit router)

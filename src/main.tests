@@ -5,8 +5,8 @@ import server/request_search
 import server/scenarios { TestClient, anonymous }
 import server/test_db
 import ./scenes {
-  add_account, admin, agree, enter, offer, standing, test_keys, with_booked_trip, with_crew,
-  with_server, with_token,
+  add_account, admin, agree, enter, offer, offer_timed, resume, standing, test_keys,
+  with_booked_trip, with_crew, with_server, with_token,
 }
 
 with scenarios
@@ -94,6 +94,7 @@ fn set_up_pair(name: Str) -> Customer {
 
   _ = offer(captain, first_day + 3)
   _ = enter(host, 2, 600, [first_day + 3], name: name)
+  paused_ids = enter_and_pause(host, captain, first_day + 4, name)
   read_second_pages(host, captain)
 
   // The answers come last, so that the test can have others try them first.
@@ -107,7 +108,17 @@ fn set_up_pair(name: Str) -> Customer {
       == 200
   }
 
+  expect resume(host, paused_ids[0]).status() == 200
   as_customer(host, captain)
+}
+
+// Their departure is then canceled, so no deadline is left to pass during the test.
+fn enter_and_pause(host: TestClient, captain: TestClient, day: Int, name: Str) -> List<Int> {
+  departure_id = offer_timed(captain, "1", day).int_at("id")
+  ids = List.filled_by(4, _ => enter(host, 2, 600, [day], name: name).int_at("id"))
+  scenarios.move_clock(2m)
+  expect captain.delete("/departures/{departure_id}").status() == 204
+  ids
 }
 
 fn read_second_pages(host: TestClient, captain: TestClient) {
@@ -180,6 +191,7 @@ const routes_for_groups: List<access_test.Exception> = [
   :untested("GET /departures/:id"),
   :untested("POST /parties/:id/confirm"),
   :untested("POST /parties/:id/decline"),
+  :untested("POST /parties/:id/resume"),
   :untested("DELETE /departures/:id/parties/:party_id"),
   :untested("GET /departures/near-misses"),
 ]

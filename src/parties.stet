@@ -23,6 +23,7 @@ pub fn add_routes(edit router: http.Router<Text>) {
   router.query("GET /parties/:id", show_party)
   router.change("POST /parties/:id/confirm", confirm_fare)
   router.change("POST /parties/:id/decline", decline)
+  router.change("POST /parties/:id/resume", resume)
   router.change("DELETE /parties/:id", withdraw)
 }
 
@@ -98,6 +99,22 @@ data Refusal is Json { departure_id: Int }
 fn decline(host: Host, edit tx: Tx, id: Int, refusal: Refusal) -> PartyView {
   turn = take_turn_to_answer(host, edit tx, id)
   dispatch.decline(edit tx, turn, refusal.departure_id, id)
+  show_party(host, edit tx, id)
+}
+
+data Resumption is Json {}
+
+// The party keeps its turn, since the queue is in order of id.
+fn resume(host: Host, edit tx: Tx, id: Int, _: Resumption) -> PartyView {
+  claim before trips.end_pause(_, _, by, party_id) { by.id == host.id and party_id == id }
+
+  turn = dispatch.take_turn(edit tx)
+  if error.found(tx.find<Entry>(entries(host), id)).status is not :paused {
+    fail error.conflict("The party isn't paused.", code: "not_paused")
+  }
+
+  trips.end_pause(edit tx, turn, host, id)
+  dispatch.place_parties(edit tx, turn, [id])
   show_party(host, edit tx, id)
 }
 

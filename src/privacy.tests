@@ -3,7 +3,9 @@
 import keys
 import server/scenarios { TestClient, anonymous, checkpoint }
 import server/two_worlds { Worlds }
-import ./scenes { add_account, admin, agree, enter, offer, standing, test_keys, with_server }
+import ./scenes {
+  add_account, admin, agree, enter, offer, resume, standing, test_keys, with_server,
+}
 
 with scenarios
 with Keys, keys.KeyChecks = test_keys()
@@ -24,6 +26,7 @@ fn enter_the_bergs(edit worlds: Worlds) -> Cast {
   )
 
   expect outsiders.map(outsider => agree(outsider, 1, 1200).status()) == [404, 403, 403, 403, 401]
+  expect outsiders.map(outsider => resume(outsider, 1).status()) == [404, 403, 403, 403, 401]
   worlds.also_get(["/departures?limit=1", "/departures?status=open", "/parties?status=asked"])
   Cast { hoda, mona, karim }
 }

@@ -77,6 +77,14 @@ pub fn offer(
   captain.post("/departures", departure_json(day, nights, landing_id))
 }
 
+pub fn timed_json(minutes: Str = "60", day: Int = 9) -> Text {
+  departure_json(day).replace("}", ",\"answer_minutes\":{minutes}}")
+}
+
+pub fn offer_timed(captain: TestClient, minutes: Str = "60", day: Int = 9) -> Reply {
+  captain.post("/departures", timed_json(minutes, day))
+}
+
 pub fn enter(
   host: TestClient,
   people: Int,
@@ -116,6 +124,10 @@ pub fn standing(captain: TestClient, departure_id: Int) -> Text {
 pub fn agree(host: TestClient, party_id: Int, fare: Int, departure_id: Int = 1) -> Reply {
   body = json.object().put("departure_id", departure_id).put("fare", fare).finish()
   host.post("/parties/{party_id}/confirm", body)
+}
+
+pub fn resume(caller: TestClient, party_id: Int) -> Reply {
+  caller.post("/parties/{party_id}/resume", `{}`)
 }
 
 // Starts with three couples booked on departure 1 at 800 each. They would pay up to 1,200.

@@ -198,6 +198,11 @@ pub fn mark_paused(edit tx: Tx, turn: Turn) -> List<Int> {
     """)
 }
 
+// It reaches only the host's parties.
+pub fn end_pause(edit tx: Tx, _: Turn, host: Host, party_id: Int) {
+  tx.must_change("update {access.own_parties(host)} set is_paused = false where id = {party_id}")
+}
+
 pub fn add_decline(edit tx: Tx, turn: Turn, departure_id: Int, party_id: Int) {
   tx.execute(
     "insert into {turn.declines()} (party_id, departure_id) values ({party_id}, {departure_id})"
