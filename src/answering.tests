@@ -327,6 +327,61 @@ test "a confirmation that races its deadline either books the trip, or counts fo
   })
 }
 
+// ## Several boats
+
+test "boats are refilled in the order in which they're offered to parties" {
+  with_crew((karim, hoda) => {
+    for day in [10, 9] { _ = offer_timed(karim, day: day) }
+    at("10:00")
+    for day in [10, 9] {
+      _ = enter(hoda, 2, 600, days: [day])
+      _ = enter(hoda, 6, 600, days: [day])
+    }
+
+    for (id, departure_id) in [(1, 1), (3, 2)] { _ = agree(hoda, id, 600, departure_id) }
+    expect enter(hoda, 6, 600, days: [9, 10]).text_at("status") == "waiting"
+
+    at("11:01")
+    let_the_job_run()
+    expect standing(karim, 2) == "confirming, 3 confirmed 600, 5 asked 1800"
+    expect standing(karim, 1) == "open"
+  })
+}
+
+test "a party that one boat lets go can fill the gap in the next" {
+  with_timed_boat((karim, hoda) => {
+    _ = offer_timed(karim, day: 10)
+    _ = enter(hoda, 2, 600, days: [9, 10])
+    for day in [9, 10, 10] { _ = enter(hoda, 2, 600, days: [day]) }
+    for (id, departure_id) in [(1, 1), (3, 2)] { _ = agree(hoda, id, 1200, departure_id) }
+
+    at("11:01")
+    let_the_job_run()
+    expect standing(karim, 1) == "open"
+    expect standing(karim, 2) == "confirming, 1 asked 1200, 3 confirmed 1200"
+  })
+}
+
+test "a deadline stays put if a later boat's party fills the gap, so that the fare doesn't rise" {
+  // With a limit of 600, party 4 loses its place in between, and so gets a new one.
+  (limit, deadline) = each((1200, "11:30:00"), (600, "12:01:00"))
+  with_timed_boat((karim, hoda) => {
+    _ = offer_timed(karim, day: 10)
+    _ = enter(hoda, 6, 600, days: [9])
+    _ = enter(hoda, 6, 300, days: [9, 10])
+    _ = enter(hoda, 2, 300, days: [10])
+    _ = agree(hoda, 2, 1800, departure_id: 2)
+    at("10:30")
+    _ = couple(hoda, limit)
+    expect standing(karim, 1) == "confirming, 1 asked 1800, 4 asked 600"
+
+    at("11:01")
+    _ = offer(karim, day: 20)
+    expect standing(karim, 1) == "confirming, 2 asked 1800, 4 asked 600"
+    expect deadlines(karim, hoda) == "12:01:00 {deadline}"
+  })
+}
+
 // ## Resuming
 
 test "only its own host resumes a paused party, which is then asked afresh" {

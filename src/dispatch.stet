@@ -26,8 +26,9 @@ fn pause_overdue(edit tx: Tx, turn: Turn) {
 
   before = trips.load(edit tx, trips.holding(party_ids))
   waiting = trips.load_waiting_and_aboard(edit tx, before)
-  for trip in matching.refill(before, waiting, party_ids) { trips.save(edit tx, turn, trip) }
-  place_freed(edit tx, turn, before)
+  refilled = matching.refill(before, waiting, party_ids)
+  for trip in refilled { trips.save(edit tx, turn, trip) }
+  place_freed(edit tx, turn, before, refilled)
 }
 
 pub fn place_parties(edit tx: Tx, turn: Turn, party_ids: [Int]) {
@@ -36,10 +37,15 @@ pub fn place_parties(edit tx: Tx, turn: Turn, party_ids: [Int]) {
 
 pub fn fill_departure(edit tx: Tx, turn: Turn, id: Int) { fill(edit tx, turn, "id = {id}") }
 
-fn fill(edit tx: Tx, turn: Turn, which: sql.Where<Departures>) {
+// `refilled` have just been saved with fares that nobody has seen, so a rise is judged by those
+// that they had before.
+fn fill(edit tx: Tx, turn: Turn, which: sql.Where<Departures>, refilled: [Trip] = []) {
   upcoming = trips.load(edit tx, "{trips.upcoming} and ({which}) and not {access.is_boat_taken()}")
   waiting = trips.load_waiting(edit tx, upcoming)
-  for trip in matching.assign(upcoming, waiting) { trips.save(edit tx, turn, trip) }
+  for trip in matching.assign(upcoming, waiting) {
+    earlier = refilled.first_where(each => each.id == trip.id) else trip
+    trips.save(edit tx, turn, Trip { ..trip, askings: earlier.askings })
+  }
 }
 
 // Returns how far each of these departures is from a group. One that's missing has a group, has
@@ -129,9 +135,14 @@ fn regroup_without(edit tx: Tx, turn: Turn, take trip: Trip, party_id: Int) {
 }
 
 // Finds other uses for what some trips have let go of, which may be their parties and their boats.
-fn place_freed(edit tx: Tx, turn: Turn, before: [Trip]) {
+fn place_freed(edit tx: Tx, turn: Turn, before: [Trip], refilled: [Trip] = []) {
   party_ids = before.flat_map(trip => trip.group.places.map(place => place.party.id))
-  fill(edit tx, turn, "({trips.wanted_by(party_ids)}) or ({trips.needing_boats_of(before)})")
+  fill(
+    edit tx,
+    turn,
+    "({trips.wanted_by(party_ids)}) or ({trips.needing_boats_of(before)})",
+    refilled,
+  )
 }
 
 fn upcoming_trip(edit tx: Tx, departure_id: Int) -> Trip {

@@ -116,6 +116,7 @@ pub fn refill(take trips: List<Trip>, take queue: Queue, leavers: [Int]) -> List
   for edit trip in trips {
     queue.put_back_members(trip.group)
     trip.group.regroup(queue.candidates(trip), leavers.filter(id => trip.group.has(id)))
+    trip.askings.retain((id, _) => trip.group.has(id))
     queue.remove_members(trip.group)
   }
 
