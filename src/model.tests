@@ -1,7 +1,8 @@
 // The whole service as README.md and NOTES.md describe it, on plain lists. It shares no code with
 // the program. After each change it looks at every departure, and tries every set of parties.
 //
-// Money is in piastres, days are those of March 2027, and callers go by their names.
+// Money is in piastres, days are those of March 2027, and callers go by their names. A time is in
+// minutes, from the midnight that begins day 0.
 
 pub data Party {
   host: Text,
@@ -11,9 +12,16 @@ pub data Party {
   limit: Int,
   id: Int = 0,
   declined_ids: List<Int> = [],
+  is_paused: Bool = false,
 }
 
-pub data Place { party: Party, fare: Int, agreed: Int? = none, is_booked: Bool = false }
+pub data Place {
+  party: Party,
+  fare: Int,
+  agreed: Int? = none,
+  is_booked: Bool = false,
+  answer_by: Int? = none,
+}
 
 // It leaves at 09:00, which has always passed on the model's `today`.
 pub data Departure {
@@ -43,8 +51,11 @@ pub const first_accounts: List<Account> = [
   Account { name: "laila", role: "staff" },
 ]
 
+pub const first_hour = 11
+
 pub data Model {
   today: Int = 1,
+  hour: Int = first_hour,
   accounts: List<Account> = first_accounts,
   landings: List<Landing> = [Landing { id: 1, name: "Kom Ombo" }, Landing { id: 2, name: "Edfu" }],
   parties: List<Party> = [],
@@ -59,6 +70,7 @@ pub type Request =
   | enter(Party)
   | confirm(host: Text, party_id: Int, departure_id: Int, fare: Int)
   | decline(host: Text, party_id: Int, departure_id: Int)
+  | resume(host: Text, party_id: Int)
   | withdraw(host: Text, party_id: Int)
   | give_up(captain: Text, party_id: Int, departure_id: Int)
   | cancel(captain: Text, departure_id: Int)
@@ -108,11 +120,11 @@ fn Departure.fares_for(self, parties: [Party]) -> List<Int> {
   fares
 }
 
-fn Departure.regroup(edit self, waiting: [Party], leaver: Int? = none) {
-  staying = @places.map(place => place.party).filter(party => party.id != leaver)
+fn Departure.regroup(edit self, waiting: [Party], leavers: [Int]) {
+  staying = @places.map(place => place.party).filter(party => not leavers.has(party.id))
   group = boatloads(staying + waiting, @seats).filter(load => @works_for(load)).first() else []
   fares = @fares_for(group)
-  is_undone = @places.any(place => place.is_booked and place.party.id == leaver)
+  is_undone = @places.any(place => place.is_booked and leavers.has(place.party.id))
 
   var places = List<Place>()
   for at, party in group {
@@ -153,6 +165,7 @@ pub fn Model.departure_of(self, party_id: Int) -> Departure? {
 fn Model.waiting_for(self, departure: Departure) -> List<Party> {
   @parties.filter(party => {
     @departure_of(party.id) is none
+      and not party.is_paused
       and party.landing_ids.has(departure.landing_id)
       and departure.days().all(day => party.days.has(day))
       and not party.declined_ids.has(departure.id)
@@ -168,19 +181,22 @@ fn Model.is_boat_taken(self, departure: Departure) -> Bool {
   })
 }
 
-fn Model.regroup(edit self, departure_id: Int, leaver: Int? = none) {
+fn Model.regroup(edit self, departure_id: Int, leavers: [Int] = []) {
   at = @position_of(departure_id)
   waiting = @waiting_for(@departures[at])
-  @departures[at].regroup(waiting, leaver)
+  @departures[at].regroup(waiting, leavers)
 }
 
 fn Model.position_of(self, departure_id: Int) -> Int {
   @departures.find_where(departure => departure.id == departure_id) else panic("it's listed")
 }
 
+fn Model.in_turn(self) -> List<Departure> {
+  @departures.sorted_by(each => (each.day, each.places.is_empty(), each.price, each.id))
+}
+
 fn Model.match_everyone(edit self) {
-  in_turn = @departures.sorted_by(each => (each.day, each.places.is_empty(), each.price, each.id))
-  for departure in in_turn {
+  for departure in @in_turn() {
     if departure.day > @today and not @is_boat_taken(departure) { @regroup(departure.id) }
   }
 }
@@ -210,19 +226,81 @@ pub fn Model.status_of(self, departure: Departure) -> Text {
   if @is_boat_taken(departure) { "boat_taken" } else { "open" }
 }
 
+// ## The time to answer
+
+fn Model.now(self) -> Int { (@today * 24 + @hour) * 60 }
+
+// Ends a change, by comparing each place with what its party was shown before.
+fn Model.set_deadlines(edit self, before: Model) {
+  now = @now()
+  for edit departure in @departures {
+    leaves_at = (departure.day * 24 + 9) * 60
+    afresh = min(departure.answer_minutes.map(minutes => now + minutes) else leaves_at, leaves_at)
+    for edit place in departure.places {
+      was = before.departure_of(place.party.id)?.place_of(place.party.id)
+      if place.status() != "asked" {
+        place.answer_by = none
+      } else if place.answer_by is none or (was is some(shown) and place.fare > shown.fare) {
+        place.answer_by = afresh
+      }
+    }
+  }
+}
+
+// The server does this before any change, and otherwise within a minute.
+fn Model.pause_overdue(edit self) {
+  (before, now) = (copy self, @now())
+  upcoming = before.in_turn().filter(departure => departure.day > before.today)
+  overdue = upcoming
+    .flat_map(departure => departure.places)
+    .filter(place => place.answer_by is some(deadline) and deadline <= now)
+    .map(place => place.party.id)
+  for edit party in @parties {
+    if overdue.has(party.id) { party.is_paused = true }
+  }
+
+  for departure in upcoming {
+    if departure.places.any(place => overdue.has(place.party.id)) {
+      @regroup(departure.id, leavers: overdue)
+    }
+  }
+
+  @match_everyone()
+  @set_deadlines(before)
+}
+
+pub fn Model.pass_an_hour(edit self) {
+  @hour += 1
+  @pause_overdue()
+}
+
+pub fn Model.begin_next_day(edit self) {
+  @today += 1
+  @hour = first_hour
+  @pause_overdue()
+}
+
+pub fn Model.status_without_place(self, party: Party) -> Text {
+  if party.days.all(day => day < @today) { return "expired" }
+  if party.is_paused { "paused" } else { "waiting" }
+}
+
 // ## Changes
 
 data Refusal { answer: Text }
 
 // Returns "done", "forbidden", "not_found" or the code of the refusal.
 pub fn Model.answer(edit self, request: Request) -> Text {
+  before = copy self
   _ = @carry_out(request) catch refusal { return refusal.answer }
   @match_everyone()
+  @set_deadlines(before)
   "done"
 }
 
 // The server does this within a minute of the time that they leave.
 pub fn Model.close_departures(edit self) {
+  before = copy self
   for edit departure in @departures {
     if departure.day > @today { continue }
     departure.places.retain(place => place.is_booked)
@@ -230,6 +308,7 @@ pub fn Model.close_departures(edit self) {
   }
 
   @match_everyone()
+  @set_deadlines(before)
 }
 
 fn Model.carry_out(edit self, request: Request) {
@@ -247,7 +326,7 @@ fn Model.carry_out(edit self, request: Request) {
       @parties.push(Party { ..party, id: @last_party_id })
     }
     :confirm(host, party_id, departure_id, fare) => {
-      @check_host(host, party_id)
+      refuse_unless(not @party_of(host, party_id).is_paused, "paused")
       refuse_unless(@upcoming_place(party_id, departure_id).fare == fare, "fare_changed")
       edit departure = @departures[@position_of(departure_id)]
       for edit place in departure.places {
@@ -257,15 +336,21 @@ fn Model.carry_out(edit self, request: Request) {
       departure.book_if_agreed()
     }
     :decline(host, party_id, departure_id) => {
-      @check_host(host, party_id)
+      refuse_unless(not @party_of(host, party_id).is_paused, "paused")
       _ = @upcoming_place(party_id, departure_id)
       @decline(party_id, departure_id)
     }
+    :resume(host, party_id) => {
+      refuse_unless(@status_without_place(@party_of(host, party_id)) == "paused", "not_paused")
+      for edit party in @parties {
+        if party.id == party_id { party.is_paused = false }
+      }
+    }
     :withdraw(host, party_id) => {
-      @check_host(host, party_id)
+      _ = @party_of(host, party_id)
       if @departure_of(party_id) is some(departure) {
         refuse_unless(departure.day > @today, "has_left")
-        @regroup(departure.id, leaver: party_id)
+        @regroup(departure.id, leavers: [party_id])
       }
 
       @parties.retain(party => party.id != party_id)
@@ -309,7 +394,7 @@ fn Model.decline(edit self, party_id: Int, departure_id: Int) {
     if party.id == party_id { party.declined_ids.push(departure_id) }
   }
 
-  @regroup(departure_id, leaver: party_id)
+  @regroup(departure_id, leavers: [party_id])
 }
 
 fn Model.upcoming_place(self, party_id: Int, departure_id: Int) -> Place {
@@ -321,8 +406,9 @@ fn Model.check_staff(self, name: Str) {
   refuse_unless(@accounts.any(each => each.name == name and each.role == "staff"), "forbidden")
 }
 
-fn Model.check_host(self, host: Str, party_id: Int) {
-  refuse_unless(@parties.any(party => party.id == party_id and party.host == host), "not_found")
+fn Model.party_of(self, host: Str, party_id: Int) -> Party {
+  @parties.first_where(party => party.id == party_id and party.host == host)
+    else fail Refusal { answer: "not_found" }
 }
 
 fn Model.check_captain(self, captain: Str, id: Int) {

@@ -3,9 +3,9 @@ import keys
 import random
 import tasks
 import server/scenarios
-import ./model { Model, Request }
+import ./model { Model, Request, first_hour }
 import ./scenes { test_keys, with_server }
-import ./towns { Town, draw_office_request, draw_request, expected_lists }
+import ./towns { Town, draw_office_request, draw_request, draw_timed_request, expected_lists }
 
 with scenarios
 with Keys, keys.KeyChecks = test_keys()
@@ -13,19 +13,37 @@ with Keys, keys.KeyChecks = test_keys()
 // The job that closes departures starts up to ten seconds after it's due.
 const job_delay = 15s
 
-fn compare_in_turn(seed: u64, draw: fn(edit random.Rng, Model) -> Request) {
+fn move_to_next_day(model: Model) {
+  scenarios.move_clock(scenarios.day - 1h * (model.hour - first_hour))
+}
+
+fn compare_in_turn(
+  seed: u64,
+  draw: fn(edit random.Rng, Model) -> Request,
+  hours_pass: Bool = false,
+) {
   with_server(() => {
     town = Town()
     var rng = random.new(seed), model = Model {}
     for step in 1..=60 {
       if step % 20 == 0 {
-        scenarios.move_clock(scenarios.day)
+        move_to_next_day(model)
         scenarios.wait(job_delay)
-        model.today += 1
+        model.begin_next_day()
         model.close_departures()
       } else {
         request = draw(edit rng, model)
-        expect (request, town.answer(request)) == (request, model.answer(request))
+
+        // The request may be for a party that's now overdue, and comes before the job does.
+        is_new_hour = hours_pass and step % 4 == 0
+        if is_new_hour {
+          scenarios.move_clock(1h)
+          model.pass_an_hour()
+        }
+
+        answer = town.answer(request)
+        expect (request, answer) == (request, model.answer(request))
+        if is_new_hour and answer != "done" { scenarios.wait(job_delay) }
       }
 
       expected = expected_lists(model)
@@ -42,6 +60,11 @@ test "after each request and each day, everyone is shown just what the model say
 test "the office's requests do just what the model says" (seed: u64) {
   set_time_limit(5m)
   compare_in_turn(seed, draw_office_request)
+}
+
+test "parties are given their times, paused and resumed just as the model says" (seed: u64) {
+  set_time_limit(5m)
+  compare_in_turn(seed, draw_timed_request, hours_pass: true)
 }
 
 // ## Races
@@ -71,21 +94,29 @@ fn explain(model: Model, events: [Event], lists: [Text]) -> List<Model> {
 }
 
 // Each seed has its own requests, and its own order of the server's tasks.
-fn compare_in_races(seed: u64, draw: fn(edit random.Rng, Model) -> Request) {
+fn compare_in_races(
+  seed: u64,
+  draw: fn(edit random.Rng, Model) -> Request,
+  hours_pass: Bool = false,
+) {
   with_server(() => {
     town = Town()
     var rng = random.new(seed), models: List<Model> = [Model {}]
     for round in 1..=10 {
       is_new_day = round % 5 == 0
+      is_job_due = is_new_day or hours_pass
       calls = List.filled_by(4, _ => {
-        (draw(edit rng, models[0]), 1ms * rng.below(if is_new_day { 10_000 } else { 3 }))
+        (draw(edit rng, models[0]), 1ms * rng.below(if is_job_due { 10_000 } else { 3 }))
       })
 
+      // A slow database stretches each transaction, so that the job often falls inside one.
+      if is_job_due { scenarios.set_peer("sql", :slow(100ms)) }
       if is_new_day {
-        // A slow database stretches each transaction, so that the job often falls inside one.
-        scenarios.set_peer("sql", :slow(100ms))
-        scenarios.move_clock(scenarios.day)
-        for edit model in models { model.today += 1 }
+        move_to_next_day(models[0])
+        for edit model in models { model.begin_next_day() }
+      } else if hours_pass {
+        scenarios.move_clock(1h)
+        for edit model in models { model.pass_an_hour() }
       }
 
       var events = tasks.map(calls, ((request, delay)) => {
@@ -93,12 +124,12 @@ fn compare_in_races(seed: u64, draw: fn(edit random.Rng, Model) -> Request) {
         Event.answered(request, town.answer(request))
       })
 
-      if is_new_day {
+      if is_job_due {
         scenarios.set_peer("sql", :ok)
         scenarios.wait(job_delay)
-        events.push(:closing)
       }
 
+      if is_new_day { events.push(:closing) }
       lists = town.lists()
       explained = models.flat_map(model => explain(model, events, lists))
       if explained.is_empty() { panic("no order of {events} gives {lists}") }
@@ -116,4 +147,9 @@ test "requests that race each other and a boat's leaving act as if they came in 
 test "the office's requests act as if they came in turn, when they race" (seed: u64) {
   set_time_limit(5m)
   compare_in_races(seed, draw_office_request)
+}
+
+test "requests that race each other and the pausing act as if they came after it" (seed: u64) {
+  set_time_limit(5m)
+  compare_in_races(seed, draw_timed_request, hours_pass: true)
 }

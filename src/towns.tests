@@ -1,10 +1,10 @@
 // Helpers that hold the real server beside model.tests: they draw requests, send them, and say
-// what everyone should then be shown, byte for byte.
+// what everyone should then be shown, byte for byte apart from a deadline's minutes and seconds.
 import json
 import random
 import server/scenarios { TestClient }
 import ./model { Departure, Landing, Model, Party, Place, Request, first_accounts }
-import ./scenes { add_account, admin, edfu, kom_ombo, march, post_landing }
+import ./scenes { add_account, admin, edfu, kom_ombo, march, post_landing, resume }
 
 const hosts: List<Text> = ["hoda", "mona"]
 const captains: List<Text> = ["karim", "sayed"]
@@ -33,6 +33,7 @@ pub fn Town.answer(self, request: Request) -> Text {
       .post("/parties/{party_id}/confirm", "\{\"departure_id\":{id},\"fare\":{pounds(fare)}}")
     :decline(host, party_id, id) =>
       @client(host).post("/parties/{party_id}/decline", "\{\"departure_id\":{id}}")
+    :resume(host, party_id) => resume(@client(host), party_id)
     :withdraw(host, party_id) => @client(host).delete("/parties/{party_id}")
     :give_up(captain, party_id, id) =>
       @client(captain).delete("/departures/{id}/parties/{party_id}")
@@ -55,10 +56,22 @@ pub fn Town.answer(self, request: Request) -> Text {
 
 // Each host's list, each captain's list and his near misses, the landings and the accounts.
 pub fn Town.lists(self) -> List<Text> {
-  hosts.map(name => @client(name).get("/parties").body)
-    + captains.map(name => @client(name).get("/departures").body)
+  hosts.map(name => to_the_half_hour(@client(name).get("/parties").body))
+    + captains.map(name => to_the_half_hour(@client(name).get("/departures").body))
     + captains.map(name => @client(name).get("/departures/near-misses").body)
     + [admin().get("/landings").body, @client("samir").get("/accounts").body]
+}
+
+// Rounds each deadline down. The model's clock moves by whole hours, and leaves out the minutes
+// that the scene itself takes.
+fn to_the_half_hour(list: Str) -> Text {
+  field: Str = `"answer_by":"`
+  var pieces = list.split_text(field).map(piece => "{piece}")
+  for edit piece in pieces[1..] {
+    piece = "{piece[..14]}{if piece[14..16] < "30" { "00" } else { "30" }}:00{piece[19..]}"
+  }
+
+  pieces.join(field)
 }
 
 // ## What the model says that they're shown
@@ -96,12 +109,12 @@ fn departures_of(model: Model, captain: Str, departures: [Departure]) -> Text {
 }
 
 fn party_view(model: Model, party: Party) -> Text {
-  var status: Text = if party.days.any(day => day >= model.today) { "waiting" } else { "expired" }
+  var status = model.status_without_place(party)
   var berth: Text = "null"
   if model.departure_of(party.id) is some(trip) and trip.place_of(party.id) is some(place) {
     status = place.status()
     berth = "\{\"party_id\":{party.id},\"departure_id\":{trip.id},\"captain\":\"{trip.captain}\","
-      + "{route(trip)},{standing(trip, place)}}"
+      + "{route(trip)},{standing(place)}}"
   }
 
   "\{\"id\":{party.id},{wishes(party)},\"status\":\"{status}\",\"place\":{berth}}"
@@ -110,8 +123,7 @@ fn party_view(model: Model, party: Party) -> Text {
 fn departure_view(model: Model, departure: Departure) -> Text {
   passengers = departure.places.sorted_by(place => place.party.id).map(place => {
     "\{\"id\":{place.party.id},\"departure_id\":{departure.id},\"name\":\"guests\","
-      + "\"host\":\"{place.party.host}\",\"people\":{place.party.people},"
-      + "{standing(departure, place)}}"
+      + "\"host\":\"{place.party.host}\",\"people\":{place.party.people},{standing(place)}}"
   })
 
   shortfall = model.shortfall(departure).map(((needed, ready)) => {
@@ -139,11 +151,15 @@ fn terms(departure: Departure) -> Text {
     + "\"answer_minutes\":{json.encode(departure.answer_minutes)}"
 }
 
-fn standing(departure: Departure, place: Place) -> Text {
-  leaves_at = "\"{march(departure.day)}T09:00:00+02:00\""
+fn standing(place: Place) -> Text {
   "\"status\":\"{place.status()}\",\"fare\":{pounds(place.fare)},"
     + "\"confirmed_fare\":{place.agreed.map(fare => pounds(fare)) else "null"},"
-    + "\"answer_by\":{if place.status() == "asked" { leaves_at } else { "null" }}"
+    + "\"answer_by\":{place.answer_by.map(time => quoted_time(time)) else "null"}"
+}
+
+fn quoted_time(minutes: Int) -> Text {
+  (hour, minute) = (minutes / 60 % 24, minutes % 60)
+  "\"{march(minutes / 1440)}T{hour.zero_pad(2)}:{minute.zero_pad(2)}:00+02:00\""
 }
 
 fn pounds(piastres: Int) -> Text { "{piastres / 100}.{(piastres % 100).zero_pad(2)}" }
@@ -217,6 +233,30 @@ pub fn draw_request(edit rng: random.Rng, model: Model) -> Request {
   }
 }
 
+// Like `draw_request`, but most departures give a time to answer. Deadlines fall on the half hour,
+// and so well clear of the model's clock.
+pub fn draw_timed_request(edit rng: random.Rng, model: Model) -> Request {
+  paused = model.parties.filter(party => party.is_paused)
+  if not paused.is_empty() and rng.below(3) == 0 {
+    party = one_of(edit rng, if rng.below(8) == 0 { model.parties } else { paused })
+    departure_id = 1 + rng.below(model.last_departure_id)
+    return match rng.below(12) {
+      0 => :confirm(party.host, party.id, departure_id, 60_000)
+      1 => :decline(party.host, party.id, departure_id)
+      2 => :withdraw(party.host, party.id)
+      3 => :resume(one_of(edit rng, hosts), party.id)
+      else => :resume(party.host, party.id)
+    }
+  }
+
+  // With more parties, several boats often lose some at once.
+  if rng.below(4) == 0 { return :enter(draw_party(edit rng, model)) }
+  request = draw_request(edit rng, model)
+  :offer(departure) = request else return request
+  choices: List<Int?> = [30, 30, 30, 90, 90, 1470, none]
+  :offer(Departure { ..departure, answer_minutes: one_of(edit rng, choices) })
+}
+
 // One of a few names, some of which are nearly alike, with drawn capitals and white space.
 fn draw_name(edit rng: random.Rng) -> Text {
   names: List<Text> = ["edfu", "édfu", "Édfu", "komombo", "komumbu", "kom-ombo", "إدفو"]
@@ -279,7 +319,7 @@ test "drawn requests get every answer, and reach every status" {
     var rng = random.new(u64(seed)), model = Model {}
     for step in 1..=60 {
       if step % 20 == 0 {
-        model.today += 1
+        model.begin_next_day()
         model.close_departures()
       }
 
@@ -297,4 +337,26 @@ test "drawn requests get every answer, and reach every status" {
     "asked for more", "boat_taken", "booked", "confirming", "done", "fare_changed", "has_confirmed",
     "has_left", "lapsed", "no_place", "not_found", "open", "sailed",
   ]
+}
+
+test "drawn requests with a time to answer pause parties on several boats at once" {
+  var answers = Set<Text>(), times_on_several = 0
+  for seed in 0..20 {
+    var rng = random.new(u64(seed)), model = Model {}
+    for step in 1..=40 {
+      if step % 4 == 0 {
+        before = copy model
+        model.pass_an_hour()
+        boats = model.parties
+          .filter(party => party.is_paused)
+          .filter_map(party => before.departure_of(party.id)?.id)
+        if Set.of(boats).size > 1 { times_on_several += 1 }
+      }
+
+      answers.add(model.answer(draw_timed_request(edit rng, model)))
+    }
+  }
+
+  expect answers.has("paused") and answers.has("not_paused")
+  expect times_on_several >= 10
 }
