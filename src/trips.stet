@@ -223,13 +223,13 @@ pub fn holding(party_ids: [Int]) -> sql.Where<Departures> {
   "id in (select place.departure_id from {access.all_places()} where place.party_id = any({party_ids}))"
 }
 
-// The departures whose first day and landing suit one of these parties that's waiting.
+// The departures whose first day suits one of these parties that's waiting, and whose landing does
+// too. It needn't be the same one, since trying thousands of parties on each departure is slow.
 pub fn wanted_by(party_ids: [Int]) -> sql.Where<Departures> {
+  parties = waiting_parties().where("id = any({party_ids})")
   """
-    exists (
-      select 1 from {waiting_parties()}
-      where party.id = any({party_ids})
-        and departure.day = any(party.free_days) and departure.landing_id = any(party.landing_ids))
+    day in (select unnest(party.free_days) from {parties})
+      and landing_id in (select unnest(party.landing_ids) from {parties})
     """
 }
 
@@ -238,11 +238,11 @@ pub fn needing_boats_of(trips: [Trip]) -> sql.Where<Departures> {
   captain_ids = trips.map(trip => trip.captain_id)
   (days, last_days) = (trips.map(trip => trip.day), trips.map(trip => trip.last_day))
   """
-    exists (
-      select 1
-      from unnest({captain_ids}::bigint[], {days}::date[], {last_days}::date[])
-        as trip (captain_id, day, last_day)
-      where trip.captain_id = departure.captain_id
-        and departure.day <= trip.last_day and departure.day + departure.nights >= trip.day)
+    id in (
+      select other.id
+      from {access.all_departures()} other
+        join unnest({captain_ids}::bigint[], {days}::date[], {last_days}::date[])
+          as trip (captain_id, day, last_day) on trip.captain_id = other.captain_id
+      where other.day <= trip.last_day and other.day + other.nights >= trip.day)
     """
 }

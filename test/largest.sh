@@ -63,3 +63,28 @@ call "$ADMIN_TOKEN" POST /landings "$(jq -nc '{name: ("𓊝" * 100)}')"
 call "$ADMIN_TOKEN" DELETE "/landings/$(jq .id reply)"
 if call "$ADMIN_TOKEN" DELETE /landings/99; then exit 1; fi; expect '.code == "in_use"'
 call "$ADMIN_TOKEN" GET /accounts; expect '.items | length == 21'
+
+# After an outage, two parties are overdue on each of 1,000 more boats. The next change pauses them
+# all and refills every boat, unless the job has just done so.
+psql -q -v ON_ERROR_STOP=1 "$DATABASE_URL" <<'SQL'
+begin;
+with added as (
+  insert into account (name, role) select n, 'captain' from generate_series(1, 10) n returning id)
+insert into departure
+    (captain_id, landing_id, day, time, nights, leaves_at, seats, price, answer_minutes, status)
+  select id, 100, current_date + d, '09:00', 0, current_date + d, 60, 5800, 10080, 'confirming'
+  from added, generate_series(2, 101) d;
+insert into place (party_id, departure_id, position, status, fare, answer_by)
+  select 2 * n - position, id, position, 'asked', 2900, now()
+  from (select id, row_number() over () as n from departure where answer_minutes > 0) timed,
+    generate_series(0, 1) position;
+commit;
+SQL
+call "$host" POST /parties/1/resume '{}'; expect '.status == "asked" or .status == "waiting"'
+call "$host" GET '/parties?status=paused'; expect '.items | length == 100'
+test "$(psql -At "$DATABASE_URL" -c 'select count(*) from party where is_paused')" = 1999
+test "$(psql -At "$DATABASE_URL" -c 'select count(*) from place where answer_by > now()')" = 2000
+
+# Her paused parties count toward her quota.
+call "$host" POST /parties "$couple"
+if call "$host" POST /parties "$couple"; then exit 1; fi; expect '.code == "quota"'
