@@ -286,6 +286,33 @@ test "nobody is paused once the boat's own time has come" {
   })
 }
 
+test "nor is anyone paused by a change that's under way as the boat leaves" {
+  set_time_limit(5m)
+  head_start = each(0..=20)
+  with_crew((karim, hoda) => {
+    at("10:00")
+    _ = karim.post("/departures", timed_json(day: 2).replace("09:00", "11:15"))
+    _ = enter(hoda, 4, 600, days: [2])
+    scenarios.set_peer("sql", :slow(500ms))
+    before_leaving = 1s * head_start + 250ms
+    move_clock_to(moment_of("11:15:00") - before_leaving)
+    (_, as_it_left) = tasks.all(
+      () => enter(hoda, 2, 600, days: [3]),
+      () => {
+        scenarios.wait(before_leaving)
+        test_db.rows("select id from party where is_paused")
+      },
+    )
+
+    scenarios.set_peer("sql", :ok)
+    scenarios.wait(80s)
+    expect test_db.rows("select id from party where is_paused") == as_it_left
+    expect standing(karim, 1) == "lapsed"
+    if head_start == 0 { expect as_it_left.is_empty() }
+    if head_start == 20 { expect as_it_left.size == 1 }
+  })
+}
+
 test "a paused party is offered nothing, can be withdrawn, and expires" {
   with_timed_boat((karim, hoda) => {
     for _ in 0..2 { _ = enter(hoda, 4, 600, days: [9, 10]) }
