@@ -18,8 +18,7 @@ fn Timing.deadline_from(self, now: Moment) -> Moment {
   claim result <= @leaves_at
   claim if @answer_minutes is some(minutes) {
     due = now.micros() + minutes * 60_000_000
-    result.micros() < due + 1_000_000
-      and (result == @leaves_at or (result.micros() >= due and result.micros() % 1_000_000 == 0))
+    result.micros() == min(due.ceil_div(1_000_000) * 1_000_000, @leaves_at.micros())
   } else {
     result == @leaves_at
   }
