@@ -1,7 +1,7 @@
 // Finds groups of travelers to share a felucca. Any number of copies can share the database.
 //
-// The rules are pure, and build on each other: fares.stet, search.stet, groups.stet and then
-// matching.stet. dispatch.stet applies them to the rows that trips.stet loads and saves.
+// The rules are pure, and build on each other: fares.stet, search.stet, groups.stet, deadlines.stet
+// and then matching.stet. dispatch.stet applies them to the rows that trips.stet loads and saves.
 // database.stet has the tables, access.stet says who may reach them, closing.stet is the one job,
 // and the rest serve the routes.
 
