@@ -1,8 +1,8 @@
 # Notes
 
 ## Open questions
-- **When several boats lose parties at once, who is offered those that one of them lets go?** Taken as the later of those boats, before any other departure. So such a party may fill a gap on a later day than the earliest that would work for it.
-- **Is a party still paused after its last free day?** It's shown as `expired`, so resuming it gets `not_paused`. It was never resumed, so confirming or declining for it still gets `paused`.
+- **What if a group can't keep all of its places at a party's new size?** Taken as a refusal, since rules 2 and 4 come first and a resize may cost nobody a place. Too many for the boat gets 409 `no_room`. Too few for someone's limit, even with waiting parties, gets 409 `too_few`. The host can still decline and then resize, which keeps the party's turn but bars it from that departure.
+- **Does a confirmation stand in full when the party shrinks so far that it's over the limit?** Taken as yes. Four with a limit of 600 who confirmed 1,600 still show that as a couple, and needn't confirm again if they go back to four. As a couple they're never asked for, or booked at, more than 1,200.
 
 ## What must always hold
 1. My party travels together on one boat, or not at all.
@@ -18,14 +18,17 @@
 11. We're never paused before the `answer_by` that we were shown, nor while we're confirmed or booked.
 12. A confirmation that races its deadline either counts, and we aren't paused, or is refused and counts for nothing.
 13. A paused party has no place until its own host resumes it.
+14. Changing our size never costs us our turn.
+15. A resize that's refused changes nothing, for us or for anyone else.
 
 ## Other rules
 - Everyone pays the same per person. A party with a high limit never pays extra to carry one with a low limit.
 - The captain's minimum is the trip's price. More passengers lower the fares, and don't raise his takings.
 - There may be any number of captains, each with one boat.
 - A party may answer until its `answer_by`, or until the captain gives up on it. It holds its seats meanwhile, and its group holds the boat.
-- All who are overdue are paused together, before any later change, so each group is made again once. Their boats are refilled in the order in which they're offered to parties. A fare that ends that no higher than it began hasn't risen.
+- All who are overdue are paused together, before any later change, so each group is made again once. Their boats are refilled in the order in which they're offered to parties. A party that one lets go is offered to the later of them before any other departure, even an earlier one. A fare that ends that no higher than it began hasn't risen.
 - A request that's refused saves nothing, not even a pause. So a party may be refused as `paused` up to a minute before the lists say so. If its boat's time comes first, it goes back to waiting instead.
+- A paused party is shown as `expired` after its last free day. Resuming it then gets `not_paused`, but confirming or declining for it still gets `paused`.
 - A captain who gives up on a party after its `answer_by` gets `no_place`, and the party isn't barred.
 - People look for changes. Nothing is sent to them, even when a booking is undone, and no money is collected.
 - Groups are first come, first served. Those already in the group come first, and then the longest waiting. A party is passed over only if no group works with it and those taken before it, even if others would fill the boat better.
@@ -34,7 +37,7 @@
 - The exact share has to be within a party's limit, so 100.00 among three needs a limit of 33.34. Odd piastres fall on those who joined last.
 - A newcomer never raises a booked party's share. If rounding would, which takes a trip of under 36 pounds, that piastre falls on another booked party.
 - A confirmation names the fare that's now asked. Any other is refused, even a higher one.
-- A confirmation also covers any lower fare on that departure. It ends if the party loses its place.
+- A confirmation also covers any lower fare for the whole party on that departure, whatever its size. It ends if the party loses its place.
 - Whenever everyone in a group has agreed, each confirmed fare drops to the party's share. Going back up takes fresh agreement.
 - A booked trip with spare seats takes newcomers, and stays booked while they're asked. Fares drop only once all of them have confirmed.
 - If a booked party withdraws or declines, the trip is no longer booked until the rest cover the price again. Waiting parties may fill the gap. Those who can't afford what's left go back to waiting, and keep their turn.
@@ -44,7 +47,8 @@
 - Nothing on a departure can be changed once its time comes, even by a request that was sent before. If that comes while a change to it is being saved, the whole request gets a 409 with no code, and can be sent again. In about a minute, its parties that aren't booked go back to waiting.
 - A shortfall counts only parties that are waiting, and needs at least one. The same party may count toward several departures. Its price tells the captain that they'd pay that much, but not who they are.
 - A captain sees the names, hosts, sizes and fares of the parties on his boat. A host sees the captain's name, and nothing of other hosts' parties.
-- Parties and departures can't be edited. Withdrawing or canceling deletes one, and entering it again starts afresh.
+- A resize keeps everyone in the group, in the same order. Waiting parties may join, and then the price is shared out once. Resizing a booked party reopens the booking, and resizing a newcomer doesn't.
+- Only a party's size can be edited, and nothing about a departure. Withdrawing or canceling deletes one, and entering it again starts afresh.
 - A landing's name is shown as it was entered. Doubles that an older build listed stay separate landings, with their own parties and departures. Their name is taken until the last is removed.
 - A removed landing's name can be added again, under a new id.
 - Sizes: 60 seats, 30 nights, prices and limits from 1 to 10,000,000 pounds, 100 free days and 100 landings for a party, and days up to two years ahead.
