@@ -289,5 +289,24 @@ pub Migrations is db.Schema {
           or not exists (select 1 from party where party.id = old.party_id and party.is_paused)
         """,
     ),
+    // This replaces place_suits_party. A confirmation stands when its party shrinks, so only the
+    // fares that are asked or booked have to be within the limit. An older build can't load such a
+    // group.
+    db_rules.always(
+      "place_suits_party_at_its_size",
+      "place",
+      """
+        exists (
+          select 1 from party join departure on departure.id = place.departure_id
+          where party.id = place.party_id
+            and place.fare <= party.max_per_person * party.people
+            and (place.status <> 'booked'
+              or place.confirmed_fare <= party.max_per_person * party.people)
+            and departure.landing_id = any(party.landing_ids)
+            and party.free_days[array_position(party.free_days, departure.day) + departure.nights]
+              = departure.day + departure.nights)
+        """,
+    ),
+    db_rules.drop("place_suits_party").block_rollback(),
   ]
 }

@@ -44,6 +44,24 @@ test "the database refuses a write that breaks a rule" {
   })
 }
 
+test "the database lets a party shrink under its confirmation, but not under its booked fare" {
+  is_booked = each(true, false)
+  with_crew((karim, hoda) => {
+    _ = offer(karim)
+    for people in [2, 3] { _ = enter(hoda, people, 600) }
+    _ = agree(hoda, 2, 1440)
+    if is_booked { _ = agree(hoda, 1, 960) }
+    _ = enter(hoda, 3, 600)
+    expect hoda.get("/parties/2").json_at("place.fare") == "900.00"
+
+    rule = "place_suits_party_at_its_size"
+    expect refusal_of("update party set people = 4 where id = 2").contains("boat_is_not_overfull")
+    expect refusal_of("update party set people = 1 where id = 2").contains(rule)
+    expect refusal_of("update party set people = 2 where id = 2")
+      .contains(if is_booked { rule } else { "accepted" })
+  })
+}
+
 test "the database lets a confirmed fare rise only with a confirmation of the fare that's asked" {
   with_booked_trip((karim, hoda) => {
     _ = offer(karim, day: 6)

@@ -37,11 +37,18 @@ fn Place.booked_piastres(self) -> Int {
 
 fn Place.is_affordable(self) -> Bool {
   most = @party.max_per_person * @party.people
-  0 < @fare <= most and 0 < (@confirmed_fare() else @fare) <= most
+  agreed = @confirmed_fare() else @fare
+  0 < @fare <= most and agreed > 0 and (agreed <= most or not @is_booked())
 }
 
+// Nobody is asked for more than their limit, or booked at more. A confirmation may be for more,
+// since it stands when the party shrinks.
 spec fn Place.is_within_limit(self) -> Bool {
-  @party.is_within_limit(@fare) and @party.is_within_limit(@confirmed_fare() else @fare)
+  @party.is_within_limit(@fare) and match @agreement {
+    :unanswered => true
+    :confirmed(fare) => fare > 0
+    :booked(fare) => @party.is_within_limit(fare)
+  }
 }
 
 spec fn Place.is_within_booking(self) -> Bool {
