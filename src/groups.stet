@@ -3,7 +3,7 @@ part proofs/groups
 
 import json { Json }
 import sql { Row }
-import ./fares { Party, Pounds, Price, Terms }
+import ./fares { Headcount, Party, Pounds, Price, Terms }
 import ./search { front_is_group, has_group }
 
 // A party is booked once everyone in its group has confirmed. Its booked fare is what it pays if
@@ -41,10 +41,13 @@ fn Place.is_affordable(self) -> Bool {
   0 < @fare <= most and agreed > 0 and (agreed <= most or not @is_booked())
 }
 
-// Nobody is asked for more than their limit, or booked at more. A confirmation may be for more,
-// since it stands when the party shrinks.
 spec fn Place.is_within_limit(self) -> Bool {
-  @party.is_within_limit(@fare) and match @agreement {
+  @party.is_within_limit(@fare) and @is_agreement_within_limit()
+}
+
+// A confirmation stands when its party shrinks, so only a booking has to be within the limit.
+spec fn Place.is_agreement_within_limit(self) -> Bool {
+  match @agreement {
     :unanswered => true
     :confirmed(fare) => fare > 0
     :booked(fare) => @party.is_within_limit(fare)
@@ -188,7 +191,7 @@ pub fn Group.regroup(edit self, waiting: [Party], leavers: [Int] = []) {
 
   queue = @queue_with(waiting, leavers)
   parties = search.find_group(@terms, queue)
-  var places = @places_for(parties)
+  var places = places_for(@terms, parties, @places)
   prove if leavers.is_empty() and not @places.is_empty() {
     parties_in(@places).is_prefix_of(parties)
   } by {
@@ -244,22 +247,24 @@ fn Group.queue_with(self, waiting: [Party], leavers: [Int]) -> List<Party> {
   staying + waiting.filter(party => not leavers.has(party.id) and not @has(party.id))
 }
 
-fn Group.places_for(self, parties: [Party]) -> List<Place> {
-  proved require parties.is_empty() or @terms.is_workable(parties)
-  claim fit_in_boat(@terms, result) and fares_add_up(@terms, result)
-  claim parties_in(result) == parties and all_can_go(@terms, result)
+// Shares out the price. A party keeps the agreement of its earlier place.
+fn places_for(terms: Terms, parties: [Party], earlier: [Place]) -> List<Place> {
+  proved require parties.is_empty() or terms.is_workable(parties)
+  proved require every was in earlier { was.is_agreement_within_limit() }
+  claim fit_in_boat(terms, result) and fares_add_up(terms, result)
+  claim parties_in(result) == parties and all_can_go(terms, result)
   claim every at, place in result {
-    place.party == parties[at] and every was in @places {
+    place.party == parties[at] and every was in earlier {
       if was.party == place.party { was.agreement == place.agreement }
     }
   }
 
   claim every place in result {
-    place.is_within_limit() and place.is_not_raised_from(@places)
+    place.is_within_limit() and place.is_not_raised_from(earlier)
   }
 
   if parties.is_empty() { return [] }
-  shares = @terms.split(parties)
+  shares = terms.split(parties)
 
   var places = List<Place>()
   for at, party in parties {
@@ -267,16 +272,41 @@ fn Group.places_for(self, parties: [Party]) -> List<Place> {
     invariant every place in places { place.is_within_limit() }
     invariant places.size == at
     invariant every i, place in places {
-      place.party == parties[i] and every was in @places {
+      place.party == parties[i] and every was in earlier {
         if was.party == place.party { was.agreement == place.agreement }
       }
     }
 
-    agreement = @places.first_where(place => place.party == party)?.agreement else :unanswered
+    agreement = earlier.first_where(place => place.party == party)?.agreement else :unanswered
     places.push(Place { party, fare: shares[at], agreement })
   }
 
   places
+}
+
+// Why a group can't keep all of its places at a party's new size.
+pub type Misfit = no_room | too_few
+
+// Changes a party's size, and takes in the waiting parties that it then can. Everyone keeps their
+// place, or else it fails.
+pub fn Group.resize(edit self, party_id: Int, people: Headcount, waiting: [Party]) {
+  require @has(party_id)
+  proved require waiting.all_distinct(party => party.id)
+
+  at = @places.find_where(place => place.party.id == party_id) else panic("it has a place")
+  if @places[at].party.people == people { return }
+
+  var kept = copy @places
+  if kept[at].is_booked() { kept = kept.map(place => place.unbooked()) }
+  kept[at].party.people = people
+  staying = kept.map(place => place.party)
+  if staying.sum(party => party.people) > @terms.seats { fail Misfit.no_room }
+
+  // They're first in the queue, so they're all taken if any group has them all.
+  parties = search.find_group(@terms, staying + waiting.filter(party => not @has(party.id)))
+  if parties.first_items(staying.size) != staying { fail Misfit.too_few }
+
+  self = settled(@terms, places_for(@terms, parties, kept))
 }
 
 pub data NotTheFareAsked {}

@@ -131,3 +131,62 @@ test "a newcomer who has confirmed is booked when the other leaves, however the 
   group.regroup([], leavers: [4])
   expect group.agreements() == [:booked(0.48), :booked(0.08), :booked(0.41), :booked(0.03)]
 }
+
+// ## Resizing
+
+fn Group.fares(self) -> List<(Int, Pounds)> { @places.map(place => (place.party.id, place.fare)) }
+
+test "a resize that would cost anyone a place fails, and changes nothing" {
+  var group = booked_group([couple(1, 1200), couple(2, 600)])
+  before = copy group
+  expect group.resize(1, 7, []) fails :no_room
+  expect group.resize(1, 1, []) fails :too_few
+  expect group.resize(2, 1, [couple(3, 300)]) fails :too_few
+  expect group == before
+
+  group.resize(1, 6, [])
+  expect group.fares() == [(1, 1800), (2, 600)]
+}
+
+test "a waiting party can make up for one that shrinks, and joins behind the group" {
+  var group = booked_group([couple(3, 600), couple(2, 600)])
+  group.resize(3, 1, [Party { id: 1, people: 5, max_per_person: 300 }])
+  expect group.fares() == [(3, 300), (2, 600), (1, 1500)]
+  expect group.agreements() == [:confirmed(1200), :confirmed(1200), :unanswered]
+  expect Group.restore(terms, group.places) == group
+}
+
+test "a booked party's resize reopens the booking, unless it gives the size that it has" {
+  var group = booked_group([couple(1, 600), couple(2, 600)])
+  group.regroup([couple(3, 600)])
+  group.resize(1, 2, [])
+  group.resize(3, 1, [])
+  expect group.agreements() == [:booked(1200), :booked(1200), :unanswered]
+
+  group.resize(1, 3, [])
+  expect group.agreements() == [:confirmed(1200), :confirmed(1200), :unanswered]
+}
+
+test "a newcomer that shrinks to a fare that it has confirmed is booked" {
+  var group = booked_group([couple(1, 600), couple(2, 600)])
+  group.regroup([couple(3, 600), couple(4, 600)])
+  group.confirm(3, 600)
+  group.regroup([], leavers: [4])
+  expect group.places[2].status() == :asked
+
+  group.resize(3, 1, [])
+  expect group.agreements() == [:booked(960), :booked(960), :booked(480)]
+}
+
+test "a newcomer's resize raises no booked party's share, however the fares round" {
+  var group = Group(Terms { price: 1, seats: 60 })
+  sizes: List<Headcount> = [17, 3, 14, 9]
+  parties = List.filled_by(4, id => Party { id, people: sizes[id], max_per_person: 1 })
+  group.regroup(parties[..3])
+  for place in copy group.places { group.confirm(place.party.id, place.fare) }
+
+  group.regroup(parties[3..])
+  group.resize(3, 1, [])
+  expect group.agreements() == [:booked(0.50), :booked(0.08), :booked(0.42), :unanswered]
+  expect group.fares() == [(0, 0.48), (1, 0.08), (2, 0.41), (3, 0.03)]
+}
