@@ -146,7 +146,7 @@ pub type Parties {}
 
 Parties is tables.Shared {
   name = "party"
-  fixed = ["host_id", "people", "landing_ids", "max_per_person"]
+  fixed = ["id", "host_id", "name", "free_days", "landing_ids", "max_per_person"]
 }
 
 pub Parties is row_ids.Table {

@@ -16,7 +16,7 @@ import ./scenes {
 with scenarios
 with Keys, keys.KeyChecks = test_keys()
 
-fn couple(host: TestClient, limit: Int = 600) -> Reply { enter(host, 2, limit, days: [9]) }
+pub fn couple(host: TestClient, limit: Int = 600) -> Reply { enter(host, 2, limit, days: [9]) }
 
 // These scenes are on the 2nd of March.
 fn moment_of(clock: Str) -> Moment {
@@ -28,10 +28,10 @@ fn move_clock_to(moment: Moment) {
 }
 
 // It's half a second early, so that the next few requests' times are rounded up to this minute.
-fn at(minute: Str) { move_clock_to(moment_of("{minute}:00") - 500ms) }
+pub fn at(minute: Str) { move_clock_to(moment_of("{minute}:00") - 500ms) }
 
 // Starts at 10:00 with departure 1, which is a week ahead and gives an hour to answer.
-fn with_timed_boat(scene: fn(TestClient, TestClient)) {
+pub fn with_timed_boat(scene: fn(TestClient, TestClient)) {
   with_crew((karim, hoda) => {
     _ = offer_timed(karim)
     at("10:00")
@@ -40,7 +40,7 @@ fn with_timed_boat(scene: fn(TestClient, TestClient)) {
 }
 
 // Each party's `answer_by` on a departure, as in "null 11:00:00". Host and captain have to agree.
-fn deadlines(captain: TestClient, host: TestClient, departure_id: Int = 1) -> Text {
+pub fn deadlines(captain: TestClient, host: TestClient, departure_id: Int = 1) -> Text {
   reply = captain.get("/departures/{departure_id}")
   shown = List.filled_by(reply.int_at("parties.size"), i => {
     answer_by = reply.json_at("parties.{i}.answer_by")
@@ -52,7 +52,7 @@ fn deadlines(captain: TestClient, host: TestClient, departure_id: Int = 1) -> Te
   shown.join(" ")
 }
 
-fn statuses(host: TestClient) -> Text {
+pub fn statuses(host: TestClient) -> Text {
   reply = host.get("/parties")
   List.filled_by(reply.int_at("items.size"), i => reply.text_at("items.{i}.status")).join(" ")
 }
@@ -178,10 +178,10 @@ test "a deadline has the offset that Aswan will have then" {
 // ## Missing it
 
 // The job that pauses parties starts up to ten seconds after it's due.
-fn let_the_job_run() { scenarios.wait(15s) }
+pub fn let_the_job_run() { scenarios.wait(15s) }
 
 // Starts with two couples that were asked at 10:00. Only the first has confirmed.
-fn with_a_silent_couple(scene: fn(TestClient, TestClient)) {
+pub fn with_a_silent_couple(scene: fn(TestClient, TestClient)) {
   with_timed_boat((karim, hoda) => {
     for _ in 0..2 { _ = couple(hoda) }
     _ = agree(hoda, 1, 1200)
@@ -190,7 +190,7 @@ fn with_a_silent_couple(scene: fn(TestClient, TestClient)) {
   })
 }
 
-fn decline(host: TestClient, party_id: Int, departure_id: Int = 1) -> Reply {
+pub fn decline(host: TestClient, party_id: Int, departure_id: Int = 1) -> Reply {
   host.post("/parties/{party_id}/decline", "\{\"departure_id\":{departure_id}}")
 }
 

@@ -4,7 +4,7 @@ import error
 import sql
 import server/db { Tx }
 import ./access { Departures, Host, Turn }
-import ./fares { Pounds }
+import ./fares { Headcount, Pounds }
 import ./matching { Trip }
 import ./search { Shortfall }
 import ./trips
@@ -75,6 +75,26 @@ pub fn confirm(
   }
 
   trips.record_confirmation(edit tx, turn, host, party_id, fare)
+  trips.save(edit tx, turn, trip)
+}
+
+pub fn resize(edit tx: Tx, turn: Turn, host: Host, party_id: Int, people: Headcount) {
+  departure_id = trips.departure_of(edit tx, party_id) else {
+    trips.set_people(edit tx, turn, host, party_id, people)
+    return place_parties(edit tx, turn, [party_id])
+  }
+
+  var trip = upcoming_trip(edit tx, departure_id)
+  waiting = trips.load_waiting(edit tx, [trip])
+  trip.group.resize(party_id, people, waiting.candidates(trip)) catch misfit {
+    fail match misfit {
+      :no_room => error.conflict("The boat has no room for that many.", code: "no_room")
+      // This doesn't say whose limit it is.
+      :too_few => error.conflict("Too few would be left to share the price.", code: "too_few")
+    }
+  }
+
+  trips.set_people(edit tx, turn, host, party_id, people)
   trips.save(edit tx, turn, trip)
 }
 

@@ -25,8 +25,9 @@ import ./trips
 // No other route or job can record that a party has agreed to a fare.
 claim never uses trips.record_confirmation except [parties.confirm_fare]
 
-// Nor can one end a pause.
+// Nor can one end a pause, or change a party's size.
 claim never uses trips.end_pause except [parties.resume]
+claim never uses trips.set_people except [parties.resize]
 
 fn add_routes(edit router: http.Router<Text>) {
   accounts.add_routes(edit router)

@@ -5,7 +5,7 @@ import server/request_search
 import server/scenarios { TestClient, anonymous }
 import server/test_db
 import ./scenes {
-  add_account, admin, agree, enter, offer, offer_timed, resume, standing, test_keys,
+  add_account, admin, agree, enter, offer, offer_timed, resize, resume, standing, test_keys,
   with_booked_trip, with_crew, with_server, with_token,
 }
 
@@ -106,6 +106,7 @@ fn set_up_pair(name: Str) -> Customer {
     expect agree(host, ids[0], 800, departure_id).status() == 200
     expect host.post("/parties/{ids[1]}/decline", "\{\"departure_id\":{departure_id}}").status()
       == 200
+    expect resize(host, ids[3], 3).status() == 200
   }
 
   expect resume(host, paused_ids[0]).status() == 200
@@ -139,6 +140,8 @@ test "each route keeps hosts and captains to their own parties and departures" {
   set_time_limit(10m)
   access_test.run(with_server, set_up_pair, [
     :shared("GET /landings"),
+    // The test would take a headcount for the party or the departure with that id.
+    :shared_input("POST /parties/:id/resize", "people"),
     // A new party or departure is meant to be matched with anyone's, which would look like a leak
     // in every other route. The next test covers these two.
     :untested("POST /parties"),
@@ -163,7 +166,8 @@ fn set_up_unmatched_pair(name: Str) -> Customer {
   (host, captain) = (add_account("{name} house", "host"), add_account("{name} boat", "captain"))
   for day in [5, 6] {
     _ = offer(captain, day, landing_id: esna)
-    _ = enter(host, 2, 100, [day], [esna], name)
+    id = enter(host, 2, 100, [day], [esna], name).int_at("id")
+    expect resize(host, id, 3).status() == 200
   }
 
   read_second_pages(host, captain)

@@ -24,6 +24,7 @@ pub fn add_routes(edit router: http.Router<Text>) {
   router.change("POST /parties/:id/confirm", confirm_fare)
   router.change("POST /parties/:id/decline", decline)
   router.change("POST /parties/:id/resume", resume)
+  router.change("POST /parties/:id/resize", resize)
   router.change("DELETE /parties/:id", withdraw)
 }
 
@@ -115,6 +116,19 @@ fn resume(host: Host, edit tx: Tx, id: Int, _: Resumption) -> PartyView {
 
   trips.end_pause(edit tx, turn, host, id)
   dispatch.place_parties(edit tx, turn, [id])
+  show_party(host, edit tx, id)
+}
+
+data NewSize is Json { people: Headcount }
+
+// The party keeps its id, and so its turn.
+fn resize(host: Host, edit tx: Tx, id: Int, new: NewSize) -> PartyView {
+  claim before trips.set_people(_, _, by, party_id, people) {
+    by.id == host.id and party_id == id and people == new.people
+  }
+
+  turn = take_turn_for(host, edit tx, id)
+  dispatch.resize(edit tx, turn, host, id, new.people)
   show_party(host, edit tx, id)
 }
 

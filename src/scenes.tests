@@ -130,6 +130,10 @@ pub fn resume(caller: TestClient, party_id: Int) -> Reply {
   caller.post("/parties/{party_id}/resume", `{}`)
 }
 
+pub fn resize(caller: TestClient, party_id: Int, people: Int) -> Reply {
+  caller.post("/parties/{party_id}/resize", json.object().put("people", people).finish())
+}
+
 // Starts with three couples booked on departure 1 at 800 each. They would pay up to 1,200.
 pub fn with_booked_trip(scene: fn(TestClient, TestClient)) {
   with_crew((karim, hoda) => {

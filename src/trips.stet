@@ -7,7 +7,7 @@ import server/db { Tx }
 import ./access { Departures, Host, Parties, Turn }
 import ./calendar
 import ./deadlines { Asking, Timing }
-import ./fares { Party, Pounds, Terms }
+import ./fares { Headcount, Party, Pounds, Terms }
 import ./groups { Agreement, Group, Place, PlaceStatus }
 import ./matching { Queue, Trip, Waiting }
 
@@ -201,6 +201,11 @@ pub fn mark_paused(edit tx: Tx, turn: Turn) -> List<Int> {
 // It reaches only the host's parties.
 pub fn end_pause(edit tx: Tx, _: Turn, host: Host, party_id: Int) {
   tx.must_change("update {access.own_parties(host)} set is_paused = false where id = {party_id}")
+}
+
+// It reaches only the host's parties.
+pub fn set_people(edit tx: Tx, _: Turn, host: Host, party_id: Int, people: Headcount) {
+  tx.must_change("update {access.own_parties(host)} set people = {people} where id = {party_id}")
 }
 
 pub fn add_decline(edit tx: Tx, turn: Turn, departure_id: Int, party_id: Int) {

@@ -1,0 +1,204 @@
+// A host changes a party's size. The boat has 8 seats, costs 2,400 and gives an hour to answer.
+import keys
+import server/scenarios { TestClient }
+import server/test_db
+import ./answering {
+  at, couple, deadlines, decline, let_the_job_run, statuses, with_a_silent_couple, with_timed_boat,
+}
+import ./scenes { add_account, admin, agree, enter, outcome, resize, resume, standing, test_keys }
+
+with scenarios
+with Keys, keys.KeyChecks = test_keys()
+
+fn party_of(host: TestClient, people: Int) { _ = enter(host, people, 600, days: [9]) }
+
+// Starts with two parties of this size, booked at 1,200 each.
+fn with_two_booked(people: Int, scene: fn(TestClient, TestClient)) {
+  with_timed_boat((karim, hoda) => {
+    for _ in 0..2 { party_of(hoda, people) }
+    for id in [1, 2] { _ = agree(hoda, id, 1200) }
+    expect standing(karim, 1) == "booked, 1 booked 1200, 2 booked 1200"
+    scene(karim, hoda)
+  })
+}
+
+fn saved_rows() -> List<List<Text?>> {
+  test_db.rows("""
+    select party::text, place::text, departure::text
+    from party left join place on party_id = party.id cross join departure
+    order by party.id
+    """)
+}
+
+// ## Without a place
+
+test "only its own host resizes a party, and only to a size that a new one could have" {
+  with_timed_boat((karim, hoda) => {
+    before = couple(hoda).body
+    for people in ["0", "61", "1.5", `"3"`, "null", `3,"max_per_person":900`] {
+      expect (people, hoda.post("/parties/1/resize", "\{\"people\":{people}}").status())
+        == (people, 400)
+    }
+
+    expect hoda.post("/parties/1/resize", `{}`).status() == 400
+    others = [add_account("mona", "host"), karim, admin()]
+    expect others.map(other => resize(other, 1, 3).status()) == [404, 403, 403]
+    expect hoda.get("/parties/1").body == before
+    expect resize(hoda, 1, 60).body == before.replace(`"people":2`, `"people":60`)
+  })
+}
+
+test "a waiting party is matched at once at its new size" {
+  with_timed_boat((karim, hoda) => {
+    _ = couple(hoda)
+    expect resize(hoda, 1, 3).text_at("status") == "waiting"
+    expect karim.get("/departures/1").json_at("shortfall")
+      == `{"people_needed":1,"people_ready":3,"price_per_person":600.00}`
+
+    reply = resize(hoda, 1, 4)
+    expect reply.status() == 200 and reply.body == hoda.get("/parties/1").body
+    expect reply.text_at("status") == "asked" and reply.json_at("place.fare") == "2400.00"
+  })
+}
+
+test "a resized party keeps its turn and its declines" {
+  with_timed_boat((karim, hoda) => {
+    for people in [2, 2, 2, 2, 3, 2] { party_of(hoda, people) }
+    expect resize(hoda, 5, 2).text_at("status") == "waiting"
+    _ = decline(hoda, 4)
+    expect standing(karim, 1) == "confirming, 1 asked 600, 2 asked 600, 3 asked 600, 5 asked 600"
+    expect statuses(hoda) == "asked asked asked waiting asked waiting"
+
+    expect resize(hoda, 4, 1).status() == 200
+    for id in [6, 5] { _ = hoda.delete("/parties/{id}") }
+    expect standing(karim, 1) == "confirming, 1 asked 800, 2 asked 800, 3 asked 800"
+    expect statuses(hoda) == "asked asked asked waiting"
+  })
+}
+
+test "an overdue party is paused before it's resized, and stays paused" {
+  with_a_silent_couple((karim, hoda) => {
+    at("11:00")
+    scenarios.wait(600ms)
+    reply = resize(hoda, 2, 4)
+    expect reply.text_at("status") == "paused" and reply.int_at("people") == 4
+    expect statuses(hoda) == "waiting paused"
+    expect karim.get("/departures/1").json_at("shortfall")
+      == `{"people_needed":2,"people_ready":2,"price_per_person":600.00}`
+
+    _ = resume(hoda, 2)
+    expect standing(karim, 1) == "confirming, 1 asked 800, 2 asked 1600"
+  })
+}
+
+test "an expired party stays so at its new size" {
+  with_timed_boat((_, hoda) => {
+    _ = couple(hoda)
+    scenarios.move_clock(scenarios.day * 8)
+    reply = resize(hoda, 1, 4)
+    expect reply.text_at("status") == "expired" and reply.int_at("people") == 4
+  })
+}
+
+// ## With a place
+
+test "a resize starts the time afresh for just those whose fares rise" {
+  with_timed_boat((karim, hoda) => {
+    for _ in 0..3 { _ = couple(hoda) }
+    expect deadlines(karim, hoda) == "11:00:00 11:00:00 11:00:00"
+
+    at("10:20")
+    _ = resize(hoda, 1, 4)
+    expect standing(karim, 1) == "confirming, 1 asked 1200, 2 asked 600, 3 asked 600"
+    expect deadlines(karim, hoda) == "11:20:00 11:00:00 11:00:00"
+
+    at("10:30")
+    _ = resize(hoda, 1, 1)
+    expect standing(karim, 1) == "confirming, 1 asked 480, 2 asked 960, 3 asked 960"
+    expect deadlines(karim, hoda) == "11:20:00 11:30:00 11:30:00"
+  })
+}
+
+test "a booked party that grows is asked for its higher share" {
+  with_two_booked(2, (karim, hoda) => {
+    before = saved_rows()
+    expect resize(hoda, 1, 2).status() == 200 and saved_rows() == before
+
+    _ = resize(hoda, 1, 3)
+    expect standing(karim, 1)
+      == "confirming, 1 asked 1440 (agreed 1200), 2 confirmed 960 (agreed 1200)"
+    expect karim.get("/departures/1").int_at("parties.0.people") == 3
+    expect outcome(agree(hoda, 1, 1200)) == "409 fare_changed"
+    _ = agree(hoda, 1, 1440)
+    expect standing(karim, 1) == "booked, 1 booked 1440, 2 booked 960"
+  })
+}
+
+test "a party that's booked alone stays booked at a new size, until the boat's time" {
+  with_timed_boat((karim, hoda) => {
+    party_of(hoda, 4)
+    _ = agree(hoda, 1, 2400)
+    expect resize(hoda, 1, 5).status() == 200 and standing(karim, 1) == "booked, 1 booked 2400"
+
+    scenarios.move_clock(scenarios.day * 7)
+    if each(true, false) { let_the_job_run() }
+    for people in [6, 5, 60] { expect outcome(resize(hoda, 1, people)) == "409 has_left" }
+    expect hoda.get("/parties/1").int_at("people") == 5
+  })
+}
+
+test "resizing a newcomer leaves the booking standing" {
+  with_two_booked(2, (karim, hoda) => {
+    expect couple(hoda).json_at("place.fare") == "800.00"
+    _ = resize(hoda, 3, 4)
+    expect standing(karim, 1)
+      == "booked, 1 booked 600 (agreed 1200), 2 booked 600 (agreed 1200), 3 asked 1200"
+    _ = agree(hoda, 3, 1200)
+    expect standing(karim, 1) == "booked, 1 booked 600, 2 booked 600, 3 booked 1200"
+  })
+}
+
+test "a waiting party takes the seats that a resize frees, before the price is shared out" {
+  with_two_booked(4, (karim, hoda) => {
+    expect couple(hoda).text_at("status") == "waiting"
+    _ = resize(hoda, 1, 2)
+    expect standing(karim, 1)
+      == "confirming, 1 confirmed 600 (agreed 1200), 2 confirmed 1200, 3 asked 600"
+    _ = agree(hoda, 3, 600)
+    expect standing(karim, 1) == "booked, 1 booked 600, 2 booked 1200, 3 booked 600"
+  })
+}
+
+test "a confirmation stands in full, even over the limit of a party that has shrunk" {
+  with_two_booked(4, (karim, hoda) => {
+    _ = resize(hoda, 1, 1)
+    expect standing(karim, 1)
+      == "confirming, 1 confirmed 480 (agreed 1200), 2 asked 1920 (agreed 1200)"
+    _ = resize(hoda, 1, 4)
+    expect standing(karim, 1) == "booked, 1 booked 1200, 2 booked 1200"
+  })
+}
+
+// ## Refusals
+
+test "a resize that would overfill the boat or pass a limit is refused, and changes nothing" {
+  with_two_booked(2, (_, hoda) => {
+    // It could go with either couple, but may push neither out.
+    party_of(hoda, 6)
+    before = saved_rows()
+    expect outcome(resize(hoda, 1, 7)) == "409 no_room"
+    expect outcome(resize(hoda, 1, 1)) == "409 too_few"
+    expect saved_rows() == before
+  })
+}
+
+test "a confirmation doesn't let a party shrink until its fare is over its limit" {
+  with_timed_boat((_, hoda) => {
+    party_of(hoda, 4)
+    _ = agree(hoda, 1, 2400)
+    expect outcome(resize(hoda, 1, 3)) == "409 too_few"
+
+    _ = decline(hoda, 1)
+    expect resize(hoda, 1, 3).text_at("status") == "waiting"
+  })
+}
