@@ -71,6 +71,7 @@ pub type Request =
   | confirm(host: Text, party_id: Int, departure_id: Int, fare: Int)
   | decline(host: Text, party_id: Int, departure_id: Int)
   | resume(host: Text, party_id: Int)
+  | resize(host: Text, party_id: Int, people: Int)
   | withdraw(host: Text, party_id: Int)
   | give_up(captain: Text, party_id: Int, departure_id: Int)
   | cancel(captain: Text, departure_id: Int)
@@ -123,13 +124,27 @@ fn Departure.fares_for(self, parties: [Party]) -> List<Int> {
 fn Departure.regroup(edit self, waiting: [Party], leavers: [Int]) {
   staying = @places.map(place => place.party).filter(party => not leavers.has(party.id))
   group = boatloads(staying + waiting, @seats).filter(load => @works_for(load)).first() else []
-  fares = @fares_for(group)
-  is_undone = @places.any(place => place.is_booked and leavers.has(place.party.id))
+  @seat(group, is_undone: @places.any(place => place.is_booked and leavers.has(place.party.id)))
+}
 
+fn Departure.resize(edit self, resized: Party, waiting: [Party]) {
+  staying = @places.map(place => if place.party.id == resized.id { resized } else { place.party })
+  spare = @seats - staying.sum(party => party.people)
+  refuse_unless(spare >= 0, "no_room")
+  groups = boatloads(waiting, spare).map(load => staying + load).filter(load => @works_for(load))
+  refuse_unless(not groups.is_empty(), "too_few")
+  @seat(
+    groups[0],
+    is_undone: @places.any(place => place.is_booked and place.party.id == resized.id),
+  )
+}
+
+fn Departure.seat(edit self, group: [Party], is_undone: Bool) {
+  fares = @fares_for(group)
   var places = List<Place>()
   for at, party in group {
     was = @place_of(party.id) else Place { party, fare: 0 }
-    places.push(Place { ..was, fare: fares[at], is_booked: was.is_booked and not is_undone })
+    places.push(Place { ..was, party, fare: fares[at], is_booked: was.is_booked and not is_undone })
   }
 
   @places = places
@@ -344,6 +359,19 @@ fn Model.carry_out(edit self, request: Request) {
       refuse_unless(@status_without_place(@party_of(host, party_id)) == "paused", "not_paused")
       for edit party in @parties {
         if party.id == party_id { party.is_paused = false }
+      }
+    }
+    :resize(host, party_id, people) => {
+      was = @party_of(host, party_id)
+      if @departure_of(party_id) is some(departure) {
+        refuse_unless(departure.day > @today, "has_left")
+        if people == was.people { return }
+        waiting = @waiting_for(departure)
+        @departures[@position_of(departure.id)].resize(Party { ..was, people }, waiting)
+      }
+
+      for edit party in @parties {
+        if party.id == party_id { party.people = people }
       }
     }
     :withdraw(host, party_id) => {

@@ -5,7 +5,10 @@ import tasks
 import server/scenarios
 import ./model { Model, Request, first_hour }
 import ./scenes { test_keys, with_server }
-import ./towns { Town, draw_office_request, draw_request, draw_timed_request, expected_lists }
+import ./towns {
+  Town, draw_office_request, draw_request, draw_resizing_request, draw_timed_request,
+  expected_lists,
+}
 
 with scenarios
 with Keys, keys.KeyChecks = test_keys()
@@ -65,6 +68,11 @@ test "the office's requests do just what the model says" (seed: u64) {
 test "parties are given their times, paused and resumed just as the model says" (seed: u64) {
   set_time_limit(5m)
   compare_in_turn(seed, draw_timed_request, hours_pass: true)
+}
+
+test "parties are resized just as the model says" (seed: u64, hours_pass: Bool) {
+  set_time_limit(5m)
+  compare_in_turn(seed, draw_resizing_request, hours_pass)
 }
 
 // ## Races
@@ -152,4 +160,9 @@ test "the office's requests act as if they came in turn, when they race" (seed: 
 test "requests that race each other and the pausing act as if they came after it" (seed: u64) {
   set_time_limit(5m)
   compare_in_races(seed, draw_timed_request, hours_pass: true)
+}
+
+test "resizes that race other requests act as if they came in turn" (seed: u64, hours_pass: Bool) {
+  set_time_limit(5m)
+  compare_in_races(seed, draw_resizing_request, hours_pass)
 }

@@ -4,7 +4,7 @@ import json
 import random
 import server/scenarios { TestClient }
 import ./model { Departure, Landing, Model, Party, Place, Request, first_accounts }
-import ./scenes { add_account, admin, edfu, kom_ombo, march, post_landing, resume }
+import ./scenes { add_account, admin, edfu, kom_ombo, march, post_landing, resize, resume }
 
 const hosts: List<Text> = ["hoda", "mona"]
 const captains: List<Text> = ["karim", "sayed"]
@@ -34,6 +34,7 @@ pub fn Town.answer(self, request: Request) -> Text {
     :decline(host, party_id, id) =>
       @client(host).post("/parties/{party_id}/decline", "\{\"departure_id\":{id}}")
     :resume(host, party_id) => resume(@client(host), party_id)
+    :resize(host, party_id, people) => resize(@client(host), party_id, people)
     :withdraw(host, party_id) => @client(host).delete("/parties/{party_id}")
     :give_up(captain, party_id, id) =>
       @client(captain).delete("/departures/{id}/parties/{party_id}")
@@ -257,6 +258,18 @@ pub fn draw_timed_request(edit rng: random.Rng, model: Model) -> Request {
   :offer(Departure { ..departure, answer_minutes: one_of(edit rng, choices) })
 }
 
+// Like `draw_timed_request`, but many are resizes, mostly of a party on a boat.
+pub fn draw_resizing_request(edit rng: random.Rng, model: Model) -> Request {
+  placed = model.departures
+    .filter(departure => departure.day > model.today or rng.below(5) == 0)
+    .flat_map(departure => departure.places.map(place => place.party))
+  if placed.is_empty() or rng.below(3) > 0 { return draw_timed_request(edit rng, model) }
+
+  party = one_of(edit rng, if rng.below(3) == 0 { model.parties } else { placed })
+  host = if rng.below(20) == 0 { one_of(edit rng, hosts) } else { party.host }
+  :resize(host, party.id, 1 + rng.below(4))
+}
+
 // One of a few names, some of which are nearly alike, with drawn capitals and white space.
 fn draw_name(edit rng: random.Rng) -> Text {
   names: List<Text> = ["edfu", "édfu", "Édfu", "komombo", "komumbu", "kom-ombo", "إدفو"]
@@ -359,4 +372,36 @@ test "drawn requests with a time to answer pause parties on several boats at onc
 
   expect answers.has("paused") and answers.has("not_paused")
   expect times_on_several >= 10
+}
+
+test "drawn resizes get every answer, and change parties with and without places" {
+  var seen = Set<Text>()
+  for seed in 0..20 {
+    var rng = random.new(u64(seed)), model = Model {}
+    for step in 1..=60 {
+      if step % 20 == 0 {
+        model.begin_next_day()
+        model.close_departures()
+      }
+
+      (before, request) = (copy model, draw_resizing_request(edit rng, model))
+      answer = model.answer(request)
+      :resize(_, id, _) = request else continue
+      seen.add(answer)
+      if model == before { continue }
+
+      party = before.parties.first_where(each => each.id == id) else panic("it was resized")
+      seen.add(
+        before.departure_of(id)?.place_of(id)?.status() else before.status_without_place(party)
+      )
+      if before.departure_of(id) is some(was) and model.departure_of(id) is some(now) {
+        if now.places.size > was.places.size { seen.add("joined") }
+      }
+    }
+  }
+
+  expect seen.keys().sorted() == [
+    "asked", "booked", "confirmed", "done", "has_left", "joined", "no_room", "not_found", "paused",
+    "too_few", "waiting",
+  ]
 }
