@@ -3,7 +3,7 @@ import keys
 import tasks
 import server/scenarios { Reply, TestClient, checkpoint }
 import server/test_db
-import ./scenes { agree, departure_json, enter, standing, test_keys, with_crew }
+import ./scenes { agree, departure_json, enter, resize, standing, test_keys, with_crew }
 
 with scenarios
 with Keys, keys.KeyChecks = test_keys()
@@ -64,13 +64,14 @@ test "a departure whose time comes while it waits for its turn is refused" {
 }
 
 // Each of these would change departure 1, once a third couple is being asked.
-type Change = arrive | confirm | decline | withdraw | give_up | cancel
+type Change = arrive | confirm | decline | resize | withdraw | give_up | cancel
 
 fn Change.send(self, karim: TestClient, hoda: TestClient) -> Reply {
   match self {
     :arrive => enter(hoda, 2, 600, days: [1])
     :confirm => agree(hoda, 3, 800)
     :decline => hoda.post("/parties/1/decline", `{"departure_id":1}`)
+    :resize => resize(hoda, 1, 3)
     :withdraw => hoda.delete("/parties/1")
     :give_up => karim.delete("/departures/1/parties/3")
     :cancel => karim.delete("/departures/1")
@@ -79,7 +80,11 @@ fn Change.send(self, karim: TestClient, hoda: TestClient) -> Reply {
 
 // This doesn't wait for the slow database.
 fn saved_group() -> List<List<Text?>> {
-  test_db.rows("select * from departure left join place on departure_id = id order by party_id")
+  test_db.rows("""
+    select *, (select people from party where party.id = party_id)
+    from departure left join place on departure_id = id
+    order by party_id
+    """)
 }
 
 // The boat leaves during each of a change's round trips to the database, and after all of them.

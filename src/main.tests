@@ -80,6 +80,20 @@ test "a withdrawal happens whole or not at all, whatever fails" {
   })
 }
 
+test "a resize happens whole or not at all, whatever fails" {
+  set_time_limit(5m)
+  with_booked_trip((karim, hoda) => {
+    reply = simulate(() => resize(hoda, 3, 4))
+    if hoda.get("/parties/3").int_at("people") == 4 {
+      others = "1 confirmed 600 (agreed 800), 2 confirmed 600 (agreed 800)"
+      expect standing(karim, 1) == "confirming, {others}, 3 asked 1200 (agreed 800)"
+    } else {
+      expect reply.end is not :status(200)
+      expect standing(karim, 1) == "booked, 1 booked 800, 2 booked 800, 3 booked 800"
+    }
+  })
+}
+
 // A host and a captain whose days nobody else uses, so that they share no boat with the others.
 fn set_up_pair(name: Str) -> Customer {
   (host, captain) = (add_account("{name} house", "host"), add_account("{name} boat", "captain"))

@@ -4,7 +4,8 @@ import keys
 import server/scenarios { TestClient, anonymous, checkpoint }
 import server/two_worlds { Worlds }
 import ./scenes {
-  add_account, admin, agree, enter, offer, resume, standing, test_keys, with_server,
+  add_account, admin, agree, enter, offer, outcome, resize, resume, standing, test_keys,
+  with_server,
 }
 
 with scenarios
@@ -27,6 +28,7 @@ fn enter_the_bergs(edit worlds: Worlds) -> Cast {
 
   expect outsiders.map(outsider => agree(outsider, 1, 1200).status()) == [404, 403, 403, 403, 401]
   expect outsiders.map(outsider => resume(outsider, 1).status()) == [404, 403, 403, 403, 401]
+  expect outsiders.map(outsider => resize(outsider, 1, 3).status()) == [404, 403, 403, 403, 401]
   worlds.also_get(["/departures?limit=1", "/departures?status=open", "/parties?status=asked"])
   Cast { hoda, mona, karim }
 }
@@ -61,6 +63,15 @@ test "nor does the limit of a party that's asked, booked, asked for more and mov
     expect standing(karim, 1) == "confirming, 1 asked 1200 (agreed 800), 2 asked 1200 (agreed 800)"
     expect karim.delete("/departures/1/parties/1").status() == 204
     expect standing(karim, 2) == "confirming, 1 asked 1200, 2 asked 1200"
+  })
+}
+
+test "nor does a limit that another party's resize would pass" {
+  set_time_limit(5m)
+  two_worlds.run(with_server, worlds => {
+    Cast { mona, .. } = enter_the_bergs(edit worlds)
+    expect enter(mona, 3, 2400).text_at("status") == "asked"
+    expect [2, 1].map(people => outcome(resize(mona, 2, people))) == ["200", "409 too_few"]
   })
 }
 

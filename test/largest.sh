@@ -52,6 +52,15 @@ call "$host" POST "/parties/$party/decline" "{\"departure_id\": $offered}"
 expect ".status == \"asked\" and .place.departure_id != $offered"
 call "$host" DELETE "/parties/$party"
 
+# Three fit in no group. As 31 they fill a boat, and as a couple they make room for another party.
+call "$host" POST /parties "$(echo "$couple" | jq -c '.people = 3')"; expect '.status == "waiting"'
+resize="/parties/$(jq .id reply)/resize"
+call "$host" POST "$resize" '{"people": 31}'; expect '.place.fare == 3100'
+call "$host" POST "$resize" '{"people": 2}'; expect '.place.fare == 200'
+if call "$host" POST "$resize" '{"people": 1}'; then exit 1; fi; expect '.code == "too_few"'
+if call "$host" POST "$resize" '{"people": 60}'; then exit 1; fi; expect '.code == "no_room"'
+call "$host" DELETE "${resize%/resize}"
+
 call "$captain" POST /departures "$departure"; expect '[.parties[].fare] == [2900, 2900]'
 added=$(jq .id reply); silent=$(jq '.parties[0].id' reply)
 if call "$captain" POST /departures "$departure"; then exit 1; fi; expect '.code == "quota"'

@@ -65,6 +65,23 @@ together withdraw $(seq 1 3 25)
 expect_departures 'map(.parties | length) | sort == [0, 0, 0, 4, 4, 4, 4, 4, 4, 4]'
 expect_departures 'map(.shortfall.people_needed | values) == [2, 2, 2]'
 
+# Ten couples on a boat with five seats to spare each try to bring a friend, and just five can.
+day=$(jq -n 'now + 20 * 86400 | strftime("%F")')
+call 0 "$captain" POST /departures \
+  "{\"landing_id\": 1, \"day\": $day, \"time\": \"09:00\", \"seats\": 25, \"price\": 2500}" > /dev/null
+board() {
+  call "$1" "$host" POST /parties "{\"name\": \"couple $1\", \"people\": 2,
+    \"free_days\": [$day], \"landing_ids\": [1], \"max_per_person\": 300}"
+}
+together board $(seq 41 50)
+grow() {
+  curl -sS -H "Authorization: Bearer $host" "$(url_of "$1")/parties/$1/resize" \
+    --json '{"people": 3}' -o "resized$1"
+}
+together grow $(seq 41 50)
+jq -se 'map(.people // .code) | sort == [range(5) | 3] + [range(5) | "no_room"]' resized* > /dev/null
+expect_departures 'last.parties | map(.fare) | sort == [range(5) | 200] + [range(5) | 300]'
+
 # Twenty spellings of one landing race, and just one is listed.
 spell() {
   curl -sS -o /dev/null -w '%{http_code}\n' -H "Authorization: Bearer $ADMIN_TOKEN" \
