@@ -250,6 +250,7 @@ fn Group.queue_with(self, waiting: [Party], leavers: [Int]) -> List<Party> {
 // Shares out the price. A party keeps the agreement of its earlier place.
 fn places_for(terms: Terms, parties: [Party], earlier: [Place]) -> List<Place> {
   proved require parties.is_empty() or terms.is_workable(parties)
+  proved require earlier.all_distinct(place => place.party.id)
   proved require every was in earlier { was.is_agreement_within_limit() }
   claim fit_in_boat(terms, result) and fares_add_up(terms, result)
   claim parties_in(result) == parties and all_can_go(terms, result)
@@ -284,6 +285,27 @@ fn places_for(terms: Terms, parties: [Party], earlier: [Place]) -> List<Place> {
   places
 }
 
+spec fn with_size(places: [Place], party_id: Int, people: Headcount) -> [Place] {
+  places.map(place => {
+    if place.party.id == party_id {
+      Place { ..place, party: Party { ..place.party, people } }
+    } else {
+      place
+    }
+  })
+}
+
+// Everyone keeps their position and their answer, and anyone else is a newcomer.
+spec fn Group.extends(self, earlier: [Place], waiting: [Party]) -> Bool {
+  earlier.size <= @places.size and every at, place in @places {
+    if at < earlier.size {
+      place.keeps_answer_of(earlier[at])
+    } else {
+      waiting.has(place.party) and place.agreement is :unanswered
+    }
+  }
+}
+
 // Why a group can't keep all of its places at a party's new size.
 pub type Misfit = no_room | too_few
 
@@ -292,21 +314,105 @@ pub type Misfit = no_room | too_few
 pub fn Group.resize(edit self, party_id: Int, people: Headcount, waiting: [Party]) {
   require @has(party_id)
   proved require waiting.all_distinct(party => party.id)
+  spec before = with_size(old @places, party_id, people)
+  claim @terms == old @terms
+  claim if fails { self == old self }
+  claim if before == old @places { succeeds and self == old self }
+  claim (fails :no_room) == not fit_in_boat(@terms, before)
+  claim if all_can_go(@terms, before) { succeeds }
+  claim if succeeds { @extends(before, waiting) }
+
+  // The trip is booked if all have agreed. Otherwise a booking stands unless its party is resized.
+  claim if self != old self {
+    if every place in @places { place.status() != :asked } {
+      every place in @places { place.agreement == :booked(place.fare) }
+    } else if any was in before { was.party.id == party_id and was.is_booked() } {
+      not @is_booked()
+    } else {
+      every at, was in before { at < @places.size and @places[at].agreement == was.agreement }
+    }
+  }
 
   at = @places.find_where(place => place.party.id == party_id) else panic("it has a place")
   if @places[at].party.people == people { return }
 
-  var kept = copy @places
-  if kept[at].is_booked() { kept = kept.map(place => place.unbooked()) }
-  kept[at].party.people = people
-  staying = kept.map(place => place.party)
-  if staying.sum(party => party.people) > @terms.seats { fail Misfit.no_room }
+  kept = @places_after_resize(at, people)
+  prove every i, was in @places { (was.party.id == party_id) == (i == at) }
+  prove every i, place in kept {
+    place.party == before[i].party and place.confirmed_fare() == before[i].confirmed_fare()
+  }
+
+  prove parties_in(kept) == parties_in(before)
+  prove kept.sum(place => place.party.people) == before.sum(place => place.party.people)
+  if kept.sum(place => place.party.people) > @terms.seats { fail Misfit.no_room }
+  self = with_newcomers(@terms, kept, waiting) else fail Misfit.too_few
+}
+
+// Resizing a booked party reopens the booking. The price has yet to be shared out again.
+fn Group.places_after_resize(self, at: Int, people: Headcount) -> List<Place> {
+  proved require 0 <= at < @places.size
+  claim result.size == @places.size
+  claim every i, was in @places {
+    result[i].party == (if i == at { Party { ..was.party, people } } else { was.party })
+      and result[i].agreement
+        == (if @places[at].is_booked() { was.unbooked() } else { was }).agreement
+  }
+
+  claim result.all_distinct(place => place.party.id)
+  claim bookings_add_up(@terms, result) and booked_can_go(@terms, result)
+  claim every place in result { place.is_agreement_within_limit() }
+
+  var places = copy @places
+  places[at].party.people = people
+  if places[at].is_booked() { return places.map(place => place.unbooked()) }
+
+  spec booked = count_booked(@places)
+  prove count_booked(places) == booked and booked <= at
+  prove parties_in(places)[..booked] == parties_in(@places)[..booked]
+  places
+}
+
+// Returns a group of all these places and any waiting parties that can join them, if there is one.
+fn with_newcomers(terms: Terms, kept: [Place], waiting: [Party]) -> Group? {
+  proved require kept.all_distinct(place => place.party.id)
+  proved require waiting.all_distinct(party => party.id)
+  proved require bookings_add_up(terms, kept) and booked_can_go(terms, kept)
+  proved require every was in kept { was.is_agreement_within_limit() }
+  claim if all_can_go(terms, kept) { result is not none }
+  claim if result is some(group) { group.terms == terms and group.extends(kept, waiting) }
+  claim if result is some(group) {
+    if every place in group.places { place.has_agreed() } {
+      every place in group.places { place.agreement == :booked(place.fare) }
+    } else {
+      every at, was in kept {
+        at < group.places.size and group.places[at].agreement == was.agreement
+      }
+    }
+  }
 
   // They're first in the queue, so they're all taken if any group has them all.
-  parties = search.find_group(@terms, staying + waiting.filter(party => not @has(party.id)))
-  if parties.first_items(staying.size) != staying { fail Misfit.too_few }
+  staying = kept.map(place => place.party)
+  queue = staying + waiting.filter(party => staying.all(each => each.id != party.id))
+  prove queue.all_distinct(party => party.id)
+  parties = search.find_group(terms, queue)
+  prove if all_can_go(terms, kept) and not kept.is_empty() { staying.is_prefix_of(parties) } by {
+    same_front(terms, staying, queue, kept.size)
+  }
 
-  self = settled(@terms, places_for(@terms, parties, kept))
+  if parties.first_items(staying.size) != staying { return none }
+
+  places = places_for(terms, parties, kept)
+  prove places.all_distinct(place => place.party.id)
+  prove every at, was in kept {
+    places[at].party == was.party and places[at].agreement == was.agreement
+  }
+
+  prove every at in kept.size..places.size {
+    waiting.has(places[at].party) and places[at].agreement is :unanswered
+  }
+
+  proof booking_stands(terms, kept, places)
+  settled(terms, places)
 }
 
 pub data NotTheFareAsked {}
@@ -418,6 +524,8 @@ fn settled(terms: Terms, places: [Place]) -> Group {
 
   claim if every place in result.places { place.has_agreed() } {
     every place in result.places { place.agreement == :booked(place.fare) }
+  } else {
+    every at, place in result.places { place.agreement == places[at].agreement }
   }
 
   evened = if places.any(place => place.is_booked()) { within_bookings(places) } else { places }
