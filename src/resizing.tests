@@ -5,7 +5,9 @@ import server/test_db
 import ./answering {
   at, couple, deadlines, decline, let_the_job_run, statuses, with_a_silent_couple, with_timed_boat,
 }
-import ./scenes { add_account, admin, agree, enter, outcome, resize, resume, standing, test_keys }
+import ./scenes {
+  add_account, admin, agree, enter, offer, outcome, resize, resume, standing, test_keys, with_crew,
+}
 
 with scenarios
 with Keys, keys.KeyChecks = test_keys()
@@ -18,6 +20,16 @@ fn with_two_booked(people: Int, scene: fn(TestClient, TestClient)) {
     for _ in 0..2 { party_of(hoda, people) }
     for id in [1, 2] { _ = agree(hoda, id, 1200) }
     expect standing(karim, 1) == "booked, 1 booked 1200, 2 booked 1200"
+    scene(karim, hoda)
+  })
+}
+
+// Starts with one party booked for the whole boat. A newcomer may answer until that leaves.
+fn with_one_booked(people: Int, scene: fn(TestClient, TestClient)) {
+  with_crew((karim, hoda) => {
+    _ = offer(karim, day: 9)
+    party_of(hoda, people)
+    expect agree(hoda, 1, 2400).text_at("status") == "booked"
     scene(karim, hoda)
   })
 }
@@ -176,6 +188,44 @@ test "a confirmation stands in full, even over the limit of a party that has shr
       == "confirming, 1 confirmed 480 (agreed 1200), 2 asked 1920 (agreed 1200)"
     _ = resize(hoda, 1, 4)
     expect standing(karim, 1) == "booked, 1 booked 1200, 2 booked 1200"
+  })
+}
+
+// ## With a newcomer that hasn't answered
+
+test "a trip whose whole price is agreed sails after a resize" {
+  with_one_booked(4, (karim, hoda) => {
+    expect couple(hoda).json_at("place.fare") == "800.00"
+    _ = resize(hoda, 1, 5)
+    expect standing(karim, 1) == "booked, 1 booked 1714.28 (agreed 2400), 2 asked 685.72"
+
+    scenarios.move_clock(scenarios.day * 8)
+    let_the_job_run()
+    expect standing(karim, 1) == "sailed, 1 booked 2400" and statuses(hoda) == "booked waiting"
+  })
+}
+
+test "a party isn't booked while going alone would be over its limit" {
+  with_one_booked(4, (karim, hoda) => {
+    _ = couple(hoda)
+    _ = resize(hoda, 1, 3)
+    expect standing(karim, 1) == "confirming, 1 confirmed 1440 (agreed 2400), 2 asked 960"
+    _ = resize(hoda, 1, 4)
+    expect standing(karim, 1) == "booked, 1 booked 1600 (agreed 2400), 2 asked 800"
+  })
+}
+
+test "the first parties are booked again once their confirmations cover their shares" {
+  with_two_booked(2, (karim, hoda) => {
+    party_of(hoda, 1)
+    _ = resize(hoda, 1, 3)
+    expect standing(karim, 1)
+      == "confirming, 1 confirmed 1200, 2 confirmed 800 (agreed 1200), 3 asked 400"
+    _ = resize(hoda, 1, 2)
+    expect standing(karim, 1)
+      == "booked, 1 booked 960 (agreed 1200), 2 booked 960 (agreed 1200), 3 asked 480"
+    _ = agree(hoda, 3, 480)
+    expect standing(karim, 1) == "booked, 1 booked 960, 2 booked 960, 3 booked 480"
   })
 }
 
