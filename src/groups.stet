@@ -4,7 +4,7 @@ part proofs/groups
 import json { Json }
 import sql { Row }
 import ./fares { Headcount, Party, Pounds, Price, Terms }
-import ./search { front_is_group, has_group }
+import ./search { front_is_group, has_group, people_in }
 
 // A party is booked once everyone in its group has confirmed. Its booked fare is what it pays if
 // nothing more happens, even while a newcomer is still being asked.
@@ -107,6 +107,20 @@ spec fn booked_can_go(terms: Terms, places: [Place]) -> Bool {
     and (count == 0 or front_is_group(terms, parties_in(places), count))
 }
 
+// The first so many could go by themselves, and have confirmed their exact shares of the price.
+spec fn front_has_agreed(terms: Terms, places: [Place], count: Int) -> Bool {
+  front_is_group(terms, parties_in(places), count) and every place in places[..count] {
+    place.confirmed_fare() is some(agreed)
+      and agreed.units * people_in(parties_in(places)[..count])
+        >= terms.price.units * place.party.people
+  }
+}
+
+// Nobody who has yet to answer keeps those ahead of them from sailing.
+spec fn Group.is_booked_if_it_can_be(self) -> Bool {
+  @is_booked() or every count in 1..=@places.size { not front_has_agreed(@terms, @places, count) }
+}
+
 // The places are in the order that their parties joined.
 pub type Group { pub readonly terms: Terms, pub readonly places: List<Place> }
   claim @places.all_distinct(place => place.party.id)
@@ -116,6 +130,7 @@ pub type Group { pub readonly terms: Terms, pub readonly places: List<Place> }
   claim every place in @places { place.is_within_limit() }
   claim every place in @places { place.is_within_booking() }
   claim all_can_go(@terms, @places) and booked_can_go(@terms, @places)
+  claim every pub method { self == old self or @is_booked_if_it_can_be() }
 
 pub fn Group.new(terms: Terms) -> Group { Group { terms, places: [] } }
 

@@ -151,11 +151,23 @@ fn Departure.seat(edit self, group: [Party], is_undone: Bool) {
   @book_if_agreed()
 }
 
+// A trip that's booked takes its newcomers all at once. Any other books as many as it can.
 fn Departure.book_if_agreed(edit self) {
-  if not @places.all(place => place.has_agreed()) { return }
-  for edit place in @places {
-    place.agreed = place.fare
-    place.is_booked = true
+  fewest = if @places.any(place => place.is_booked) { @places.size } else { 1 }
+  for count in reverse fewest..=@places.size {
+    parties = @places[..count].map(place => place.party)
+    if not @works_for(parties) { continue }
+
+    fares = @fares_for(parties)
+    booked = List.filled_by(count, at => Place { ..@places[at], fare: fares[at] })
+    if not booked.all(place => place.has_agreed()) { continue }
+
+    for at, fare in fares {
+      @places[at].agreed = fare
+      @places[at].is_booked = true
+    }
+
+    return
   }
 }
 

@@ -3,7 +3,7 @@ import keys
 import random
 import tasks
 import server/scenarios
-import ./model { Model, Request, first_hour }
+import ./model { Departure, Model, Request, first_hour }
 import ./scenes { test_keys, with_server }
 import ./towns {
   Town, draw_office_request, draw_request, draw_resizing_request, draw_timed_request,
@@ -73,6 +73,73 @@ test "parties are given their times, paused and resumed just as the model says" 
 test "parties are resized just as the model says" (seed: u64, hours_pass: Bool) {
   set_time_limit(5m)
   compare_in_turn(seed, draw_resizing_request, hours_pass)
+}
+
+// ## Rare changes
+
+type Step = send(Request) | pass_an_hour
+
+// Draws towns on the model alone, until a step makes the kind of change that's wanted.
+fn draw_until(
+  seed: u64,
+  draw: fn(edit random.Rng, Model) -> Request,
+  is_wanted: fn(Model, Model) -> Bool,
+) -> List<Step> {
+  var rng = random.new(seed)
+  for _ in 0..10_000 {
+    var model = Model {}, steps = List<Step>()
+    for count in 1..=30 {
+      before = copy model
+      if count % 10 == 0 {
+        model.pass_an_hour()
+        steps.push(:pass_an_hour)
+      } else {
+        request = draw(edit rng, model)
+        _ = model.answer(request)
+        steps.push(:send(request))
+      }
+
+      if is_wanted(before, model) { return steps }
+    }
+  }
+
+  panic("no town had such a change")
+}
+
+fn compare_after(steps: [Step]) {
+  with_server(() => {
+    town = Town()
+    var model = Model {}
+    for step in steps {
+      match step {
+        :send(request) => expect (request, town.answer(request)) == (request, model.answer(request))
+        :pass_an_hour => {
+          scenarios.move_clock(1h)
+          scenarios.wait(job_delay)
+          model.pass_an_hour()
+        }
+      }
+    }
+
+    expected = expected_lists(model)
+    for at, list in town.lists() { expect list == expected[at] }
+  })
+}
+
+// Whether the test holds of some departure, as it was before a change and as it is after.
+fn any_departure(before: Model, after: Model, holds: fn(Departure, Departure) -> Bool) -> Bool {
+  before.departures.any(was => after.departures.any(now => now.id == was.id and holds(was, now)))
+}
+
+test "the first parties of a group are booked without the rest, as the model says" (seed: u64) {
+  set_time_limit(5m)
+  compare_after(draw_until(seed, draw_resizing_request, (before, after) => {
+    any_departure(before, after, (was, now) => {
+      booked = now.places.filter(place => place.is_booked).map(place => place.party)
+      0 < booked.size < now.places.size
+        and booked != was.places.filter(place => place.is_booked).map(place => place.party)
+    })
+  }))
 }
 
 // ## Races
