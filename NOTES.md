@@ -20,6 +20,7 @@
 13. A paused party has no place until its own host resumes it.
 14. Changing our size never costs us our turn.
 15. A resize that's refused changes nothing, for us or for anyone else.
+16. A silent party never makes a trip lapse, if those ahead of it could go by themselves on what they've confirmed.
 
 ## Other rules
 - Everyone pays the same per person. A party with a high limit never pays extra to carry one with a low limit.
@@ -38,7 +39,8 @@
 - A newcomer never raises a booked party's share. If rounding would, which takes a trip of under 36 pounds, that piastre falls on another booked party.
 - A confirmation names the fare that's now asked. Any other is refused, even a higher one.
 - A confirmation also covers any lower fare for the whole party on that departure, whatever its size. It ends if the party loses its place.
-- Whenever everyone in a group has agreed, each confirmed fare drops to the party's share. Going back up takes fresh agreement.
+- Where a change would leave a trip unbooked, its first parties are booked if they could go by themselves, with confirmations that cover the shares they'd then have. As many are taken as that's true of, and the rest are newcomers.
+- Whenever parties are booked, each one's confirmed fare drops to its share among them. Going back up takes fresh agreement.
 - A booked trip with spare seats takes newcomers, and stays booked while they're asked. Fares drop only once all of them have confirmed.
 - If a booked party withdraws or declines, the trip is no longer booked until the rest cover the price again. Waiting parties may fill the gap. Those who can't afford what's left go back to waiting, and keep their turn.
 - That goes for a booked newcomer too. Two couples at 1,200 drop to 800 with a third, and if it leaves, both have to agree to 1,200 afresh, since they've been told 800.

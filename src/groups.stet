@@ -6,8 +6,8 @@ import sql { Row }
 import ./fares { Headcount, Party, Pounds, Price, Terms }
 import ./search { front_is_group, has_group, people_in }
 
-// A party is booked once everyone in its group has confirmed. Its booked fare is what it pays if
-// nothing more happens, even while a newcomer is still being asked.
+// The first parties in a group are booked once their confirmations cover the whole price. A booked
+// fare is what its party pays if nothing more happens, even while a newcomer is still being asked.
 pub type Agreement = unanswered | confirmed(Pounds) | booked(Pounds)
 
 // `fare` is the party's share if everyone now in the group comes.
@@ -73,8 +73,7 @@ spec fn Place.is_not_raised_from(self, earlier: [Place]) -> Bool {
 // The party has the same confirmation as before, or has just been booked at no more than that.
 spec fn Place.keeps_answer_of(self, was: Place) -> Bool {
   @party == was.party
-    and (@confirmed_fare() == was.confirmed_fare()
-      or (@agreement == :booked(@fare) and @is_no_more_than(was)))
+    and (@confirmed_fare() == was.confirmed_fare() or (@is_booked() and @is_no_more_than(was)))
 }
 
 spec fn fit_in_boat(terms: Terms, places: [Place]) -> Bool {
@@ -105,6 +104,14 @@ spec fn booked_can_go(terms: Terms, places: [Place]) -> Bool {
   count = count_booked(places)
   (every i in count..places.size { not places[i].is_booked() })
     and (count == 0 or front_is_group(terms, parties_in(places), count))
+}
+
+// Each booked fare is its party's share among just those who are booked.
+spec fn bookings_are_shares(terms: Terms, places: [Place]) -> Bool {
+  aboard = people_in(parties_in(places)[..count_booked(places)])
+  every place in places {
+    if place.agreement is :booked(fare) { place.party.is_equal_share(fare, terms.price, aboard) }
+  }
 }
 
 // The first so many could go by themselves, and have confirmed their exact shares of the price.
@@ -170,6 +177,10 @@ fn has_each_party_once(places: [Place]) -> Bool {
 pub fn Group.has(self, party_id: Int) -> Bool { @places.any(place => place.party.id == party_id) }
 
 pub fn Group.is_booked(self) -> Bool { @places.any(place => place.is_booked()) }
+
+spec fn Group.has_booked(self, party_id: Int) -> Bool {
+  @places.any(place => place.party.id == party_id and place.is_booked())
+}
 
 // Takes in the waiting parties that it can, after dropping any leavers, all at once. Those who
 // are already in the group come first. If no group works any more, it's left empty.
@@ -337,14 +348,15 @@ pub fn Group.resize(edit self, party_id: Int, people: Headcount, waiting: [Party
   claim if all_can_go(@terms, before) { succeeds }
   claim if succeeds { @extends(before, waiting) }
 
-  // The trip is booked if all have agreed. Otherwise a booking stands unless its party is resized.
+  // Everyone is booked if all have agreed. Otherwise a booking stands unless its party is resized,
+  // and any new one goes by the new size.
   claim if self != old self {
     if every place in @places { place.status() != :asked } {
       every place in @places { place.agreement == :booked(place.fare) }
-    } else if any was in before { was.party.id == party_id and was.is_booked() } {
-      not @is_booked()
-    } else {
+    } else if (old self).is_booked() and not (old self).has_booked(party_id) {
       every at, was in before { at < @places.size and @places[at].agreement == was.agreement }
+    } else {
+      bookings_are_shares(@terms, @places)
     }
   }
 
@@ -395,13 +407,16 @@ fn with_newcomers(terms: Terms, kept: [Place], waiting: [Party]) -> Group? {
   proved require every was in kept { was.is_agreement_within_limit() }
   claim if all_can_go(terms, kept) { result is not none }
   claim if result is some(group) { group.terms == terms and group.extends(kept, waiting) }
+  claim if result is some(group) { group.is_booked_if_it_can_be() }
   claim if result is some(group) {
     if every place in group.places { place.has_agreed() } {
       every place in group.places { place.agreement == :booked(place.fare) }
-    } else {
+    } else if any was in kept { was.is_booked() } {
       every at, was in kept {
         at < group.places.size and group.places[at].agreement == was.agreement
       }
+    } else {
+      bookings_are_shares(terms, group.places)
     }
   }
 
@@ -515,7 +530,8 @@ pub fn Group.close(edit self) {
   @places = aboard
 }
 
-// Books everyone at their present fares if all have agreed. Otherwise any booking stands.
+// Books everyone at their present fares if all have agreed. Otherwise any booking stands, and if
+// there's none, as many of the first parties are booked as could go by themselves.
 fn settled(terms: Terms, places: [Place]) -> Group {
   proved require places.all_distinct(place => place.party.id)
   proved require bookings_add_up(terms, places)
@@ -539,17 +555,51 @@ fn settled(terms: Terms, places: [Place]) -> Group {
 
   claim if every place in result.places { place.has_agreed() } {
     every place in result.places { place.agreement == :booked(place.fare) }
-  } else {
+  } else if any place in places { place.is_booked() } {
     every at, place in result.places { place.agreement == places[at].agreement }
+  } else {
+    bookings_are_shares(terms, result.places)
   }
 
-  evened = if places.any(place => place.is_booked()) { within_bookings(places) } else { places }
+  claim result.is_booked_if_it_can_be()
+
+  booking = if places.any(place => place.is_booked()) {
+    places
+  } else {
+    first_booked(terms, places)
+  }
+
+  evened = if booking.any(place => place.is_booked()) { within_bookings(booking) } else { booking }
   prove parties_in(evened) == parties_in(places) and count_booked(evened) == count_booked(places)
   if not evened.all(place => place.has_agreed()) { return Group { terms, places: evened } }
 
   booked = evened.map(place => place.booked())
   prove parties_in(booked) == parties_in(places) and count_booked(booked) == places.size
   Group { terms, places: booked }
+}
+
+// Books as many of the first parties as can be, which may be none.
+fn first_booked(terms: Terms, places: [Place]) -> List<Place> {
+  for count in reverse 1..places.size + 1 {
+    if booked_up_to(terms, places, count) is some(booked) { return booked }
+  }
+
+  places
+}
+
+// Books the first so many at the shares that they'd have by themselves, if they've confirmed those.
+fn booked_up_to(terms: Terms, places: [Place], count: Int) -> List<Place>? {
+  parties = places[..count].map(place => place.party)
+  if not terms.is_workable(parties) { return none }
+
+  var booked = copy places
+  for at, share in terms.split(parties) {
+    agreed = try places[at].confirmed_fare()
+    if agreed < share { return none }
+    booked[at].agreement = :booked(share)
+  }
+
+  booked
 }
 
 // A newcomer lowers every share, but on a trip of a few pounds, rounding can still ask a booked

@@ -156,6 +156,18 @@ test "a waiting party can make up for one that shrinks, and joins behind the gro
   expect Group.restore(terms, group.places) == group
 }
 
+test "as many of the first parties are booked as have confirmed their shares by themselves" {
+  var group = booked_group([Party { id: 1, people: 4, max_per_person: 600 }])
+  group.regroup([couple(2, 600), Party { id: 3, people: 1, max_per_person: 600 }])
+  group.confirm(2, 685.72)
+  expect group.agreements() == [:booked(2400), :confirmed(685.72), :unanswered]
+
+  group.resize(1, 5, [])
+  expect group.agreements() == [:booked(1714.28), :booked(685.72), :unanswered]
+  group.resize(1, 4, [])
+  expect group.agreements() == [:confirmed(1714.28), :confirmed(685.72), :unanswered]
+}
+
 test "a booked party's resize reopens the booking, unless it gives the size that it has" {
   var group = booked_group([couple(1, 600), couple(2, 600)])
   group.regroup([couple(3, 600)])
