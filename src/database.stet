@@ -308,5 +308,53 @@ pub Migrations is db.Schema {
         """,
     ),
     db_rules.drop("place_suits_party").block_rollback(),
+    // An older build left a trip unbooked until its whole group had agreed. This takes a turn, and
+    // books the first parties as a Group does. Shares and fares are rounded in the same way too.
+    db.step(
+      "book_first_parties",
+      """
+        select pg_advisory_xact_lock(hashtext(current_schema() || ' matching'));
+
+        with member as (
+          select place.*, people, max_per_person, price,
+            sum(people) over (partition by departure_id order by position) as people_so_far
+          from place join party on party.id = party_id join departure on departure.id = departure_id
+          where departure.status = 'confirming' and leaves_at > clock_timestamp()),
+        front as (
+          select member.*, last.people_so_far as aboard,
+            div(member.price * 100 * member.people, last.people_so_far) * 0.01 as rounded_down,
+            sign(mod(member.price * 100 * member.people, last.people_so_far)) * 0.01 as odd
+          from member join member last using (departure_id)
+          where member.position <= last.position and last.confirmed_fare is not null),
+        shared as (
+          select *, rounded_down + case
+              when sum(rounded_down) over whole + sum(odd) over (whole order by position desc) <= price
+              then odd else 0 end as share
+          from front window whole as (partition by departure_id, aboard)),
+        longest as (
+          select distinct on (departure_id) departure_id, aboard from shared
+          group by departure_id, aboard
+          having bool_and(max_per_person * aboard >= price and coalesce(confirmed_fare, 0) >= share)
+          order by departure_id, aboard desc),
+        booked as (
+          select party_id, share, greatest(share - fare, 0) as room,
+            sum(greatest(fare - share, 0)) over trip as unpaid,
+            sum(greatest(share - fare, 0)) over (trip order by position desc) as room_from_here
+          from shared join longest using (departure_id, aboard)
+          window trip as (partition by departure_id))
+        update place
+        set status = 'booked', confirmed_fare = share, answer_by = null,
+          fare = least(fare, share) + least(room, greatest(unpaid - room_from_here + room, 0))
+        from booked where booked.party_id = place.party_id;
+
+        update departure set status = 'booked'
+        where status = 'confirming' and id in (select departure_id from place where status = 'booked');
+
+        update place set status = 'booked', confirmed_fare = fare
+        where departure_id in (
+          select departure_id from place group by departure_id
+          having bool_or(status = 'confirmed') and not bool_or(status = 'asked'))
+        """,
+    ),
   ]
 }

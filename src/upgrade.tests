@@ -1,5 +1,4 @@
-// Starts the server on bookings from before the migration add_confirmations. Those builds asked
-// each party for its share by headcount, even where rounding put that over its booked fare.
+// Starts the server on groups that older builds saved, and that today's would have saved otherwise.
 import keys
 import random
 import sql
@@ -11,14 +10,16 @@ import ./database { Migrations }
 import ./fares { Headcount, Party, Pounds, Terms }
 import ./groups { Group, Place }
 import ./main
-import ./scenes { admin, test_keys }
+import ./scenes { admin, standing, test_keys, with_token }
 
 with scenarios
 with Keys, keys.KeyChecks = test_keys()
 
-// A booked trip with a newcomer, as an older build saved it and as today's would.
+// A group as an older build saved it, and as today's would.
 data Booking { then: List<Place>, now: Group }
 
+// Before the migration add_confirmations, each party was asked for its share by headcount, even
+// where rounding put that over its booked fare.
 fn draw_booking(edit rng: random.Rng, first_id: Int) -> Booking {
   terms = Terms { price: Pounds.units(100 + rng.below(50)), seats: 60 }
   parties = List.filled_by(8, at => Party {
@@ -43,17 +44,55 @@ fn draw_booking(edit rng: random.Rng, first_id: Int) -> Booking {
   Booking { then, now: group }
 }
 
+// Before the migration book_first_parties, a trip was unbooked until everyone had agreed. Here the
+// first few parties have confirmed about what they'd pay by themselves.
+fn draw_unbooked(edit rng: random.Rng, first_id: Int) -> Booking? {
+  terms = Terms {
+    price: Pounds.units(100 + rng.below(if rng.below(2) == 0 { 50 } else { 1500 })),
+    seats: 60,
+  }
+
+  parties = List.filled_by(6, at => Party {
+    id: first_id + at,
+    people: if at < 5 { 1 + rng.below(11) } else { 1 },
+    max_per_person: 1,
+  })
+
+  var group = Group(terms)
+  group.regroup(parties)
+  if group.places.is_empty() { return none }
+
+  var then = copy group.places
+  first = parties[..min(1 + rng.below(8), 5)]
+  for at, share in terms.split(first.map(party => Party { ..party, max_per_person: 16 })) {
+    more = [-1, 0, 0, 0, 0, 1, 50, 50][rng.below(8)]
+    limit = 100 * first[at].people
+    then[at].agreement = :confirmed(Pounds.units((share.units + more).clamp(1, limit)))
+  }
+
+  for edit place in then[first.size..] {
+    if rng.below(2) == 0 { place.agreement = :confirmed(place.fare) }
+  }
+
+  if then.all(place => place.has_agreed()) { return none }
+  var now = Group.restore(terms, then) else panic("it keeps the rules")
+  now.regroup([])
+  Booking { then, now }
+}
+
 fn save(edit tx: db.Tx, id: Int, booking: Booking) {
   day = Date.of(2027, 3, 1)?.plus_days(id) else panic("it's a date")
+  status = if booking.then[0].is_booked() { "booked" } else { "confirming" }
   tx.execute("""
     insert into departure (id, captain_id, landing_id, day, time, nights, leaves_at, seats, price, status)
     values ({id}, 1, 1, {day}, '09:00', 0, {day}::date, 60,
-      {booking.now.terms.price}, 'booked')
+      {booking.now.terms.price}, {status})
     """)
   for position, place in booking.then {
     tx.execute("""
       insert into party (id, host_id, name, people, free_days, landing_ids, max_per_person)
-      values ({place.party.id}, 1, 'guests', {place.party.people}, array[{day}::date], array[1], 2)
+      values ({place.party.id}, 1, 'guests', {place.party.people}, array[{day}::date], array[1],
+        {place.party.max_per_person})
       """)
     tx.execute("""
       insert into place values ({place.party.id}, {id}, {position}, {place.status()}, {place.fare},
@@ -62,15 +101,8 @@ fn save(edit tx: db.Tx, id: Int, booking: Booking) {
   }
 }
 
-test "after an upgrade, each booking is just as today's build would have saved it" {
-  var rng = random.new(1)
-  drawn = List.filled_by(1000, at => draw_booking(edit rng, first_id: at * 8))
-  overcharged = drawn.filter(booking => booking.then != booking.now.places)
-  for has_confirmed in [true, false] {
-    expect overcharged.count(booking => booking.then[7].has_agreed() == has_confirmed) >= 10
-  }
-
-  bookings = overcharged + drawn.filter(booking => booking.then == booking.now.places)[..20]
+// Saves them as the first builds did, whose rows later migrations bring up to date.
+fn expect_after_upgrade(bookings: [Booking]) {
   landing: Sql = "insert into landing (name) values ('Kom Ombo')"
   test_db.run(main.main, Migrations.steps[..15], autostart: false, inserts: [landing], () => {
     with db.Pool = db.new_pool(), db.Db = test_db.of_scene() {
@@ -89,5 +121,67 @@ test "after an upgrade, each booking is just as today's build would have saved i
       agreed = place.confirmed_fare().map(fare => " {fare}") else ""
       expect (at, saved[at][0]) == (at, "{place.status()} {place.fare}{agreed}")
     }
+  })
+}
+
+test "after an upgrade, each booking is just as today's build would have saved it" {
+  var rng = random.new(1)
+  drawn = List.filled_by(1000, at => draw_booking(edit rng, first_id: at * 8))
+  overcharged = drawn.filter(booking => booking.then != booking.now.places)
+  for has_confirmed in [true, false] {
+    expect overcharged.count(booking => booking.then[7].has_agreed() == has_confirmed) >= 10
+  }
+
+  bookings = overcharged + drawn.filter(booking => booking.then == booking.now.places)[..20]
+  expect_after_upgrade(bookings)
+}
+
+test "after an upgrade, the first parties of each group are booked as today's build books them" {
+  var rng = random.new(1)
+  drawn = List
+    .filled_by(5000, at => draw_unbooked(edit rng, first_id: at * 8))
+    .filter_map(booking => booking)
+
+  // On some, rounding had asked a party that's now booked for more than its booked fare.
+  evened = drawn.filter(booking => {
+    booking.then.map(place => place.fare) != booking.now.places.map(place => place.fare)
+  })
+
+  expect evened.any(booking => booking.now.places.all(place => place.is_booked()))
+  expect evened.any(booking => not booking.now.places.all(place => place.is_booked()))
+  expect 30 <= drawn[..150].count(booking => booking.now.is_booked()) <= 120
+  expect_after_upgrade(drawn[..150] + drawn[150..].filter(booking => evened.has(booking)))
+}
+
+test "an upgrade books a party that was resized, unless it's too small or its boat has left" {
+  saved: Sql = """
+    insert into account (name, role) values ('karim', 'captain'), ('hoda', 'host');
+    insert into landing (name) values ('Kom Ombo');
+    insert into departure (captain_id, landing_id, day, time, nights, leaves_at, seats, price)
+      select 2, 1, day, '09:00', 0, day + time '07:00', 8, 2400
+      from unnest(array['2027-03-05', '2027-03-06', '2027-03-02']::date[]) day;
+    insert into party (host_id, name, people, free_days, landing_ids, max_per_person)
+      select 3, 'guests', people, array[day], array[1], 600
+      from departure, unnest(array[5, 2]) people order by id, people desc;
+    with trip as (update departure set status = 'confirming')
+    insert into place (party_id, departure_id, position, status, fare, answer_by)
+      select 2 * id - 1, id, 0, 'asked', 2400, leaves_at from departure;
+    update place set status = 'confirmed', confirmed_fare = 2400, confirmations = 1, answer_by = null;
+    with shrunk as (update party set people = 3 where id = 3), resized as (
+      update place set fare = case when party_id = 3 then 1440 else 1714.28 end returning *)
+    insert into place (party_id, departure_id, position, status, fare, answer_by)
+      select party_id + 1, id, 1, 'asked', 2400 - fare, leaves_at
+      from resized join departure on id = departure_id
+    """
+  test_db.run(main.main, Migrations.steps[..35], autostart: false, inserts: [saved], () => {
+    scenarios.move_clock(scenarios.day)
+    scenarios.start([])
+    scenarios.wait(80s)
+    karim = with_token("karim", admin().post("/accounts/2/token", "").text_at("token"))
+    expect [1, 2, 3].map(id => standing(karim, id)) == [
+      "booked, 1 booked 1714.28 (agreed 2400), 2 asked 685.72",
+      "confirming, 3 confirmed 1440 (agreed 2400), 4 asked 960",
+      "lapsed",
+    ]
   })
 }
