@@ -409,6 +409,59 @@ test "a deadline stays put if a later boat's party fills the gap, so that the fa
   })
 }
 
+// ## A captain's alternatives
+
+// Starts with parties of these sizes asked for departure 1. The captain also offers that day at
+// half the price, as departure 2, and a party of four waits.
+fn with_a_cheaper_alternative(sizes: [Int], scene: fn(TestClient, TestClient)) {
+  with_timed_boat((karim, hoda) => {
+    for people in sizes { _ = enter(hoda, people, 600, days: [9]) }
+    _ = karim.post("/departures", departure_json(day: 9).replace("2400", "1200"))
+    expect enter(hoda, 4, 600, days: [9]).text_at("status") == "waiting"
+    scene(karim, hoda)
+  })
+}
+
+test "a boat whose whole group withdraws or is paused goes to the cheaper alternative" {
+  with_a_cheaper_alternative([6], (karim, hoda) => {
+    if each(true, false) {
+      _ = hoda.delete("/parties/1")
+    } else {
+      at("11:01")
+      let_the_job_run()
+    }
+
+    expect [1, 2].map(id => standing(karim, id)) == ["boat_taken", "confirming, 2 asked 1200"]
+  })
+}
+
+test "so does one that's declined or given up on, and the longest waiting gets it" {
+  with_a_cheaper_alternative([6], (karim, hoda) => {
+    _ = if each(true, false) { decline(hoda, 1) } else { karim.delete("/departures/1/parties/1") }
+    expect [1, 2].map(id => standing(karim, id)) == ["boat_taken", "confirming, 1 asked 1200"]
+    expect statuses(hoda) == "asked waiting"
+  })
+}
+
+test "a boat whose whole group withdraws goes to the earlier alternative" {
+  with_crew((karim, hoda) => {
+    _ = offer(karim, day: 8)
+    _ = enter(hoda, 6, 600, days: [8])
+    _ = offer(karim, day: 7, nights: 1)
+    _ = enter(hoda, 4, 600, days: [7, 8])
+    _ = hoda.delete("/parties/1")
+    expect [1, 2].map(id => standing(karim, id)) == ["boat_taken", "confirming, 2 asked 2400"]
+  })
+}
+
+test "a departure that can keep a party is refilled before any alternative" {
+  with_a_cheaper_alternative([4, 2], (karim, hoda) => {
+    _ = hoda.delete("/parties/1")
+    expect [1, 2].map(id => standing(karim, id))
+      == ["confirming, 2 asked 800, 3 asked 1600", "boat_taken"]
+  })
+}
+
 // ## Resuming
 
 test "only its own host resumes a paused party, which is then asked afresh" {
