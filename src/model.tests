@@ -104,7 +104,7 @@ fn boatloads(queue: [Party], seats: Int) -> List<List<Party>> {
   boatloads(queue[1..], seats - first.people).map(rest => [first] + rest) + without
 }
 
-fn Departure.works_for(self, parties: [Party], newcomers: Int = 0) -> Bool {
+pub fn Departure.works_for(self, parties: [Party], newcomers: Int = 0) -> Bool {
   aboard = parties.sum(party => party.people) + newcomers
   not parties.is_empty()
     and aboard <= @seats
@@ -121,9 +121,13 @@ fn Departure.fares_for(self, parties: [Party]) -> List<Int> {
   fares
 }
 
+// A departure that can keep none of its parties is left empty, to take its turn with the others.
 fn Departure.regroup(edit self, waiting: [Party], leavers: [Int]) {
   staying = @places.map(place => place.party).filter(party => not leavers.has(party.id))
-  group = boatloads(staying + waiting, @seats).filter(load => @works_for(load)).first() else []
+  groups = boatloads(staying + waiting, @seats)
+    .filter(load => @works_for(load))
+    .filter(load => @places.is_empty() or load.any(party => staying.has(party)))
+  group = groups.first() else []
   @seat(group, is_undone: @places.any(place => place.is_booked and leavers.has(place.party.id)))
 }
 
@@ -189,13 +193,15 @@ pub fn Model.departure_of(self, party_id: Int) -> Departure? {
   @departures.filter(departure => departure.place_of(party_id) is not none).first()
 }
 
+pub fn Departure.suits(self, party: Party) -> Bool {
+  party.landing_ids.has(@landing_id)
+    and @days().all(day => party.days.has(day))
+    and not party.declined_ids.has(@id)
+}
+
 fn Model.waiting_for(self, departure: Departure) -> List<Party> {
   @parties.filter(party => {
-    @departure_of(party.id) is none
-      and not party.is_paused
-      and party.landing_ids.has(departure.landing_id)
-      and departure.days().all(day => party.days.has(day))
-      and not party.declined_ids.has(departure.id)
+    @departure_of(party.id) is none and not party.is_paused and departure.suits(party)
   })
 }
 

@@ -142,6 +142,20 @@ test "the first parties of a group are booked without the rest, as the model say
   }))
 }
 
+test "a group that an emptied departure could take goes where the model says" (seed: u64) {
+  set_time_limit(5m)
+  is_by_pause = each(true, false)
+  compare_after(draw_until(seed, draw_timed_request, (before, after) => {
+    (after.hour > before.hour) == is_by_pause and any_departure(before, after, (was, now) => {
+      not was.places.is_empty() and now.places.is_empty() and after.departures.any(other => {
+        parties = other.places.map(place => place.party)
+        was.works_for(parties)
+          and parties.all(party => was.suits(party) and before.departure_of(party.id) is none)
+      })
+    })
+  }))
+}
+
 // ## Races
 
 // A request and the answer that it got, or the job that closes departures.
