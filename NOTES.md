@@ -27,13 +27,14 @@
 - The captain's minimum is the trip's price. More passengers lower the fares, and don't raise his takings.
 - There may be any number of captains, each with one boat.
 - A party may answer until its `answer_by`, or until the captain gives up on it. It holds its seats meanwhile, and its group holds the boat.
-- All who are overdue are paused together, before any later change, so each group is made again once. Their boats are refilled in the order in which they're offered to parties. A party that one lets go is offered to the later of them before any other departure, even an earlier one. A fare that ends that no higher than it began hasn't risen.
+- All who are overdue are paused together, before any later change, so each group is made again once. Their boats are refilled in the order in which they're offered to parties. A party that one lets go is offered to the later of them that can keep a party of their own, before any other departure, even an earlier one. A fare that ends that no higher than it began hasn't risen.
 - A request that's refused saves nothing, not even a pause. So a party may be refused as `paused` up to a minute before the lists say so. If its boat's time comes first, it goes back to waiting instead.
 - A paused party is shown as `expired` after its last free day. Resuming it then gets `not_paused`, but confirming or declining for it still gets `paused`.
 - A captain who gives up on a party after its `answer_by` gets `no_place`, and the party isn't barred.
 - People look for changes. Nothing is sent to them, even when a booking is undone, and no money is collected.
 - Groups are first come, first served. Those already in the group come first, and then the longest waiting. A party is passed over only if no group works with it and those taken before it, even if others would fill the boat better.
 - A party gets the earliest day that works. Within a day it joins a boat that has a group before it starts another, and then the lowest price for the boat comes first. It isn't moved if something better turns up.
+- After a withdrawal, a decline, a giving up or a pause, a departure that can keep one of its parties is refilled first. If it can keep none, its boat is free, and it's offered in the usual order with the others.
 - A party has to be free on every day of a trip, including the day that it lands.
 - The exact share has to be within a party's limit, so 100.00 among three needs a limit of 33.34. Odd piastres fall on those who joined last.
 - A newcomer never raises a booked party's share. If rounding would, which takes a trip of under 36 pounds, that piastre falls on another booked party.

@@ -150,7 +150,7 @@ pub fn close_departures(edit tx: Tx, turn: Turn) {
 
 fn regroup_without(edit tx: Tx, turn: Turn, take trip: Trip, party_id: Int) {
   waiting = trips.load_waiting(edit tx, [trip])
-  trip.group.regroup(waiting.candidates(trip), leavers: [party_id])
+  trip.refill(waiting.candidates(trip), leavers: [party_id])
   trips.save(edit tx, turn, trip)
 }
 

@@ -109,13 +109,24 @@ pub fn assign(take trips: List<Trip>, take waiting: Queue) -> List<Trip> {
   changed
 }
 
+// Makes the group again without the leavers. If it can keep none of its parties, it's left empty,
+// which frees the boat to be offered in the usual order.
+pub fn Trip.refill(edit self, waiting: [Party], leavers: [Int]) {
+  proved require waiting.all_distinct(party => party.id)
+  claim @group.places.is_empty() or any place in @group.places { (old @group).has(place.party.id) }
+
+  before = copy @group
+  @group.regroup(waiting, leavers)
+  if not @group.places.any(place => before.has(place.party.id)) { @group = Group(before.terms) }
+}
+
 // Makes each trip's group again in turn, without the leavers. The queue has to have the trips'
 // other parties too, so that one which a trip lets go can be offered to the next.
 pub fn refill(take trips: List<Trip>, take queue: Queue, leavers: [Int]) -> List<Trip> {
   for trip in trips { queue.remove_members(trip.group) }
   for edit trip in trips {
     queue.put_back_members(trip.group)
-    trip.group.regroup(queue.candidates(trip), leavers.filter(id => trip.group.has(id)))
+    trip.refill(queue.candidates(trip), leavers.filter(id => trip.group.has(id)))
     trip.askings.retain((id, _) => trip.group.has(id))
     queue.remove_members(trip.group)
   }
