@@ -110,6 +110,27 @@ test "a withdrawal leaves confirmed fares as they were until each party agrees a
   })
 }
 
+test "the latest confirmation counts, even a lower one, unless the party is booked" {
+  with_crew((karim, hoda) => {
+    _ = offer(karim)
+    for _ in 0..2 { _ = enter(hoda, 2, 600) }
+    _ = agree(hoda, 1, 1200)
+    _ = enter(hoda, 2, 600)
+    expect agree(hoda, 1, 800).json_at("place.confirmed_fare") == "800.00"
+
+    _ = hoda.delete("/parties/3")
+    _ = agree(hoda, 2, 1200)
+    expect standing(karim, 1) == "confirming, 1 asked 1200 (agreed 800), 2 confirmed 1200"
+    _ = agree(hoda, 1, 1200)
+    expect standing(karim, 1) == "booked, 1 booked 1200, 2 booked 1200"
+
+    _ = enter(hoda, 2, 600)
+    expect agree(hoda, 1, 800).status() == 200
+    expect standing(karim, 1)
+      == "booked, 1 booked 800 (agreed 1200), 2 booked 800 (agreed 1200), 4 asked 800"
+  })
+}
+
 test "a waiting party takes the seats that a withdrawal frees" {
   with_booked_trip((karim, hoda) => {
     for _ in 0..2 { expect enter(hoda, 4, 300).text_at("status") == "waiting" }
