@@ -472,6 +472,17 @@ pub fn Group.confirm(edit self, party_id: Int, fare: Pounds) {
     if was.is_booked() { @places[at].is_booked() }
   }
 
+  // The latest confirmation counts, though booking may lower it. A booked party's changes nothing.
+  claim if (old self).has_booked(party_id) { self == old self }
+  claim if succeeds and not (old self).has_booked(party_id) {
+    every place in @places {
+      if place.party.id == party_id {
+        place.confirmed_fare() is some(agreed)
+          and (agreed == fare or (place.is_booked() and agreed < fare))
+      }
+    }
+  }
+
   // The last confirmation books the trip.
   claim if self != old self and every place in @places { place.status() != :asked } {
     every place in @places { place.agreement == :booked(place.fare) }

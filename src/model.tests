@@ -363,7 +363,7 @@ fn Model.carry_out(edit self, request: Request) {
       refuse_unless(@upcoming_place(party_id, departure_id).fare == fare, "fare_changed")
       edit departure = @departures[@position_of(departure_id)]
       for edit place in departure.places {
-        if place.party.id == party_id { place.agreed = max(place.agreed else 0, fare) }
+        if place.party.id == party_id and not place.is_booked { place.agreed = fare }
       }
 
       departure.book_if_agreed()
