@@ -21,6 +21,7 @@
 14. Changing our size never costs us our turn.
 15. A resize that's refused changes nothing, for us or for anyone else.
 16. A silent party never makes a trip lapse, if those ahead of it could go by themselves on what they've confirmed.
+17. We're never booked at more than the last fare that we confirmed while we weren't booked.
 
 ## Other rules
 - Everyone pays the same per person. A party with a high limit never pays extra to carry one with a low limit.
@@ -38,7 +39,7 @@
 - A party has to be free on every day of a trip, including the day that it lands.
 - The exact share has to be within a party's limit, so 100.00 among three needs a limit of 33.34. Odd piastres fall on those who joined last.
 - A newcomer never raises a booked party's share. If rounding would, which takes a trip of under 36 pounds, that piastre falls on another booked party.
-- A confirmation names the fare that's now asked. Any other is refused, even a higher one.
+- A confirmation names the fare that's now asked. Any other is refused, even a higher one. The latest counts, even if it's lower, but a booked party's changes nothing.
 - A confirmation also covers any lower fare for the whole party on that departure, whatever its size. It ends if the party loses its place.
 - Where a change would leave a trip unbooked, its first parties are booked if they could go by themselves, with confirmations that cover the shares they'd then have. As many are taken as that's true of, and the rest are newcomers.
 - Whenever parties are booked, each one's confirmed fare drops to its share among them. Going back up takes fresh agreement.

@@ -492,7 +492,7 @@ pub fn Group.confirm(edit self, party_id: Int, fare: Pounds) {
 
   at = @places.find_where(place => place.party.id == party_id and place.fare == fare)
     else fail NotTheFareAsked {}
-  if @places[at].has_agreed() { return }
+  if @places[at].is_booked() { return }
 
   var places = copy @places
   places[at].agreement = :confirmed(fare)

@@ -166,7 +166,8 @@ pub fn save(edit tx: Tx, turn: Turn, trip: Trip) {
   tx.must_change("update {turn.departures()} set status = {status} where id = {trip.id}")
 }
 
-// The only write that the database lets raise a confirmed fare. It reaches only the host's parties.
+// The only write that the database lets raise a confirmed fare, which `save` may then lower. It
+// reaches only the host's parties.
 pub fn record_confirmation(edit tx: Tx, turn: Turn, host: Host, party_id: Int, fare: Pounds) {
   tx.must_change("""
     update {turn.places()}
