@@ -229,6 +229,59 @@ test "the first parties are booked again once their confirmations cover their sh
   })
 }
 
+test "a newcomer gives way when a slip is undone, unless it has confirmed" {
+  with_two_booked(4, (karim, hoda) => {
+    _ = couple(hoda)
+    _ = resize(hoda, 1, 2)
+    expect resize(hoda, 1, 4).status() == 200
+    expect standing(karim, 1) == "booked, 1 booked 1200, 2 booked 1200"
+    expect statuses(hoda) == "booked booked waiting"
+
+    _ = resize(hoda, 1, 2)
+    expect agree(hoda, 3, 600).status() == 200
+    expect outcome(resize(hoda, 1, 4)) == "409 no_room"
+  })
+}
+
+test "newcomers give way to a booked party, the last first, and not to each other" {
+  with_one_booked(4, (karim, hoda) => {
+    for _ in 0..2 { _ = couple(hoda) }
+    before = saved_rows()
+    expect outcome(resize(hoda, 1, 9)) == "409 no_room"
+    expect outcome(resize(hoda, 3, 3)) == "409 no_room"
+    expect saved_rows() == before
+
+    _ = resize(hoda, 1, 5)
+    expect standing(karim, 1) == "booked, 1 booked 1714.28 (agreed 2400), 2 asked 685.72"
+    expect statuses(hoda) == "booked asked waiting"
+  })
+}
+
+test "a newcomer that can't afford a booked party's shrinking gives way" {
+  with_one_booked(5, (karim, hoda) => {
+    expect enter(hoda, 3, 300, days: [9]).json_at("place.fare") == "900.00"
+    _ = resize(hoda, 1, 4)
+    expect standing(karim, 1) == "booked, 1 booked 2400" and statuses(hoda) == "booked waiting"
+    expect outcome(resize(hoda, 1, 3)) == "409 too_few"
+  })
+}
+
+test "a newcomer gives way even if that ends the booking, and is matched at once" {
+  with_two_booked(2, (karim, hoda) => {
+    _ = enter(hoda, 4, 600, days: [9, 10])
+    has_alternative = each(true, false)
+    if has_alternative { _ = offer(karim, day: 10) }
+    _ = resize(hoda, 1, 3)
+    expect standing(karim, 1)
+      == "confirming, 1 asked 1440 (agreed 1200), 2 confirmed 960 (agreed 1200)"
+    if has_alternative {
+      expect standing(karim, 2) == "confirming, 3 asked 2400"
+    } else {
+      expect statuses(hoda) == "asked confirmed waiting"
+    }
+  })
+}
+
 // ## Refusals
 
 test "a resize that would overfill the boat or pass a limit is refused, and changes nothing" {
