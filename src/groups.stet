@@ -321,6 +321,12 @@ spec fn with_size(places: [Place], party_id: Int, people: Headcount) -> [Place] 
   })
 }
 
+// Counts everyone up to the last party that has a confirmed fare.
+fn count_answered(places: [Place]) -> Int {
+  last = places.find_last_where(place => place.agreement is not :unanswered) else return 0
+  last + 1
+}
+
 // Everyone keeps their position and their answer, and anyone else is a newcomer.
 spec fn Group.extends(self, earlier: [Place], waiting: [Party]) -> Bool {
   earlier.size <= @places.size and every at, place in @places {
@@ -346,6 +352,19 @@ pub fn Group.resize(edit self, party_id: Int, people: Headcount, waiting: [Party
   claim if before == old @places { succeeds and self == old self }
   claim (fails :no_room) == not fit_in_boat(@terms, before)
   claim if all_can_go(@terms, before) { succeeds }
+
+  // Those who haven't answered never block a party that's booked, or that would be without them.
+  spec answered = count_answered(old @places)
+  claim if (old self).has_booked(party_id) and all_can_go(@terms, before[..answered]) { succeeds }
+  claim if not (old self).is_booked() and front_has_agreed(@terms, before, answered) {
+    succeeds or every was in before[..answered] { was.party.id != party_id }
+  }
+
+  // No resize costs a party its place once it has a confirmed fare.
+  claim every at, was in old @places {
+    if was.confirmed_fare() is not none { at < @places.size and @places[at].party.id == was.party.id }
+  }
+
   claim if succeeds { @extends(before, waiting) }
 
   // Everyone is booked if all have agreed. Otherwise a booking stands unless its party is resized,

@@ -132,16 +132,31 @@ fn Departure.regroup(edit self, waiting: [Party], leavers: [Int]) {
 }
 
 fn Departure.resize(edit self, resized: Party, waiting: [Party]) {
-  staying = @places.map(place => if place.party.id == resized.id { resized } else { place.party })
-  spare = @seats - staying.sum(party => party.people)
-  refuse_unless(spare >= 0, "no_room")
-  groups = boatloads(waiting, spare).map(load => staying + load).filter(load => @works_for(load))
-  refuse_unless(not groups.is_empty(), "too_few")
-  @seat(
-    groups[0],
-    is_undone: @places.any(place => place.is_booked and place.party.id == resized.id),
-  )
+  aboard = @places.map(place => if place.party.id == resized.id { resized } else { place.party })
+  was_booked = @has_booked(resized.id)
+  var answered = @places.size
+  while answered > 0 and @places[answered - 1].agreed is none { answered -= 1 }
+
+  if @led_by(aboard[..answered], aboard[answered..] + waiting) is some(group) {
+    var after = copy self
+    after.seat(group, is_undone: was_booked)
+    if was_booked or after.has_booked(resized.id) {
+      self = after
+      return
+    }
+  }
+
+  refuse_unless(aboard.sum(party => party.people) <= @seats, "no_room")
+  @seat(@led_by(aboard, waiting) else fail Refusal { answer: "too_few" }, is_undone: was_booked)
 }
+
+// Returns the first group that has all of the leaders.
+fn Departure.led_by(self, leaders: [Party], queue: [Party]) -> List<Party>? {
+  spare = @seats - leaders.sum(party => party.people)
+  boatloads(queue, spare).map(load => leaders + load).filter(load => @works_for(load)).first()
+}
+
+fn Departure.has_booked(self, party_id: Int) -> Bool { @place_of(party_id)?.is_booked else false }
 
 fn Departure.seat(edit self, group: [Party], is_undone: Bool) {
   fares = @fares_for(group)

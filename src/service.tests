@@ -156,6 +156,23 @@ test "a group that an emptied departure could take goes where the model says" (s
   }))
 }
 
+test "parties give way to a resize, and are matched again, as the model says" (seed: u64) {
+  set_time_limit(5m)
+  finds_another = each(true, false)
+  compare_after(draw_until(seed, draw_resizing_request, (before, after) => {
+    any_departure(before, after, (was, now) => {
+      is_resized = now.places.any(place => {
+        was.place_of(place.party.id) is some(earlier) and earlier.party.people != place.party.people
+      })
+
+      is_resized and was.places.any(place => {
+        now.place_of(place.party.id) is none
+          and (after.departure_of(place.party.id) is not none) == finds_another
+      })
+    })
+  }))
+}
+
 // ## Races
 
 // A request and the answer that it got, or the job that closes departures.
