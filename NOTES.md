@@ -1,9 +1,5 @@
 # Notes
 
-## Open questions
-- **What if a group can't keep all of its places at a party's new size?** Taken as a refusal, since rules 2 and 4 come first and a resize may cost nobody a place. Too many for the boat gets 409 `no_room`. Too few for someone's limit, even with waiting parties, gets 409 `too_few`. The host can still decline and then resize, which keeps the party's turn but bars it from that departure.
-- **Does a confirmation stand in full when the party shrinks so far that it's over the limit?** Taken as yes. Four with a limit of 600 who confirmed 1,600 still show that as a couple, and needn't confirm again if they go back to four. As a couple they're never asked for, or booked at, more than 1,200.
-
 ## What must always hold
 1. My party travels together on one boat, or not at all.
 2. My boat never carries more people than its limit.
@@ -22,6 +18,7 @@
 15. A resize that's refused changes nothing, for us or for anyone else.
 16. A silent party never makes a trip lapse, if those ahead of it could go by themselves on what they've confirmed.
 17. We're never booked at more than the last fare that we confirmed while we weren't booked.
+18. Once we have a confirmed fare, nobody's resize costs us our place.
 
 ## Other rules
 - Everyone pays the same per person. A party with a high limit never pays extra to carry one with a low limit.
@@ -51,7 +48,10 @@
 - Nothing on a departure can be changed once its time comes, even by a request that was sent before. If that comes while a change to it is being saved, the whole request gets a 409 with no code, and can be sent again. In about a minute, its parties that aren't booked go back to waiting.
 - A shortfall counts only parties that are waiting, and needs at least one. The same party may count toward several departures. Its price tells the captain that they'd pay that much, but not who they are.
 - A captain sees the names, hosts, sizes and fares of the parties on his boat. A host sees the captain's name, and nothing of other hosts' parties.
-- A resize keeps everyone in the group, in the same order. Waiting parties may join, and then the price is shared out once. Resizing a booked party reopens the booking, and resizing a newcomer doesn't.
+- If a party is booked before its resize, or would be after it, everyone up to the last party with a confirmed fare keeps their place. Those behind it, and then the waiting parties, are taken in turn by the usual rule. Any other resize keeps every place, in the same order, or is refused.
+- A refused resize's code goes by the whole group, including any who could have given way.
+- After a resize, waiting parties may join, and then the price is shared out once. Resizing a booked party reopens the booking, which may be made again at once, and resizing a newcomer doesn't.
+- A confirmation stands in full when its party shrinks, even over its limit. Four with a limit of 600 who confirmed 1,600 still show that as a couple, and needn't confirm again if they go back to four. As a couple they're never asked for, or booked at, more than 1,200.
 - Only a party's size can be edited, and nothing about a departure. Withdrawing or canceling deletes one, and entering it again starts afresh.
 - A landing's name is shown as it was entered. Doubles that an older build listed stay separate landings, with their own parties and departures. Their name is taken until the last is removed.
 - A removed landing's name can be added again, under a new id.

@@ -84,7 +84,8 @@ pub fn resize(edit tx: Tx, turn: Turn, host: Host, party_id: Int, people: Headco
     return place_parties(edit tx, turn, [party_id])
   }
 
-  var trip = upcoming_trip(edit tx, departure_id)
+  before = upcoming_trip(edit tx, departure_id)
+  var trip = copy before
   waiting = trips.load_waiting(edit tx, [trip])
   trip.group.resize(party_id, people, waiting.candidates(trip)) catch misfit {
     fail match misfit {
@@ -96,6 +97,8 @@ pub fn resize(edit tx: Tx, turn: Turn, host: Host, party_id: Int, people: Headco
 
   trips.set_people(edit tx, turn, host, party_id, people)
   trips.save(edit tx, turn, trip)
+  let_go = before.party_ids().filter(id => not trip.group.has(id))
+  if not let_go.is_empty() { place_parties(edit tx, turn, let_go) }
 }
 
 pub fn withdraw(edit tx: Tx, turn: Turn, party_id: Int) {
@@ -156,7 +159,7 @@ fn regroup_without(edit tx: Tx, turn: Turn, take trip: Trip, party_id: Int) {
 
 // Finds other uses for what some trips have let go of, which may be their parties and their boats.
 fn place_freed(edit tx: Tx, turn: Turn, before: [Trip], refilled: [Trip] = []) {
-  party_ids = before.flat_map(trip => trip.group.places.map(place => place.party.id))
+  party_ids = before.flat_map(trip => trip.party_ids())
   fill(
     edit tx,
     turn,

@@ -178,7 +178,7 @@ pub fn Group.has(self, party_id: Int) -> Bool { @places.any(place => place.party
 
 pub fn Group.is_booked(self) -> Bool { @places.any(place => place.is_booked()) }
 
-spec fn Group.has_booked(self, party_id: Int) -> Bool {
+fn Group.has_booked(self, party_id: Int) -> Bool {
   @places.any(place => place.party.id == party_id and place.is_booked())
 }
 
@@ -341,7 +341,8 @@ spec fn Group.extends(self, earlier: [Place], waiting: [Party]) -> Bool {
 // Why a group can't keep all of its places at a party's new size.
 pub type Misfit = no_room | too_few
 
-// Changes a party's size, and takes in the waiting parties that it then can. Everyone keeps their
+// Changes a party's size, and takes in the waiting parties that it then can. If the party is booked
+// before or after, those behind the last confirmation may give way. Otherwise everyone keeps their
 // place, or else it fails.
 pub fn Group.resize(edit self, party_id: Int, people: Headcount, waiting: [Party]) {
   require @has(party_id)
@@ -350,8 +351,8 @@ pub fn Group.resize(edit self, party_id: Int, people: Headcount, waiting: [Party
   claim @terms == old @terms
   claim if fails { self == old self }
   claim if before == old @places { succeeds and self == old self }
-  claim (fails :no_room) == not fit_in_boat(@terms, before)
-  claim if all_can_go(@terms, before) { succeeds }
+  claim if fails { (fails :no_room) == not fit_in_boat(@terms, before) }
+  claim if all_can_go(@terms, before) { succeeds and @extends(before, waiting) }
 
   // Those who haven't answered never block a party that's booked, or that would be without them.
   spec answered = count_answered(old @places)
@@ -362,10 +363,16 @@ pub fn Group.resize(edit self, party_id: Int, people: Headcount, waiting: [Party
 
   // No resize costs a party its place once it has a confirmed fare.
   claim every at, was in old @places {
-    if was.confirmed_fare() is not none { at < @places.size and @places[at].party.id == was.party.id }
+    if was.confirmed_fare() is not none {
+      at < @places.size and @places[at].party.id == was.party.id
+    }
   }
 
-  claim if succeeds { @extends(before, waiting) }
+  claim if succeeds {
+    @extends(before, waiting)
+      or (((old self).has_booked(party_id) or @has_booked(party_id))
+        and @extends(before[..answered], parties_in(before[answered..]) + waiting))
+  }
 
   // Everyone is booked if all have agreed. Otherwise a booking stands unless its party is resized,
   // and any new one goes by the new size.
@@ -382,16 +389,37 @@ pub fn Group.resize(edit self, party_id: Int, people: Headcount, waiting: [Party
   at = @places.find_where(place => place.party.id == party_id) else panic("it has a place")
   if @places[at].party.people == people { return }
 
-  kept = @places_after_resize(at, people)
+  resized = @places_after_resize(at, people)
   prove every i, was in @places { (was.party.id == party_id) == (i == at) }
-  prove every i, place in kept {
+  prove every i, place in resized {
     place.party == before[i].party and place.confirmed_fare() == before[i].confirmed_fare()
   }
 
-  prove parties_in(kept) == parties_in(before)
-  prove kept.sum(place => place.party.people) == before.sum(place => place.party.people)
-  if kept.sum(place => place.party.people) > @terms.seats { fail Misfit.no_room }
-  self = with_newcomers(@terms, kept, waiting) else fail Misfit.too_few
+  prove parties_in(resized) == parties_in(before)
+  prove resized.sum(place => place.party.people) == before.sum(place => place.party.people)
+  if with_newcomers(@terms, resized, waiting) is some(group) {
+    self = group
+  } else if with_answered(@terms, resized, waiting) is some(group)
+      and (@has_booked(party_id) or group.has_booked(party_id)) {
+    self = group
+  } else if resized.sum(place => place.party.people) > @terms.seats {
+    fail Misfit.no_room
+  } else {
+    fail Misfit.too_few
+  }
+}
+
+// Like `with_newcomers`, but those behind the last confirmation only go to the head of the queue.
+fn with_answered(terms: Terms, places: [Place], waiting: [Party]) -> Group? {
+  proved require places.all_distinct(place => place.party.id)
+  proved require waiting.all_distinct(party => party.id)
+  proved require bookings_add_up(terms, places) and booked_can_go(terms, places)
+  proved require every was in places { was.is_agreement_within_limit() }
+
+  answered = count_answered(places)
+  behind = places[answered..].map(place => place.party)
+  queue = behind + waiting.filter(party => behind.all(each => each.id != party.id))
+  with_newcomers(terms, places[..answered], queue)
 }
 
 // Resizing a booked party reopens the booking. The price has yet to be shared out again.

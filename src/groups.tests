@@ -136,7 +136,7 @@ test "a newcomer who has confirmed is booked when the other leaves, however the 
 
 fn Group.fares(self) -> List<(Int, Pounds)> { @places.map(place => (place.party.id, place.fare)) }
 
-test "a resize that would cost anyone a place fails, and changes nothing" {
+test "a resize that would cost a booked party its place fails, and changes nothing" {
   var group = booked_group([couple(1, 1200), couple(2, 600)])
   before = copy group
   expect group.resize(1, 7, []) fails :no_room
@@ -166,6 +166,17 @@ test "as many of the first parties are booked as have confirmed their shares by 
   expect group.agreements() == [:booked(1714.28), :booked(685.72), :unanswered]
   group.resize(1, 4, [])
   expect group.agreements() == [:confirmed(1714.28), :confirmed(685.72), :unanswered]
+}
+
+test "a party that hasn't answered keeps its place if it's ahead of one that has" {
+  var group = booked_group([couple(1, 1200)])
+  group.regroup([couple(2, 600), couple(3, 600), couple(4, 600)])
+  group.confirm(3, 600)
+  expect group.resize(1, 5, []) fails :no_room
+
+  // The last couple had its turn before the single that waits, but no longer fits.
+  group.resize(1, 3, [Party { id: 0, people: 1, max_per_person: 600 }])
+  expect group.fares() == [(1, 900), (2, 600), (3, 600), (0, 300)]
 }
 
 test "a booked party's resize reopens the booking, unless it gives the size that it has" {

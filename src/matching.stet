@@ -18,6 +18,8 @@ pub data Trip {
   askings: Map<Int, Asking> = Map(),  // By party, as they stood before this change.
 }
 
+pub fn Trip.party_ids(self) -> List<Int> { @group.places.map(place => place.party.id) }
+
 // In order, which the database relies on when it checks a place.
 type Days = List<Date> where every i in 1..it.size { it[i - 1] < it[i] }
 

@@ -135,7 +135,7 @@ fn load_queue(edit tx: Tx, parties: sql.Rows<Parties>, trips: [Trip]) -> Queue {
 // Those who stay keep their rows, so that the database sees what happens to their confirmed fares.
 pub fn save(edit tx: Tx, turn: Turn, trip: Trip) {
   places = trip.group.places
-  party_ids = places.map(place => place.party.id)
+  party_ids = trip.party_ids()
   tx.execute(
     "delete from {turn.places()} where departure_id = {trip.id} and party_id <> all({party_ids})"
   )
