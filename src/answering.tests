@@ -389,6 +389,29 @@ test "a party that one boat lets go can fill the gap in the next" {
   })
 }
 
+test "a party that ends the pausing on the departure where it began keeps its confirmation" {
+  with_crew((karim, hoda) => {
+    for day in [9, 10] {
+      _ = karim.post("/departures", timed_json(day: day).replace(`"seats":8`, `"seats":4`))
+    }
+
+    at("10:00")
+    for _ in 0..2 { _ = couple(hoda) }
+    _ = enter(hoda, 2, 600, days: [9, 10])
+    _ = enter(hoda, 2, 600, days: [10])
+    for (id, departure_id) in [(1, 1), (3, 2)] { _ = agree(hoda, id, 1200, departure_id) }
+
+    at("11:01")
+    let_the_job_run()
+    expect standing(karim, 1) == "confirming, 1 confirmed 1200, 3 asked 1200"
+    expect [1, 3].map(id => hoda.get("/parties/{id}").json_at("place.confirmed_fare"))
+      == ["1200.00", "null"]
+    expect standing(karim, 2) == "open"
+    _ = agree(hoda, 3, 1200)
+    expect standing(karim, 1) == "booked, 1 booked 1200, 3 booked 1200"
+  })
+}
+
 test "a deadline stays put if a later boat's party fills the gap, so that the fare doesn't rise" {
   // With a limit of 600, party 4 loses its place in between, and so gets a new one.
   (limit, deadline) = each((1200, "11:30:00"), (600, "12:01:00"))
