@@ -278,7 +278,7 @@ pub fn Model.status_of(self, departure: Departure) -> Text {
 
 fn Model.now(self) -> Int { (@today * 24 + @hour) * 60 }
 
-// Ends a change, by comparing each place with what its party was shown before.
+// Compares each place with what its party was shown before.
 fn Model.set_deadlines(edit self, before: Model) {
   now = @now()
   for edit departure in @departures {
@@ -313,8 +313,7 @@ fn Model.pause_overdue(edit self) {
     }
   }
 
-  @match_everyone()
-  @set_deadlines(before)
+  @end_change(before)
 }
 
 pub fn Model.pass_an_hour(edit self) {
@@ -341,9 +340,23 @@ data Refusal { answer: Text }
 pub fn Model.answer(edit self, request: Request) -> Text {
   before = copy self
   _ = @carry_out(request) catch refusal { return refusal.answer }
-  @match_everyone()
-  @set_deadlines(before)
+  @end_change(before)
   "done"
+}
+
+// However it got there, a party that's on the departure where it began keeps its confirmation.
+fn Model.end_change(edit self, before: Model) {
+  @match_everyone()
+  for edit departure in @departures {
+    was = before.departures.first_where(each => each.id == departure.id) else continue
+    for edit place in departure.places {
+      if place.agreed is none { place.agreed = was.place_of(place.party.id)?.agreed }
+    }
+
+    departure.book_if_agreed()
+  }
+
+  @set_deadlines(before)
 }
 
 // The server does this within a minute of the time that they leave.
@@ -355,8 +368,7 @@ pub fn Model.close_departures(edit self) {
     for edit place in departure.places { place.fare = place.agreed else panic("it's booked") }
   }
 
-  @match_everyone()
-  @set_deadlines(before)
+  @end_change(before)
 }
 
 fn Model.carry_out(edit self, request: Request) {

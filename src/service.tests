@@ -3,11 +3,11 @@ import keys
 import random
 import tasks
 import server/scenarios
-import ./model { Departure, Model, Request, first_hour }
+import ./model { Departure, Model, Place, Request, first_hour }
 import ./scenes { test_keys, with_server }
 import ./towns {
-  Town, draw_office_request, draw_request, draw_resizing_request, draw_timed_request,
-  expected_lists,
+  Town, draw_crowding_request, draw_office_request, draw_request, draw_resizing_request,
+  draw_timed_request, expected_lists,
 }
 
 with scenarios
@@ -169,6 +169,29 @@ test "parties give way to a resize, and are matched again, as the model says" (s
         now.place_of(place.party.id) is none
           and (after.departure_of(place.party.id) is not none) == finds_another
       })
+    })
+  }))
+}
+
+// It has confirmed, and needs a party from another boat, without which it can't afford its own.
+fn is_kept_by_a_transfer(place: Place, departure: Departure, before: Model) -> Bool {
+  others = departure.places.map(each => each.party).filter(party => {
+    (before.departure_of(party.id)?.id else departure.id) == departure.id
+  })
+
+  place.agreed is not none
+    and place.party.limit * others.sum(party => party.people) < departure.price
+}
+
+test "parties that boats exchange in a pause keep their confirmations as the model says" (
+  seed: u64,
+) {
+  set_time_limit(5m)
+  is_behind_a_newcomer = each(true, false)
+  compare_after(draw_until(seed, draw_crowding_request, (before, after) => {
+    any_departure(before, after, (was, now) => {
+      now.places.any(place => is_kept_by_a_transfer(place, now, before))
+        and (was.place_of(now.places[0].party.id) is none) == is_behind_a_newcomer
     })
   }))
 }

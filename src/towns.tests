@@ -258,6 +258,23 @@ pub fn draw_timed_request(edit rng: random.Rng, model: Model) -> Request {
   :offer(Departure { ..departure, answer_minutes: one_of(edit rng, choices) })
 }
 
+// Fills a few small boats with parties that suit several, about half of whom confirm in time.
+pub fn draw_crowding_request(edit rng: random.Rng, model: Model) -> Request {
+  if model.departures.size < 3 {
+    departure = draw_departure(edit rng, model)
+    return :offer(Departure { ..departure, landing_id: kom_ombo, nights: 0, answer_minutes: 30 })
+  }
+
+  departure = one_of(edit rng, model.departures)
+  asked = departure.places.filter(place => place.status() == "asked")
+  if asked.size > 1 and rng.below(3) > 0 {
+    place = one_of(edit rng, asked)
+    return :confirm(place.party.host, place.party.id, departure.id, place.fare)
+  }
+
+  :enter(Party { ..draw_party(edit rng, model), landing_ids: [kom_ombo] })
+}
+
 // Like `draw_timed_request`, but many are resizes, mostly of a party on a boat.
 pub fn draw_resizing_request(edit rng: random.Rng, model: Model) -> Request {
   placed = model.departures
