@@ -1,5 +1,8 @@
 # Notes
 
+## Open questions
+- **Is a pause part of the change that sets it off?** Taken as no, so that nothing depends on whether the job or a request comes first. If a pause sends a confirmed party back to waiting, and the very next request brings it back to the same departure, it's asked again.
+
 ## What must always hold
 1. My party travels together on one boat, or not at all.
 2. My boat never carries more people than its limit.
@@ -37,7 +40,7 @@
 - The exact share has to be within a party's limit, so 100.00 among three needs a limit of 33.34. Odd piastres fall on those who joined last.
 - A newcomer never raises a booked party's share. If rounding would, which takes a trip of under 36 pounds, that piastre falls on another booked party.
 - A confirmation names the fare that's now asked. Any other is refused, even a higher one. The latest counts, even if it's lower, but a booked party's changes nothing.
-- A confirmation also covers any lower fare for the whole party on that departure, whatever its size. It ends if the party loses its place.
+- A confirmation also covers any lower fare for the whole party on that departure, whatever its size. It ends if the party loses its place, unless the party ends that change on the same departure. Such a party still takes its turn with the newcomers, and if it's asked, its time starts afresh.
 - Where a change would leave a trip unbooked, its first parties are booked if they could go by themselves, with confirmations that cover the shares they'd then have. As many are taken as that's true of, and the rest are newcomers.
 - Whenever parties are booked, each one's confirmed fare drops to its share among them. Going back up takes fresh agreement.
 - A booked trip with spare seats takes newcomers, and stays booked while they're asked. Fares drop only once all of them have confirmed.

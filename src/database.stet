@@ -356,5 +356,14 @@ pub Migrations is db.Schema {
           having bool_or(status = 'confirmed') and not bool_or(status = 'asked'))
         """,
     ),
+    // A party may end a change further back in its group, so positions can clash as it's saved.
+    db.step(
+      "check_positions_at_commit",
+      """
+        alter table place drop constraint place_departure_id_position_key,
+          add constraint place_departure_id_position_key unique (departure_id, position)
+            deferrable initially deferred
+        """,
+    ),
   ]
 }

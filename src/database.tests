@@ -35,6 +35,9 @@ test "the database refuses a write that breaks a rule" {
     // This is how the library words a refusal by the constraint one_boat_each.
     expect refusal_of("update departure set status = 'booked'") == "it already exists"
 
+    // And by the constraint that no two of a group have the same position.
+    expect refusal_of("update place set position = 0") == "it already exists"
+
     // And this is by only_asked_owes_answer, since the third party's fare is over its booking.
     expect refusal_of("update place set fare = fare + 0.01 * (party_id - 2)")
       == "a value is invalid"

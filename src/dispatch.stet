@@ -20,15 +20,24 @@ pub fn take_turn(edit tx: Tx) -> Turn {
   turn
 }
 
+// A party that its boat lets go may come back to it with one from a later boat. So no place is saved
+// until the end, and such a party never loses its row.
 fn pause_overdue(edit tx: Tx, turn: Turn) {
   party_ids = trips.mark_paused(edit tx, turn)
   if party_ids.is_empty() { return }
 
   before = trips.load(edit tx, trips.holding(party_ids))
-  waiting = trips.load_waiting_and_aboard(edit tx, before)
+  waiting = trips.load_waiting_and_aboard(edit tx, before, aboard: before)
   refilled = matching.refill(before, waiting, party_ids)
-  for trip in refilled { trips.save(edit tx, turn, trip) }
-  place_freed(edit tx, turn, before, refilled)
+  trips.free_boats(edit tx, turn, refilled.filter(trip => trip.group.places.is_empty()))
+
+  staying = Set.of(refilled.flat_map(trip => trip.party_ids()))
+  let_go = before.flat_map(trip => trip.party_ids()).filter(id => not staying.has(id))
+  offered = on_offer(edit tx, "({trips.suiting(let_go)}) or ({trips.needing_boats_of(before)})")
+  queue = trips.load_waiting_and_aboard(edit tx, offered, aboard: before)
+  for trip in matching.assign_after_refill(before, refilled, offered, queue) {
+    trips.save(edit tx, turn, trip)
+  }
 }
 
 pub fn place_parties(edit tx: Tx, turn: Turn, party_ids: [Int]) {
@@ -37,15 +46,14 @@ pub fn place_parties(edit tx: Tx, turn: Turn, party_ids: [Int]) {
 
 pub fn fill_departure(edit tx: Tx, turn: Turn, id: Int) { fill(edit tx, turn, "id = {id}") }
 
-// `refilled` have just been saved with fares that nobody has seen, so a rise is judged by those
-// that they had before.
-fn fill(edit tx: Tx, turn: Turn, which: sql.Where<Departures>, refilled: [Trip] = []) {
-  upcoming = trips.load(edit tx, "{trips.upcoming} and ({which}) and not {access.is_boat_taken()}")
-  waiting = trips.load_waiting(edit tx, upcoming)
-  for trip in matching.assign(upcoming, waiting) {
-    earlier = refilled.first_where(each => each.id == trip.id) else trip
-    trips.save(edit tx, turn, Trip { ..trip, askings: earlier.askings })
-  }
+fn fill(edit tx: Tx, turn: Turn, which: sql.Where<Departures>) {
+  offered = on_offer(edit tx, which)
+  waiting = trips.load_waiting(edit tx, offered)
+  for trip in matching.assign(offered, waiting) { trips.save(edit tx, turn, trip) }
+}
+
+fn on_offer(edit tx: Tx, which: sql.Where<Departures>) -> List<Trip> {
+  trips.load(edit tx, "{trips.upcoming} and ({which}) and not {access.is_boat_taken()}")
 }
 
 // Returns how far each of these departures is from a group. One that's missing has a group, has
@@ -158,14 +166,9 @@ fn regroup_without(edit tx: Tx, turn: Turn, take trip: Trip, party_id: Int) {
 }
 
 // Finds other uses for what some trips have let go of, which may be their parties and their boats.
-fn place_freed(edit tx: Tx, turn: Turn, before: [Trip], refilled: [Trip] = []) {
+fn place_freed(edit tx: Tx, turn: Turn, before: [Trip]) {
   party_ids = before.flat_map(trip => trip.party_ids())
-  fill(
-    edit tx,
-    turn,
-    "({trips.wanted_by(party_ids)}) or ({trips.needing_boats_of(before)})",
-    refilled,
-  )
+  fill(edit tx, turn, "({trips.wanted_by(party_ids)}) or ({trips.needing_boats_of(before)})")
 }
 
 fn upcoming_trip(edit tx: Tx, departure_id: Int) -> Trip {

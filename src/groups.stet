@@ -547,6 +547,37 @@ pub fn Group.confirm(edit self, party_id: Int, fare: Pounds) {
   self = settled(@terms, places)
 }
 
+// Gives back the confirmation of any party that has lost its place since `began`, and come back.
+pub fn Group.keep_confirmations(edit self, began: Group) {
+  claim @terms == old @terms and parties_in(@places) == parties_in(old @places)
+  claim every place in @places {
+    place.is_not_raised_from(old @places) or place.is_not_raised_from(began.places)
+  }
+
+  claim every at, had in old @places {
+    if had.agreement is :unanswered {
+      every was in began.places {
+        if was.party == had.party { @places[at].keeps_answer_of(was) }
+      }
+    } else {
+      @places[at].keeps_answer_of(had) and (@places[at].is_booked() or not had.is_booked())
+    }
+  }
+
+  claim if every place in @places { place.status() != :asked } {
+    every place in @places { place.agreement == :booked(place.fare) }
+  }
+
+  places = @places.map(place => place.with_answer_from(began.places))
+  self = settled(@terms, places)
+}
+
+fn Place.with_answer_from(self, earlier: [Place]) -> Place {
+  if @agreement is not :unanswered { return self }
+  was = earlier.first_where(place => place.party == @party) else return self
+  Place { ..self, agreement: was.unbooked().agreement }
+}
+
 // Ends the asking, as the boat leaves. Only the booked parties stay, at their booked fares.
 pub fn Group.close(edit self) {
   claim @terms == old @terms

@@ -135,3 +135,25 @@ pub fn refill(take trips: List<Trip>, take queue: Queue, leavers: [Int]) -> List
 
   trips
 }
+
+// Goes on from `refill`, with trips and a queue that are still as they were before it. Returns
+// every trip that either has changed.
+pub fn assign_after_refill(
+  before: [Trip],
+  refilled: [Trip],
+  offered: [Trip],
+  take queue: Queue,
+) -> List<Trip> {
+  var changed = Map.of(refilled, trip => (trip.id, trip))
+  for trip in refilled { queue.remove_members(trip.group) }
+  for trip in assign(offered.map(trip => changed.get(trip.id) else trip), queue) {
+    changed[trip.id] = trip
+  }
+
+  for was in before {
+    edit trip = changed.get(was.id) else panic("it was refilled")
+    trip.group.keep_confirmations(was.group)
+  }
+
+  changed.values()
+}

@@ -107,12 +107,12 @@ pub fn load_waiting(edit tx: Tx, trips: [Trip]) -> Queue {
   load_queue(edit tx, waiting_parties(), trips)
 }
 
-// Also has the trips' own parties, unless they've been paused.
-pub fn load_waiting_and_aboard(edit tx: Tx, trips: [Trip]) -> Queue {
+// Also has the parties whose saved places are on the trips in `aboard`, unless they've been paused.
+pub fn load_waiting_and_aboard(edit tx: Tx, trips: [Trip], aboard: [Trip]) -> Queue {
   parties = unpaused_parties().where("""
     not exists (
       select 1 from {access.all_places()}
-      where place.party_id = party.id and place.departure_id <> all({trips.map(trip => trip.id)}))
+      where place.party_id = party.id and place.departure_id <> all({aboard.map(trip => trip.id)}))
     """)
   load_queue(edit tx, parties, trips)
 }
@@ -133,14 +133,16 @@ fn load_queue(edit tx: Tx, parties: sql.Rows<Parties>, trips: [Trip]) -> Queue {
 }
 
 // Those who stay keep their rows, so that the database sees what happens to their confirmed fares.
+// One that comes from a trip that has yet to be saved gets a new row.
 pub fn save(edit tx: Tx, turn: Turn, trip: Trip) {
   places = trip.group.places
   party_ids = trip.party_ids()
-  tx.execute(
-    "delete from {turn.places()} where departure_id = {trip.id} and party_id <> all({party_ids})"
-  )
+  tx.execute("""
+    delete from {turn.places()}
+    where (departure_id = {trip.id} and party_id <> all({party_ids}))
+      or (departure_id <> {trip.id} and party_id = any({party_ids}))
+    """)
 
-  // A party only ever moves up, so each position is free by the time that it's written.
   for position, place in places {
     answer_by = trip.timing.answer_by(place, trip.askings.get(place.party.id), turn.began_at)
     tx.execute("""
@@ -164,6 +166,12 @@ pub fn save(edit tx: Tx, turn: Turn, trip: Trip) {
   }
 
   tx.must_change("update {turn.departures()} set status = {status} where id = {trip.id}")
+}
+
+// Opens these departures, so that others can have their boats. They have to be saved too.
+pub fn free_boats(edit tx: Tx, turn: Turn, emptied: [Trip]) {
+  ids = emptied.map(trip => trip.id)
+  tx.execute("update {turn.departures()} set status = 'open' where id = any({ids})")
 }
 
 // The only write that the database lets raise a confirmed fare, which `save` may then lower. It
@@ -229,10 +237,19 @@ pub fn holding(party_ids: [Int]) -> sql.Where<Departures> {
   "id in (select place.departure_id from {access.all_places()} where place.party_id = any({party_ids}))"
 }
 
-// The departures whose first day suits one of these parties that's waiting, and whose landing does
-// too. It needn't be the same one, since trying thousands of parties on each departure is slow.
+// The departures that may suit one of these parties that's waiting.
 pub fn wanted_by(party_ids: [Int]) -> sql.Where<Departures> {
-  parties = waiting_parties().where("id = any({party_ids})")
+  suiting_any(waiting_parties().where("id = any({party_ids})"))
+}
+
+// The same, whether or not the party still has a saved place.
+pub fn suiting(party_ids: [Int]) -> sql.Where<Departures> {
+  suiting_any(unpaused_parties().where("id = any({party_ids})"))
+}
+
+// The departures whose first day suits one of these parties, and whose landing does too. It needn't
+// be the same one, since trying thousands of parties on each departure is slow.
+fn suiting_any(parties: sql.Rows<Parties>) -> sql.Where<Departures> {
   """
     day in (select unnest(party.free_days) from {parties})
       and landing_id in (select unnest(party.landing_ids) from {parties})
