@@ -20,8 +20,8 @@ pub fn take_turn(edit tx: Tx) -> Turn {
   turn
 }
 
-// A party that its boat lets go may come back to it with one from a later boat. So no place is saved
-// until the end, and such a party never loses its row.
+// A party that its boat lets go may come back to it with one from a later boat. So no place is
+// saved until the end, and such a party never loses its row.
 fn pause_overdue(edit tx: Tx, turn: Turn) {
   party_ids = trips.mark_paused(edit tx, turn)
   if party_ids.is_empty() { return }

@@ -76,6 +76,11 @@ spec fn Place.keeps_answer_of(self, was: Place) -> Bool {
     and (@confirmed_fare() == was.confirmed_fare() or (@is_booked() and @is_no_more_than(was)))
 }
 
+// A booked fare only changes by dropping to the party's share of the whole group's price.
+spec fn Place.keeps_booking_of(self, was: Place) -> Bool {
+  @agreement == was.agreement or @agreement == :booked(@fare)
+}
+
 spec fn fit_in_boat(terms: Terms, places: [Place]) -> Bool {
   places.sum(place => place.party.people) <= terms.seats
 }
@@ -121,6 +126,11 @@ spec fn front_has_agreed(terms: Terms, places: [Place], count: Int) -> Bool {
       and agreed.units * people_in(parties_in(places)[..count])
         >= terms.price.units * place.party.people
   }
+}
+
+spec fn Group.is_booked_at_shares(self) -> Bool {
+  (every place in @places { place.agreement == :booked(place.fare) })
+    or bookings_are_shares(@terms, @places)
 }
 
 // Nobody who has yet to answer keeps those ahead of them from sailing.
@@ -210,9 +220,15 @@ pub fn Group.regroup(edit self, waiting: [Party], leavers: [Int] = []) {
   claim if every was in old @places { not was.is_booked() or not leavers.has(was.party.id) } {
     every at, was in old @places {
       if was.is_booked() {
-        at < @places.size and @places[at].party == was.party and @places[at].is_booked()
+        at < @places.size and @places[at].party == was.party and @places[at].keeps_booking_of(was)
       }
     }
+  }
+
+  // A new booking is at its parties' shares.
+  claim if (every was in old @places { not was.is_booked() })
+      or any was in old @places { was.is_booked() and leavers.has(was.party.id) } {
+    @is_booked_at_shares()
   }
 
   queue = @queue_with(waiting, leavers)
@@ -323,6 +339,10 @@ spec fn with_size(places: [Place], party_id: Int, people: Headcount) -> [Place] 
 
 // Counts everyone up to the last party that has a confirmed fare.
 fn count_answered(places: [Place]) -> Int {
+  claim 0 <= result <= places.size
+  claim every i in result..places.size { places[i].agreement is :unanswered }
+  claim result == 0 or places[result - 1].agreement is not :unanswered
+
   last = places.find_last_where(place => place.agreement is not :unanswered) else return 0
   last + 1
 }
@@ -336,6 +356,21 @@ spec fn Group.extends(self, earlier: [Place], waiting: [Party]) -> Bool {
       waiting.has(place.party) and place.agreement is :unanswered
     }
   }
+}
+
+// Everyone is booked if all have agreed. Otherwise the earlier places' booking stands. If they had
+// none, any new one is at its parties' shares, and has all of those places if it could.
+spec fn Group.is_settled_from(self, earlier: [Place]) -> Bool {
+  @is_booked_if_it_can_be()
+    and if every place in @places { place.has_agreed() } {
+      every place in @places { place.agreement == :booked(place.fare) }
+    } else if any was in earlier { was.is_booked() } {
+      every at, was in earlier { at < @places.size and @places[at].agreement == was.agreement }
+    } else {
+      bookings_are_shares(@terms, @places)
+        and (earlier.size <= count_booked(@places)
+          or not front_has_agreed(@terms, earlier, earlier.size))
+    }
 }
 
 // Why a group can't keep all of its places at a party's new size.
@@ -397,6 +432,15 @@ pub fn Group.resize(edit self, party_id: Int, people: Headcount, waiting: [Party
 
   prove parties_in(resized) == parties_in(before)
   prove resized.sum(place => place.party.people) == before.sum(place => place.party.people)
+  prove count_answered(resized) == answered
+  prove parties_in(resized[..answered]) == parties_in(before[..answered])
+  prove parties_in(resized[answered..]) == parties_in(before[answered..])
+  prove if front_has_agreed(@terms, before, answered) {
+    front_has_agreed(@terms, resized[..answered], answered)
+  } by {
+    same_agreed_front(@terms, before, resized[..answered], answered)
+  }
+
   if with_newcomers(@terms, resized, waiting) is some(group) {
     self = group
   } else if with_answered(@terms, resized, waiting) is some(group)
@@ -415,6 +459,13 @@ fn with_answered(terms: Terms, places: [Place], waiting: [Party]) -> Group? {
   proved require waiting.all_distinct(party => party.id)
   proved require bookings_add_up(terms, places) and booked_can_go(terms, places)
   proved require every was in places { was.is_agreement_within_limit() }
+  spec kept = places[..count_answered(places)]
+  claim if all_can_go(terms, kept) { result is not none }
+  claim if result is some(group) {
+    group.terms == terms
+      and group.extends(kept, parties_in(places[kept.size..]) + waiting)
+      and group.is_settled_from(kept)
+  }
 
   answered = count_answered(places)
   behind = places[answered..].map(place => place.party)
@@ -454,18 +505,7 @@ fn with_newcomers(terms: Terms, kept: [Place], waiting: [Party]) -> Group? {
   proved require every was in kept { was.is_agreement_within_limit() }
   claim if all_can_go(terms, kept) { result is not none }
   claim if result is some(group) { group.terms == terms and group.extends(kept, waiting) }
-  claim if result is some(group) { group.is_booked_if_it_can_be() }
-  claim if result is some(group) {
-    if every place in group.places { place.has_agreed() } {
-      every place in group.places { place.agreement == :booked(place.fare) }
-    } else if any was in kept { was.is_booked() } {
-      every at, was in kept {
-        at < group.places.size and group.places[at].agreement == was.agreement
-      }
-    } else {
-      bookings_are_shares(terms, group.places)
-    }
-  }
+  claim if result is some(group) { group.is_settled_from(kept) }
 
   // They're first in the queue, so they're all taken if any group has them all.
   staying = kept.map(place => place.party)
@@ -486,6 +526,12 @@ fn with_newcomers(terms: Terms, kept: [Place], waiting: [Party]) -> Group? {
 
   prove every at in kept.size..places.size {
     waiting.has(places[at].party) and places[at].agreement is :unanswered
+  }
+
+  prove if front_has_agreed(terms, kept, kept.size) {
+    front_has_agreed(terms, places, kept.size)
+  } by {
+    same_agreed_front(terms, kept, places, kept.size)
   }
 
   proof booking_stands(terms, kept, places)
@@ -516,8 +562,10 @@ pub fn Group.confirm(edit self, party_id: Int, fare: Pounds) {
   }
 
   claim every at, was in old @places {
-    if was.is_booked() { @places[at].is_booked() }
+    if was.is_booked() { @places[at].keeps_booking_of(was) }
   }
+
+  claim if not (old self).is_booked() { @is_booked_at_shares() }
 
   // The latest confirmation counts, though booking may lower it. A booked party's changes nothing.
   claim if (old self).has_booked(party_id) { self == old self }
@@ -651,6 +699,11 @@ fn settled(terms: Terms, places: [Place]) -> Group {
   }
 
   claim result.is_booked_if_it_can_be()
+  claim if every place in places { not place.is_booked() } {
+    every first in 1..=places.size {
+      if front_has_agreed(terms, places, first) { first <= count_booked(result.places) }
+    }
+  }
 
   booking = if places.any(place => place.is_booked()) {
     places
@@ -658,8 +711,16 @@ fn settled(terms: Terms, places: [Place]) -> Group {
     first_booked(terms, places)
   }
 
+  spec count = count_booked(booking)
   evened = if booking.any(place => place.is_booked()) { within_bookings(booking) } else { booking }
-  prove parties_in(evened) == parties_in(places) and count_booked(evened) == count_booked(places)
+  prove parties_in(evened) == parties_in(places) and count_booked(evened) == count
+  prove if every place in places { not place.is_booked() } { bookings_are_shares(terms, evened) }
+  prove if every place in evened { not place.is_booked() } {
+    evened == places
+      and count == 0
+      and every first in 1..=evened.size { not front_has_agreed(terms, evened, first) }
+  }
+
   if not evened.all(place => place.has_agreed()) { return Group { terms, places: evened } }
 
   booked = evened.map(place => place.booked())
@@ -667,9 +728,34 @@ fn settled(terms: Terms, places: [Place]) -> Group {
   Group { terms, places: booked }
 }
 
+// Nothing has changed, except that the first parties are booked at shares that they had confirmed.
+spec fn is_new_booking(terms: Terms, booked: [Place], earlier: [Place]) -> Bool {
+  booked.size == earlier.size
+    and bookings_add_up(terms, booked)
+    and booked_can_go(terms, booked)
+    and bookings_are_shares(terms, booked)
+    and every at, place in booked {
+      place.fare == earlier[at].fare
+        and place.is_within_limit()
+        and if place.is_booked() {
+          place.is_no_more_than(earlier[at])
+        } else {
+          place == earlier[at]
+        }
+    }
+}
+
 // Books as many of the first parties as can be, which may be none.
 fn first_booked(terms: Terms, places: [Place]) -> List<Place> {
+  proved require every place in places { place.is_within_limit() and not place.is_booked() }
+  claim is_new_booking(terms, result, places)
+  claim every count in 1..=places.size {
+    if front_has_agreed(terms, places, count) { count <= count_booked(result) }
+  }
+
   for count in reverse 1..places.size + 1 {
+    invariant every more in count..=places.size { not front_has_agreed(terms, places, more) }
+
     if booked_up_to(terms, places, count) is some(booked) { return booked }
   }
 
@@ -678,16 +764,39 @@ fn first_booked(terms: Terms, places: [Place]) -> List<Place> {
 
 // Books the first so many at the shares that they'd have by themselves, if they've confirmed those.
 fn booked_up_to(terms: Terms, places: [Place], count: Int) -> List<Place>? {
+  proved require 1 <= count <= places.size
+  proved require every place in places { place.is_within_limit() and not place.is_booked() }
+  claim if front_has_agreed(terms, places, count) { result is not none }
+  claim if result is some(booked) {
+    is_new_booking(terms, booked, places) and count_booked(booked) == count
+  }
+
   parties = places[..count].map(place => place.party)
+  prove parties == parties_in(places)[..count]
   if not terms.is_workable(parties) { return none }
 
+  shares = terms.split(parties)
   var booked = copy places
-  for at, share in terms.split(parties) {
+  for at, share in shares {
+    invariant booked.size == places.size
+    invariant every i, place in booked {
+      if i < at {
+        place == Place { ..places[i], agreement: :booked(shares[i]) }
+          and place.is_no_more_than(places[i])
+      } else {
+        place == places[i]
+      }
+    }
+
     agreed = try places[at].confirmed_fare()
+    proof exact_share_covers(terms.price, people_in(parties), parties[at], share, agreed)
     if agreed < share { return none }
     booked[at].agreement = :booked(share)
   }
 
+  prove parties_in(booked) == parties_in(places) and count_booked(booked) == count
+  prove booked[..count].sum(place => place.booked_piastres()) == shares.sum(share => share.units)
+  prove booked[count..].sum(place => place.booked_piastres()) == 0
   booked
 }
 

@@ -11,6 +11,17 @@ proof fn same_front(terms: Terms, parties: [Party], other: [Party], count: Int) 
   claim front_is_group(terms, other, count) and other[..count] == parties[..count]
 }
 
+proof fn same_agreed_front(terms: Terms, places: [Place], other: [Place], count: Int) {
+  require front_has_agreed(terms, places, count), count <= other.size
+  require every i in 0..count {
+    other[i].party == places[i].party and other[i].confirmed_fare() == places[i].confirmed_fare()
+  }
+
+  claim front_has_agreed(terms, other, count)
+
+  prove parties_in(other)[..count] == parties_in(places)[..count]
+}
+
 proof fn booking_stands(terms: Terms, before: [Place], after: [Place]) {
   spec booked = count_booked(before)
 
@@ -39,4 +50,15 @@ proof fn booking_stands(terms: Terms, before: [Place], after: [Place]) {
     prove after[booked..].sum(place => place.booked_piastres()) == 0
     prove before[booked..].sum(place => place.booked_piastres()) == 0
   }
+}
+
+proof fn exact_share_covers(
+  price: Price,
+  aboard: Int,
+  party: Party,
+  share: Pounds,
+  agreed: Pounds,
+) {
+  require aboard >= 1, party.is_equal_share(share, price, aboard)
+  claim if agreed.units * aboard >= price.units * party.people { share <= agreed }
 }
