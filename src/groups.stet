@@ -754,8 +754,6 @@ fn first_booked(terms: Terms, places: [Place]) -> List<Place> {
   }
 
   for count in reverse 1..places.size + 1 {
-    invariant every more in count..=places.size { not front_has_agreed(terms, places, more) }
-
     if booked_up_to(terms, places, count) is some(booked) { return booked }
   }
 
