@@ -61,6 +61,16 @@ if call "$host" POST "$resize" '{"people": 1}'; then exit 1; fi; expect '.code =
 if call "$host" POST "$resize" '{"people": 60}'; then exit 1; fi; expect '.code == "no_room"'
 call "$host" DELETE "${resize%/resize}"
 
+# Sixty are booked alone. As 31 they stay booked beside a newcomer, which gives way when they go back.
+call "$host" POST /parties "$(echo "$couple" | jq -c '.people = 60 | .max_per_person = 200')"
+booked="/parties/$(jq .id reply)"
+call "$host" POST "$booked/confirm" "$(jq -c '.place | {departure_id, fare}' reply)"
+call "$host" POST "$booked/resize" '{"people": 31}'
+expect '.status == "booked" and .place.fare == 3100 and .place.confirmed_fare == 6000'
+call "$host" POST "$booked/resize" '{"people": 60}'
+expect '.status == "booked" and .place.fare == 6000'
+call "$host" DELETE "$booked"
+
 call "$captain" POST /departures "$departure"; expect '[.parties[].fare] == [2900, 2900]'
 added=$(jq .id reply); silent=$(jq '.parties[0].id' reply)
 if call "$captain" POST /departures "$departure"; then exit 1; fi; expect '.code == "quota"'
