@@ -79,13 +79,13 @@ test "parties are resized just as the model says" (seed: u64, hours_pass: Bool) 
 
 type Step = send(Request) | pass_an_hour
 
-// Draws towns on the model alone, until a step makes the kind of change that's wanted.
+// Draws towns on the model alone, until a step makes the kind of change that's wanted. The search
+// is slow and always finds one, so a test only runs with a few seeds.
 fn draw_until(
-  seed: u64,
   draw: fn(edit random.Rng, Model) -> Request,
   is_wanted: fn(Model, Model) -> Bool,
 ) -> List<Step> {
-  var rng = random.new(seed)
+  var rng = random.new(u64(each(0..20)))
   for _ in 0..10_000 {
     var model = Model {}, steps = List<Step>()
     for count in 1..=30 {
@@ -131,9 +131,9 @@ fn any_departure(before: Model, after: Model, holds: fn(Departure, Departure) ->
   before.departures.any(was => after.departures.any(now => now.id == was.id and holds(was, now)))
 }
 
-test "the first parties of a group are booked without the rest, as the model says" (seed: u64) {
+test "the first parties of a group are booked without the rest, as the model says" {
   set_time_limit(5m)
-  compare_after(draw_until(seed, draw_resizing_request, (before, after) => {
+  compare_after(draw_until(draw_resizing_request, (before, after) => {
     any_departure(before, after, (was, now) => {
       booked = now.places.filter(place => place.is_booked).map(place => place.party)
       0 < booked.size < now.places.size
@@ -142,10 +142,10 @@ test "the first parties of a group are booked without the rest, as the model say
   }))
 }
 
-test "a group that an emptied departure could take goes where the model says" (seed: u64) {
+test "a group that an emptied departure could take goes where the model says" {
   set_time_limit(5m)
   is_by_pause = each(true, false)
-  compare_after(draw_until(seed, draw_timed_request, (before, after) => {
+  compare_after(draw_until(draw_timed_request, (before, after) => {
     (after.hour > before.hour) == is_by_pause and any_departure(before, after, (was, now) => {
       not was.places.is_empty() and now.places.is_empty() and after.departures.any(other => {
         parties = other.places.map(place => place.party)
@@ -156,10 +156,10 @@ test "a group that an emptied departure could take goes where the model says" (s
   }))
 }
 
-test "parties give way to a resize, and are matched again, as the model says" (seed: u64) {
+test "parties give way to a resize, and are matched again, as the model says" {
   set_time_limit(5m)
   finds_another = each(true, false)
-  compare_after(draw_until(seed, draw_resizing_request, (before, after) => {
+  compare_after(draw_until(draw_resizing_request, (before, after) => {
     any_departure(before, after, (was, now) => {
       is_resized = now.places.any(place => {
         was.place_of(place.party.id) is some(earlier) and earlier.party.people != place.party.people
@@ -183,12 +183,10 @@ fn is_kept_by_a_transfer(place: Place, departure: Departure, before: Model) -> B
     and place.party.limit * others.sum(party => party.people) < departure.price
 }
 
-test "parties that boats exchange in a pause keep their confirmations as the model says" (
-  seed: u64,
-) {
+test "parties that boats exchange in a pause keep their confirmations as the model says" {
   set_time_limit(5m)
   is_behind_a_newcomer = each(true, false)
-  compare_after(draw_until(seed, draw_crowding_request, (before, after) => {
+  compare_after(draw_until(draw_crowding_request, (before, after) => {
     any_departure(before, after, (was, now) => {
       now.places.any(place => is_kept_by_a_transfer(place, now, before))
         and (was.place_of(now.places[0].party.id) is none) == is_behind_a_newcomer
