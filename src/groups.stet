@@ -44,6 +44,11 @@ pub proof fn every_group_is_restored(group: Group) {
   claim Group.restore(group.terms, group.places) is not none
 }
 
+// So what's claimed of the parties that have agreed is true of those that aren't shown as asked.
+pub proof fn a_party_is_asked_until_it_agrees(group: Group) {
+  claim every place in group.places { (place.status() != :asked) == place.has_agreed() }
+}
+
 fn has_each_party_once(places: [Place]) -> Bool {
   claim result == places.all_distinct(place => place.party.id)
 

@@ -24,12 +24,13 @@ fn settled(terms: Terms, places: [Place]) -> Group {
     if places[at].is_booked() { place.is_booked() }
   }
 
-  claim if every place in result.places { place.has_agreed() } {
-    every place in result.places { place.agreement == :booked(place.fare) }
-  } else if any place in places { place.is_booked() } {
-    every at, place in result.places { place.agreement == places[at].agreement }
-  } else {
-    bookings_are_shares(terms, result.places)
+  claim result.is_booked_if_all_have_agreed()
+  claim if not result.have_all_agreed() {
+    if any place in places { place.is_booked() } {
+      every at, place in result.places { place.agreement == places[at].agreement }
+    } else {
+      bookings_are_shares(terms, result.places)
+    }
   }
 
   claim result.is_booked_if_it_can_be()
@@ -165,7 +166,7 @@ fn Place.room(self) -> Int {
 // Ends the asking, as the boat leaves. Only the booked parties stay, at their booked fares.
 pub fn Group.close(edit self) {
   claim @terms == old @terms
-  claim every place in @places { place.agreement == :booked(place.fare) }
+  claim @is_wholly_booked()
   claim every place in @places { place.is_not_raised_from(old @places) }
   claim every was in old @places {
     if was.agreement is :booked(fare) {

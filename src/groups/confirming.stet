@@ -42,9 +42,7 @@ pub fn Group.confirm(edit self, party_id: Int, fare: Pounds) {
   }
 
   // The last confirmation books the trip.
-  claim if self != old self and every place in @places { place.status() != :asked } {
-    every place in @places { place.agreement == :booked(place.fare) }
-  }
+  claim if self != old self { @is_booked_if_all_have_agreed() }
 
   claim if fails { self == old self }
 
@@ -75,9 +73,7 @@ pub fn Group.keep_confirmations(edit self, began: Group) {
     }
   }
 
-  claim if every place in @places { place.status() != :asked } {
-    every place in @places { place.agreement == :booked(place.fare) }
-  }
+  claim @is_booked_if_all_have_agreed()
 
   places = @places.map(place => place.with_answer_from(began.places))
   self = settled(@terms, places)

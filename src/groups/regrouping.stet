@@ -18,9 +18,7 @@ pub fn Group.regroup(edit self, waiting: [Party], leavers: [Int] = []) {
   claim if has_group(@terms, (old self).queue_with(waiting, leavers)) { not @places.is_empty() }
 
   // If the last party to be asked leaves, the others aren't left unbooked with nobody to wait for.
-  claim if every place in @places { place.status() != :asked } {
-    every place in @places { place.agreement == :booked(place.fare) }
-  }
+  claim @is_booked_if_all_have_agreed()
 
   // An arrival pushes nobody out.
   claim if leavers.is_empty() { parties_in(old @places).is_prefix_of(parties_in(@places)) }

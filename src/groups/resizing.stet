@@ -37,12 +37,12 @@ pub fn Group.resize(edit self, party_id: Int, people: Headcount, waiting: [Party
         and @extends(before[..answered], parties_in(before[answered..]) + waiting))
   }
 
-  // Everyone is booked if all have agreed. Otherwise a booking stands unless its party is resized,
-  // and any new one goes by the new size.
-  claim if self != old self {
-    if every place in @places { place.status() != :asked } {
-      every place in @places { place.agreement == :booked(place.fare) }
-    } else if (old self).is_booked() and not (old self).has_booked(party_id) {
+  claim if self != old self { @is_booked_if_all_have_agreed() }
+
+  // Short of that, a booking stands unless its party is resized, and a new one goes by the new
+  // size.
+  claim if self != old self and not @have_all_agreed() {
+    if (old self).is_booked() and not (old self).has_booked(party_id) {
       every at, was in before { at < @places.size and @places[at].agreement == was.agreement }
     } else {
       bookings_are_shares(@terms, @places)

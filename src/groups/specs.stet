@@ -94,9 +94,21 @@ spec fn front_has_agreed(terms: Terms, places: [Place], count: Int) -> Bool {
   }
 }
 
+spec fn Group.have_all_agreed(self) -> Bool {
+  every place in @places { place.has_agreed() }
+}
+
+// Everyone is booked, at the fare that they're now asked.
+spec fn Group.is_wholly_booked(self) -> Bool {
+  every place in @places { place.agreement == :booked(place.fare) }
+}
+
+spec fn Group.is_booked_if_all_have_agreed(self) -> Bool {
+  not @have_all_agreed() or @is_wholly_booked()
+}
+
 spec fn Group.is_booked_at_shares(self) -> Bool {
-  (every place in @places { place.agreement == :booked(place.fare) })
-    or bookings_are_shares(@terms, @places)
+  @is_wholly_booked() or bookings_are_shares(@terms, @places)
 }
 
 // Nobody who has yet to answer keeps those ahead of them from sailing.
@@ -148,13 +160,13 @@ spec fn Group.extends(self, earlier: [Place], waiting: [Party]) -> Bool {
 // none, any new one is at its parties' shares, and has all of those places if it could.
 spec fn Group.is_settled_from(self, earlier: [Place]) -> Bool {
   @is_booked_if_it_can_be()
-    and if every place in @places { place.has_agreed() } {
-      every place in @places { place.agreement == :booked(place.fare) }
-    } else if any was in earlier { was.is_booked() } {
-      every at, was in earlier { at < @places.size and @places[at].agreement == was.agreement }
-    } else {
-      bookings_are_shares(@terms, @places)
-        and (earlier.size <= count_booked(@places)
-          or not front_has_agreed(@terms, earlier, earlier.size))
-    }
+    and @is_booked_if_all_have_agreed()
+    and (@have_all_agreed()
+      or if any was in earlier { was.is_booked() } {
+        every at, was in earlier { at < @places.size and @places[at].agreement == was.agreement }
+      } else {
+        bookings_are_shares(@terms, @places)
+          and (earlier.size <= count_booked(@places)
+            or not front_has_agreed(@terms, earlier, earlier.size))
+      })
 }
