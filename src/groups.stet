@@ -59,7 +59,7 @@ fn has_each_party_once(places: [Place]) -> Bool {
   true
 }
 
-pub fn Group.has(self, party_id: Int) -> Bool { @places.any(place => place.party.id == party_id) }
+pub fn Group.has(self, party_id: Int) -> Bool { has_party(@places, party_id) }
 
 pub fn Group.is_booked(self) -> Bool { @places.any(place => place.is_booked()) }
 

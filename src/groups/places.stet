@@ -41,3 +41,7 @@ fn Place.booked(self) -> Place { Place { ..self, agreement: :booked(@fare) } }
 fn Place.unbooked(self) -> Place {
   if @agreement is :booked(fare) { Place { ..self, agreement: :confirmed(fare) } } else { self }
 }
+
+fn has_party(places: [Place], party_id: Int) -> Bool {
+  places.any(place => place.party.id == party_id)
+}

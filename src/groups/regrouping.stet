@@ -15,7 +15,7 @@ pub fn Group.regroup(edit self, waiting: [Party], leavers: [Int] = []) {
     }
   }
 
-  claim if has_group(@terms, (old self).queue_with(waiting, leavers)) { not @places.is_empty() }
+  claim if has_group(@terms, queue_of(old @places, waiting, leavers)) { not @places.is_empty() }
 
   // If the last party to be asked leaves, the others aren't left unbooked with nobody to wait for.
   claim @is_booked_if_all_have_agreed()
@@ -38,7 +38,7 @@ pub fn Group.regroup(edit self, waiting: [Party], leavers: [Int] = []) {
     @is_booked_at_shares()
   }
 
-  queue = @queue_with(waiting, leavers)
+  queue = queue_of(@places, waiting, leavers)
   parties = search.find_group(@terms, queue)
   var places = places_for(@terms, parties, @places)
   prove if leavers.is_empty() and not @places.is_empty() {
@@ -61,39 +61,40 @@ pub fn Group.regroup(edit self, waiting: [Party], leavers: [Int] = []) {
   self = settled(@terms, places)
 }
 
-// Returns everyone who could go, in turn.
-fn Group.queue_with(self, waiting: [Party], leavers: [Int]) -> List<Party> {
+// Returns everyone who could go, in turn: those who are aboard, and then those who are waiting.
+fn queue_of(aboard: [Place], waiting: [Party], leavers: [Int] = []) -> List<Party> {
+  proved require aboard.all_distinct(place => place.party.id)
   claim if waiting.all_distinct(party => party.id) { result.all_distinct(party => party.id) }
   claim every party: Party {
     result.has(party)
       == (not leavers.has(party.id)
-        and if @has(party.id) {
-          any place in @places { place.party == party }
+        and if has_party(aboard, party.id) {
+          any place in aboard { place.party == party }
         } else {
           waiting.has(party)
         })
   }
 
-  claim every count in 0..=@places.size {
-    if every place in @places[..count] { not leavers.has(place.party.id) } {
-      parties_in(@places)[..count].is_prefix_of(result)
+  claim every count in 0..=aboard.size {
+    if every place in aboard[..count] { not leavers.has(place.party.id) } {
+      parties_in(aboard)[..count].is_prefix_of(result)
     }
   }
 
-  prove every count in 0..=@places.size {
-    if every place in @places[..count] { not leavers.has(place.party.id) } {
-      parties_in(@places)[..count]
-        .is_prefix_of(parties_in(@places).filter(party => not leavers.has(party.id)))
+  prove every count in 0..=aboard.size {
+    if every place in aboard[..count] { not leavers.has(place.party.id) } {
+      parties_in(aboard)[..count]
+        .is_prefix_of(parties_in(aboard).filter(party => not leavers.has(party.id)))
     }
   } by {
-    front_stays(parties_in(@places), count, leavers)
+    front_stays(parties_in(aboard), count, leavers)
   }
 
   // Most boats are empty, and sifting a long queue for each of them would be slow.
-  if @places.is_empty() and leavers.is_empty() { return waiting }
+  if aboard.is_empty() and leavers.is_empty() { return waiting }
 
-  staying = @places.map(place => place.party).filter(party => not leavers.has(party.id))
-  staying + waiting.filter(party => not leavers.has(party.id) and not @has(party.id))
+  staying = aboard.map(place => place.party).filter(party => not leavers.has(party.id))
+  staying + waiting.filter(party => not leavers.has(party.id) and not has_party(aboard, party.id))
 }
 
 // Shares out the price. A party keeps the agreement of its earlier place.

@@ -127,8 +127,7 @@ fn with_newcomers(terms: Terms, kept: [Place], waiting: [Party]) -> Group? {
 
   // They're first in the queue, so they're all taken if any group has them all.
   staying = kept.map(place => place.party)
-  queue = staying + waiting.filter(party => staying.all(each => each.id != party.id))
-  prove queue.all_distinct(party => party.id)
+  queue = queue_of(kept, waiting)
   parties = search.find_group(terms, queue)
   prove if all_can_go(terms, kept) and not kept.is_empty() { staying.is_prefix_of(parties) } by {
     same_front(terms, staying, queue, kept.size)
@@ -171,7 +170,5 @@ fn with_answered(terms: Terms, places: [Place], waiting: [Party]) -> Group? {
   }
 
   answered = count_answered(places)
-  behind = places[answered..].map(place => place.party)
-  queue = behind + waiting.filter(party => behind.all(each => each.id != party.id))
-  with_newcomers(terms, places[..answered], queue)
+  with_newcomers(terms, places[..answered], queue_of(places[answered..], waiting))
 }
