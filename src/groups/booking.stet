@@ -136,17 +136,17 @@ fn within_bookings(places: [Place]) -> List<Place> {
   var unpaid = places.sum(place => place.fare.units) - moved.sum(place => place.fare.units)
   for at in reverse 0..moved.size {
     invariant moved.size == places.size
-    invariant 0 <= unpaid <= moved[..at].sum(place => place.room())
+    invariant 0 <= unpaid <= moved[..at].sum(place => place.spare_piastres())
     invariant moved.sum(place => place.fare.units) + unpaid == places.sum(place => place.fare.units)
     invariant every i, place in moved {
       place.party == places[i].party
         and place.agreement == places[i].agreement
         and place.is_within_limit()
-        and place.room() >= 0
+        and place.spare_piastres() >= 0
         and (place.is_booked() or place.fare == places[i].fare)
     }
 
-    more = min(unpaid, moved[at].room())
+    more = min(unpaid, moved[at].spare_piastres())
     moved[at].fare += Pounds.units(more)
     unpaid -= more
   }
@@ -159,7 +159,7 @@ fn Place.capped(self) -> Place {
 }
 
 // How many piastres a booked party's share is under its booked fare.
-fn Place.room(self) -> Int {
+fn Place.spare_piastres(self) -> Int {
   if @agreement is :booked(most) { most.units - @fare.units } else { 0 }
 }
 

@@ -1,7 +1,8 @@
 // Changing the size of a party that has a place.
 part of groups
 
-// Why a group can't keep all of its places at a party's new size.
+// Why no group can be made at a party's new size. It's `no_room` if the whole group, with any who
+// could have given way, would be more than the boat's seats. Otherwise it's `too_few`.
 pub type Misfit = no_room | too_few
 
 // Changes a party's size, and takes in the waiting parties that it then can. If the party is booked
@@ -18,10 +19,10 @@ pub fn Group.resize(edit self, party_id: Int, people: Headcount, waiting: [Party
   claim if all_can_go(@terms, before) { succeeds and @extends(before, waiting) }
 
   // Those who haven't answered never block a party that's booked, or that would be without them.
-  spec answered = count_answered(old @places)
-  claim if (old self).has_booked(party_id) and all_can_go(@terms, before[..answered]) { succeeds }
-  claim if not (old self).is_booked() and front_has_agreed(@terms, before, answered) {
-    succeeds or every was in before[..answered] { was.party.id != party_id }
+  spec secure = count_secure(old @places)
+  claim if (old self).has_booked(party_id) and all_can_go(@terms, before[..secure]) { succeeds }
+  claim if not (old self).is_booked() and front_has_agreed(@terms, before, secure) {
+    succeeds or every was in before[..secure] { was.party.id != party_id }
   }
 
   // No resize costs a party its place once it has a confirmed fare.
@@ -34,7 +35,7 @@ pub fn Group.resize(edit self, party_id: Int, people: Headcount, waiting: [Party
   claim if succeeds {
     @extends(before, waiting)
       or (((old self).has_booked(party_id) or @has_booked(party_id))
-        and @extends(before[..answered], parties_in(before[answered..]) + waiting))
+        and @extends(before[..secure], parties_in(before[secure..]) + waiting))
   }
 
   claim if self != old self { @is_booked_if_all_have_agreed() }
@@ -60,18 +61,18 @@ pub fn Group.resize(edit self, party_id: Int, people: Headcount, waiting: [Party
 
   prove parties_in(resized) == parties_in(before)
   prove resized.sum(place => place.party.people) == before.sum(place => place.party.people)
-  prove count_answered(resized) == answered
-  prove parties_in(resized[..answered]) == parties_in(before[..answered])
-  prove parties_in(resized[answered..]) == parties_in(before[answered..])
-  prove if front_has_agreed(@terms, before, answered) {
-    front_has_agreed(@terms, resized[..answered], answered)
+  prove count_secure(resized) == secure
+  prove parties_in(resized[..secure]) == parties_in(before[..secure])
+  prove parties_in(resized[secure..]) == parties_in(before[secure..])
+  prove if front_has_agreed(@terms, before, secure) {
+    front_has_agreed(@terms, resized[..secure], secure)
   } by {
-    same_agreed_front(@terms, before, resized[..answered], answered)
+    same_agreed_front(@terms, before, resized[..secure], secure)
   }
 
   if with_newcomers(@terms, resized, waiting) is some(group) {
     self = group
-  } else if with_answered(@terms, resized, waiting) is some(group)
+  } else if with_secure_places(@terms, resized, waiting) is some(group)
       and (@has_booked(party_id) or group.has_booked(party_id)) {
     self = group
   } else if resized.sum(place => place.party.people) > @terms.seats {
@@ -105,8 +106,9 @@ fn Group.places_after_resize(self, at: Int, people: Headcount) -> List<Place> {
   places
 }
 
-// Counts everyone up to the last party that has a confirmed fare.
-fn count_answered(places: [Place]) -> Int {
+// Counts the places that no resize can take away. Those are all up to the last that has a confirmed
+// fare, so a party that hasn't answered is secure if one behind it has.
+fn count_secure(places: [Place]) -> Int {
   claim 0 <= result <= places.size
   claim every i in result..places.size { places[i].agreement is :unanswered }
   claim result == 0 or places[result - 1].agreement is not :unanswered
@@ -155,13 +157,13 @@ fn with_newcomers(terms: Terms, kept: [Place], waiting: [Party]) -> Group? {
   settled(terms, places)
 }
 
-// Like `with_newcomers`, but those behind the last confirmation only go to the head of the queue.
-fn with_answered(terms: Terms, places: [Place], waiting: [Party]) -> Group? {
+// Like `with_newcomers`, but only the secure places are kept. The rest go to the head of the queue.
+fn with_secure_places(terms: Terms, places: [Place], waiting: [Party]) -> Group? {
   proved require places.all_distinct(place => place.party.id)
   proved require waiting.all_distinct(party => party.id)
   proved require bookings_add_up(terms, places) and booked_can_go(terms, places)
   proved require every was in places { was.is_agreement_within_limit() }
-  spec kept = places[..count_answered(places)]
+  spec kept = places[..count_secure(places)]
   claim if all_can_go(terms, kept) { result is not none }
   claim if result is some(group) {
     group.terms == terms
@@ -169,6 +171,6 @@ fn with_answered(terms: Terms, places: [Place], waiting: [Party]) -> Group? {
       and group.is_settled_from(kept)
   }
 
-  answered = count_answered(places)
-  with_newcomers(terms, places[..answered], queue_of(places[answered..], waiting))
+  secure = count_secure(places)
+  with_newcomers(terms, places[..secure], queue_of(places[secure..], waiting))
 }
