@@ -9,53 +9,14 @@ import server/test_db
 import ./database { Migrations }
 import ./main
 import ./scenes {
-  add_account, admin, agree, departure_json, enter, march, offer, offer_timed, outcome, resume,
-  timed_json, standing, test_keys, with_crew, with_token,
+  add_account, admin, agree, at, couple, deadlines, departure_json, enter, let_the_job_run, march,
+  moment_of, move_clock_to, offer, offer_timed, outcome, party_of, resume, standing, statuses,
+  test_keys, timed_json, turn_down, wait_for_the_next_job, with_a_silent_couple, with_crew,
+  with_timed_boat, with_token,
 }
 
 with scenarios
 with Keys, keys.KeyChecks = test_keys()
-
-pub fn couple(host: TestClient, limit: Int = 600) -> Reply { enter(host, 2, limit, days: [9]) }
-
-// These scenes are on the 2nd of March.
-fn moment_of(clock: Str) -> Moment {
-  time.parse("{march(2)}T{clock}+02:00") else panic("it's a time of day")
-}
-
-fn move_clock_to(moment: Moment) {
-  scenarios.move_clock(moment - Moment.from_ms(checkpoint().at))
-}
-
-// It's half a second early, so that the next few requests' times are rounded up to this minute.
-pub fn at(minute: Str) { move_clock_to(moment_of("{minute}:00") - 500ms) }
-
-// Starts at 10:00 with departure 1, which is a week ahead and gives an hour to answer.
-pub fn with_timed_boat(scene: fn(TestClient, TestClient)) {
-  with_crew((karim, hoda) => {
-    _ = offer_timed(karim)
-    at("10:00")
-    scene(karim, hoda)
-  })
-}
-
-// Each party's `answer_by` on a departure, as in "null 11:00:00". Host and captain have to agree.
-pub fn deadlines(captain: TestClient, host: TestClient, departure_id: Int = 1) -> Text {
-  reply = captain.get("/departures/{departure_id}")
-  shown = List.filled_by(reply.int_at("parties.size"), i => {
-    answer_by = reply.json_at("parties.{i}.answer_by")
-    id = reply.int_at("parties.{i}.id")
-    expect host.get("/parties/{id}").json_at("place.answer_by") == answer_by
-    answer_by.replace("\"", "").replace("{march(2)}T", "").replace("+02:00", "")
-  })
-
-  shown.join(" ")
-}
-
-pub fn statuses(host: TestClient) -> Text {
-  reply = host.get("/parties")
-  List.filled_by(reply.int_at("items.size"), i => reply.text_at("items.{i}.status")).join(" ")
-}
 
 // ## The time to answer
 
@@ -82,7 +43,7 @@ test "with no answer_minutes, a party may answer until the boat leaves" {
     expect couple(hoda).text_at("place.answer_by") == "2027-03-09T09:00:00+02:00"
 
     scenarios.move_clock(scenarios.day * 6)
-    scenarios.wait(2m)
+    wait_for_the_next_job()
     expect statuses(hoda) == "asked asked"
     expect deadlines(karim, hoda) == "2027-03-09T09:00:00 2027-03-09T09:00:00"
   })
@@ -107,7 +68,7 @@ test "so may a party that was asked before there were deadlines" {
     expect karim.get("/departures/1").json_at("answer_minutes") == "null"
 
     scenarios.move_clock(scenarios.day * 6)
-    scenarios.wait(2m)
+    wait_for_the_next_job()
     expect deadlines(karim, hoda) == "null 2027-03-09T09:00:00"
     expect agree(hoda, 2, 1200).text_at("status") == "booked"
   })
@@ -121,7 +82,7 @@ test "if the boat leaves sooner, that's the deadline, and its parties go back to
     expect deadlines(karim, hoda) == "10:30:00 10:30:00"
 
     at("10:30")
-    scenarios.wait(80s)
+    wait_for_the_next_job()
     expect standing(karim, 1) == "lapsed" and statuses(hoda) == "waiting waiting"
   })
 }
@@ -177,23 +138,6 @@ test "a deadline has the offset that Aswan will have then" {
 
 // ## Missing it
 
-// The job that pauses parties starts up to ten seconds after it's due.
-pub fn let_the_job_run() { scenarios.wait(15s) }
-
-// Starts with two couples that were asked at 10:00. Only the first has confirmed.
-pub fn with_a_silent_couple(scene: fn(TestClient, TestClient)) {
-  with_timed_boat((karim, hoda) => {
-    for _ in 0..2 { _ = couple(hoda) }
-    _ = agree(hoda, 1, 1200)
-    expect deadlines(karim, hoda) == "null 11:00:00"
-    scene(karim, hoda)
-  })
-}
-
-pub fn decline(host: TestClient, party_id: Int, departure_id: Int = 1) -> Reply {
-  host.post("/parties/{party_id}/decline", "\{\"departure_id\":{departure_id}}")
-}
-
 test "a party that misses its time can't answer, and is paused unprompted" {
   with_a_silent_couple((karim, hoda) => {
     at("10:59")
@@ -202,17 +146,17 @@ test "a party that misses its time can't answer, and is paused unprompted" {
 
     scenarios.wait(600ms)
     expect outcome(agree(hoda, 2, 1200)) == "409 paused"
-    expect outcome(decline(hoda, 2)) == "409 paused"
+    expect outcome(turn_down(hoda, 2)) == "409 paused"
     expect outcome(karim.delete("/departures/1/parties/2")) == "409 no_place"
 
-    scenarios.wait(75s)
+    wait_for_the_next_job()
     expect statuses(hoda) == "waiting paused" and standing(karim, 1) == "open"
     paused = hoda.get("/parties?status=paused")
     expect paused.int_at("items.size") == 1 and paused.int_at("items.0.id") == 2
     expect karim.get("/departures/1").json_at("shortfall")
       == `{"people_needed":2,"people_ready":2,"price_per_person":600.00}`
     expect outcome(agree(hoda, 2, 1200)) == "409 paused"
-    expect outcome(decline(hoda, 2, departure_id: 7)) == "409 paused"
+    expect outcome(turn_down(hoda, 2, departure_id: 7)) == "409 paused"
   })
 }
 
@@ -242,7 +186,7 @@ test "all who are overdue leave together" {
     at("10:00")
     for _ in 0..3 { _ = couple(hoda, limit: 400) }
     _ = agree(hoda, 1, 800)
-    for people in [2, 4] { _ = enter(hoda, people, 400, days: [9]) }
+    for people in [2, 4] { _ = party_of(hoda, people, limit: 400) }
 
     at("11:01")
     let_the_job_run()
@@ -267,7 +211,7 @@ test "a party whose time ran out while the service was stopped is paused once it
     if each(true, false) { scenarios.send_sigterm() } else { scenarios.kill() }
     at("11:30")
     scenarios.start([])
-    scenarios.wait(75s)
+    wait_for_the_next_job()
     expect statuses(hoda) == "waiting paused"
   })
 }
@@ -305,7 +249,7 @@ test "nor is anyone paused by a change that's under way as the boat leaves" {
     )
 
     scenarios.set_peer("sql", :ok)
-    scenarios.wait(80s)
+    wait_for_the_next_job()
     expect test_db.rows("select id from party where is_paused") == as_it_left
     expect standing(karim, 1) == "lapsed"
     if head_start == 0 { expect as_it_left.is_empty() }
@@ -343,7 +287,7 @@ test "a confirmation that races its deadline either books the trip, or counts fo
     )
 
     scenarios.set_peer("sql", :ok)
-    scenarios.wait(2m)
+    wait_for_the_next_job()
     if head_start == 0 { expect confirmation.status() == 409 }
     if head_start == 12 { expect confirmation.status() == 200 }
     expect (outcome(confirmation), statuses(hoda), standing(karim, 1)) is (
@@ -417,7 +361,7 @@ test "a deadline stays put if a later boat's party fills the gap, so that the fa
   (limit, deadline) = each((1200, "11:30:00"), (600, "12:01:00"))
   with_timed_boat((karim, hoda) => {
     _ = offer_timed(karim, day: 10)
-    _ = enter(hoda, 6, 600, days: [9])
+    _ = party_of(hoda, 6)
     _ = enter(hoda, 6, 300, days: [9, 10])
     _ = enter(hoda, 2, 300, days: [10])
     _ = agree(hoda, 2, 1800, departure_id: 2)
@@ -429,59 +373,6 @@ test "a deadline stays put if a later boat's party fills the gap, so that the fa
     _ = offer(karim, day: 20)
     expect standing(karim, 1) == "confirming, 2 asked 1800, 4 asked 600"
     expect deadlines(karim, hoda) == "12:01:00 {deadline}"
-  })
-}
-
-// ## A captain's alternatives
-
-// Starts with parties of these sizes asked for departure 1. The captain also offers that day at
-// half the price, as departure 2, and a party of four waits.
-fn with_a_cheaper_alternative(sizes: [Int], scene: fn(TestClient, TestClient)) {
-  with_timed_boat((karim, hoda) => {
-    for people in sizes { _ = enter(hoda, people, 600, days: [9]) }
-    _ = karim.post("/departures", departure_json(day: 9).replace("2400", "1200"))
-    expect enter(hoda, 4, 600, days: [9]).text_at("status") == "waiting"
-    scene(karim, hoda)
-  })
-}
-
-test "a boat whose whole group withdraws or is paused goes to the cheaper alternative" {
-  with_a_cheaper_alternative([6], (karim, hoda) => {
-    if each(true, false) {
-      _ = hoda.delete("/parties/1")
-    } else {
-      at("11:01")
-      let_the_job_run()
-    }
-
-    expect [1, 2].map(id => standing(karim, id)) == ["boat_taken", "confirming, 2 asked 1200"]
-  })
-}
-
-test "so does one that's declined or given up on, and the longest waiting gets it" {
-  with_a_cheaper_alternative([6], (karim, hoda) => {
-    _ = if each(true, false) { decline(hoda, 1) } else { karim.delete("/departures/1/parties/1") }
-    expect [1, 2].map(id => standing(karim, id)) == ["boat_taken", "confirming, 1 asked 1200"]
-    expect statuses(hoda) == "asked waiting"
-  })
-}
-
-test "a boat whose whole group withdraws goes to the earlier alternative" {
-  with_crew((karim, hoda) => {
-    _ = offer(karim, day: 8)
-    _ = enter(hoda, 6, 600, days: [8])
-    _ = offer(karim, day: 7, nights: 1)
-    _ = enter(hoda, 4, 600, days: [7, 8])
-    _ = hoda.delete("/parties/1")
-    expect [1, 2].map(id => standing(karim, id)) == ["boat_taken", "confirming, 2 asked 2400"]
-  })
-}
-
-test "a departure that can keep a party is refilled before any alternative" {
-  with_a_cheaper_alternative([4, 2], (karim, hoda) => {
-    _ = hoda.delete("/parties/1")
-    expect [1, 2].map(id => standing(karim, id))
-      == ["confirming, 2 asked 800, 3 asked 1600", "boat_taken"]
   })
 }
 
@@ -537,7 +428,7 @@ test "a resumed party's earlier declines stand, and being given up on doesn't pa
   with_timed_boat((karim, hoda) => {
     for day in [10, 11] { _ = offer_timed(karim, day: day) }
     _ = enter(hoda, 4, 600, days: [9, 10, 11])
-    _ = decline(hoda, 1)
+    _ = turn_down(hoda, 1)
     expect karim.delete("/departures/2/parties/1").status() == 204
     expect standing(karim, 3) == "confirming, 1 asked 2400"
 

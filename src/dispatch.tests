@@ -2,12 +2,15 @@ import keys
 import tasks
 import server/scenarios { Reply, TestClient }
 import ./scenes {
-  add_account, agree, departure_json, edfu, enter, offer, standing, test_keys, with_booked_trip,
-  with_crew,
+  add_account, agree, at, departure_json, edfu, enter, let_the_job_run, offer, party_of, standing,
+  statuses, test_keys, turn_down, wait_for_the_next_job, with_booked_trip, with_crew,
+  with_timed_boat,
 }
 
 with scenarios
 with Keys, keys.KeyChecks = test_keys()
+
+// ## Forming and booking a group
 
 test "one extra couple makes the trip affordable for everyone" {
   with_crew((karim, hoda) => {
@@ -98,6 +101,29 @@ test "two last confirmations at once book the trip" (delays: [Delay; 2]) {
   })
 }
 
+test "rounding never asks a booked party for more when a newcomer comes" {
+  with_crew((karim, hoda) => {
+    _ = karim.post("/departures", departure_json().replace(":8,", ":35,").replace("2400", "1"))
+    for people in [17, 3, 14] { _ = enter(hoda, people, 1) }
+    for id in 1..=3 { _ = agree_as_asked(hoda, id) }
+    expect standing(karim, 1) == "booked, 1 booked 0.50, 2 booked 0.08, 3 booked 0.42"
+
+    // By headcount alone, the second party's 0.0857 would now be rounded up.
+    _ = enter(hoda, 1, 1)
+    expect agree_as_asked(hoda, 2).text_at("status") == "booked"
+    expect agree_as_asked(hoda, 4).text_at("status") == "booked"
+    expect standing(karim, 1)
+      == "booked, 1 booked 0.48, 2 booked 0.08, 3 booked 0.41, 4 booked 0.03"
+  })
+}
+
+fn agree_as_asked(host: TestClient, party_id: Int) -> Reply {
+  fare = host.get("/parties/{party_id}").json_at("place.fare")
+  host.post("/parties/{party_id}/confirm", "\{\"departure_id\":1,\"fare\":{fare}}")
+}
+
+// ## Withdrawing, declining and canceling
+
 test "a withdrawal leaves confirmed fares as they were until each party agrees again" {
   with_booked_trip((karim, hoda) => {
     expect add_account("mona", "host").delete("/parties/3").status() == 404
@@ -185,9 +211,9 @@ test "a party that declines is asked about other departures, and never that one 
   with_crew((karim, hoda) => {
     for day in [5, 6] { _ = offer(karim, day) }
     _ = enter(hoda, 4, 600, days: [5, 6])
-    expect hoda.post("/parties/1/decline", `{"departure_id":1}`).int_at("place.departure_id") == 2
-    expect hoda.post("/parties/1/decline", `{"departure_id":1}`).text_at("code") == "no_place"
-    expect hoda.post("/parties/1/decline", `{"departure_id":2}`).text_at("status") == "waiting"
+    expect turn_down(hoda, 1).int_at("place.departure_id") == 2
+    expect turn_down(hoda, 1).text_at("code") == "no_place"
+    expect turn_down(hoda, 1, departure_id: 2).text_at("status") == "waiting"
 
     _ = enter(hoda, 4, 600)
     expect standing(karim, 1) == "confirming, 2 asked 2400"
@@ -206,6 +232,8 @@ test "a captain can give up on a party that hasn't answered, but not on one that
     expect hoda.get("/parties/4").text_at("status") == "waiting"
   })
 }
+
+// ## A captain's alternatives
 
 test "a captain's alternatives wait while one has his boat, and get it when that's free" {
   with_crew((karim, hoda) => {
@@ -232,10 +260,63 @@ test "a boat that a decline frees goes to an alternative that leaves the day bef
     _ = offer(karim, day: 5, nights: 1, landing_id: edfu)
     _ = enter(hoda, 4, 600, days: [6])
     expect enter(hoda, 4, 600, days: [5, 6], landing_ids: [edfu]).text_at("status") == "waiting"
-    _ = hoda.post("/parties/1/decline", `{"departure_id":1}`)
+    _ = turn_down(hoda, 1)
     expect [1, 2].map(id => standing(karim, id)) == ["boat_taken", "confirming, 2 asked 2400"]
   })
 }
+
+// Starts with parties of these sizes asked for departure 1. The captain also offers that day at
+// half the price, as departure 2, and a party of four waits.
+fn with_a_cheaper_alternative(sizes: [Int], scene: fn(TestClient, TestClient)) {
+  with_timed_boat((karim, hoda) => {
+    for people in sizes { _ = party_of(hoda, people) }
+    _ = karim.post("/departures", departure_json(day: 9).replace("2400", "1200"))
+    expect party_of(hoda, 4).text_at("status") == "waiting"
+    scene(karim, hoda)
+  })
+}
+
+test "a boat whose whole group withdraws or is paused goes to the cheaper alternative" {
+  with_a_cheaper_alternative([6], (karim, hoda) => {
+    if each(true, false) {
+      _ = hoda.delete("/parties/1")
+    } else {
+      at("11:01")
+      let_the_job_run()
+    }
+
+    expect [1, 2].map(id => standing(karim, id)) == ["boat_taken", "confirming, 2 asked 1200"]
+  })
+}
+
+test "so does one that's declined or given up on, and the longest waiting gets it" {
+  with_a_cheaper_alternative([6], (karim, hoda) => {
+    _ = if each(true, false) { turn_down(hoda, 1) } else { karim.delete("/departures/1/parties/1") }
+    expect [1, 2].map(id => standing(karim, id)) == ["boat_taken", "confirming, 1 asked 1200"]
+    expect statuses(hoda) == "asked waiting"
+  })
+}
+
+test "a boat whose whole group withdraws goes to the earlier alternative" {
+  with_crew((karim, hoda) => {
+    _ = offer(karim, day: 8)
+    _ = enter(hoda, 6, 600, days: [8])
+    _ = offer(karim, day: 7, nights: 1)
+    _ = enter(hoda, 4, 600, days: [7, 8])
+    _ = hoda.delete("/parties/1")
+    expect [1, 2].map(id => standing(karim, id)) == ["boat_taken", "confirming, 2 asked 2400"]
+  })
+}
+
+test "a departure that can keep a party is refilled before any alternative" {
+  with_a_cheaper_alternative([4, 2], (karim, hoda) => {
+    _ = hoda.delete("/parties/1")
+    expect [1, 2].map(id => standing(karim, id))
+      == ["confirming, 2 asked 800, 3 asked 1600", "boat_taken"]
+  })
+}
+
+// ## Sailing
 
 fn pass_the_5th_at_nine() { scenarios.move_clock(scenarios.day * 4 - 2h) }
 
@@ -247,7 +328,7 @@ test "a booked trip sails at its booked fares, without a newcomer who never answ
     expect hoda.delete("/parties/1").text_at("code") == "has_left"
     expect karim.delete("/departures/1").text_at("code") == "has_left"
 
-    scenarios.wait(80s)
+    wait_for_the_next_job()
     expect standing(karim, 1) == "sailed, 1 booked 800, 2 booked 800, 3 booked 800"
     expect hoda.get("/parties/4").text_at("status") == "waiting"
     scenarios.move_clock(scenarios.day * 2)
@@ -261,29 +342,8 @@ test "a trip lapses if a higher fare isn't agreed in time, and its parties get a
     _ = hoda.delete("/parties/3")
     _ = agree(hoda, 1, 1200)
     pass_the_5th_at_nine()
-    scenarios.wait(80s)
+    wait_for_the_next_job()
     expect standing(karim, 1) == "lapsed"
     expect standing(karim, 2) == "confirming, 1 asked 1200, 2 asked 1200"
   })
-}
-
-test "rounding never asks a booked party for more when a newcomer comes" {
-  with_crew((karim, hoda) => {
-    _ = karim.post("/departures", departure_json().replace(":8,", ":35,").replace("2400", "1"))
-    for people in [17, 3, 14] { _ = enter(hoda, people, 1) }
-    for id in 1..=3 { _ = agree_as_asked(hoda, id) }
-    expect standing(karim, 1) == "booked, 1 booked 0.50, 2 booked 0.08, 3 booked 0.42"
-
-    // By headcount alone, the second party's 0.0857 would now be rounded up.
-    _ = enter(hoda, 1, 1)
-    expect agree_as_asked(hoda, 2).text_at("status") == "booked"
-    expect agree_as_asked(hoda, 4).text_at("status") == "booked"
-    expect standing(karim, 1)
-      == "booked, 1 booked 0.48, 2 booked 0.08, 3 booked 0.41, 4 booked 0.03"
-  })
-}
-
-fn agree_as_asked(host: TestClient, party_id: Int) -> Reply {
-  fare = host.get("/parties/{party_id}").json_at("place.fare")
-  host.post("/parties/{party_id}/confirm", "\{\"departure_id\":1,\"fare\":{fare}}")
 }

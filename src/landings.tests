@@ -6,8 +6,8 @@ import server/test_db
 import ./database { Migrations }
 import ./main
 import ./scenes {
-  add_account, admin, edfu, enter, kom_ombo, offer, outcome, post_landing, standing, test_keys,
-  with_crew, with_no_landings, with_token,
+  add_account, admin, edfu, enter, kom_ombo, let_the_job_run, offer, outcome, post_landing,
+  standing, test_keys, with_crew, with_no_landings, with_token,
 }
 
 with scenarios
@@ -74,7 +74,7 @@ test "a landing stays for as long as a party or a departure names it, even a pas
     expect remove(edfu) == "204"
 
     scenarios.move_clock(scenarios.day * 7)
-    scenarios.wait(15s)
+    let_the_job_run()
     expect standing(karim, 1) == "lapsed" and hoda.get("/parties/2").text_at("status") == "expired"
     expect remove(daraw) == "409 in_use" and remove(kom_ombo) == "409 in_use"
     expect listed_names() == ["Kom Ombo", "Daraw"]

@@ -3,7 +3,7 @@ import keys
 import tasks
 import server/scenarios { Reply, TestClient, checkpoint }
 import server/test_db
-import ./scenes { agree, departure_json, enter, resize, standing, test_keys, with_crew }
+import ./scenes { agree, departure_json, enter, resize, standing, test_keys, turn_down, with_crew }
 
 with scenarios
 with Keys, keys.KeyChecks = test_keys()
@@ -70,7 +70,7 @@ fn Change.send(self, karim: TestClient, hoda: TestClient) -> Reply {
   match self {
     :arrive => enter(hoda, 2, 600, days: [1])
     :confirm => agree(hoda, 3, 800)
-    :decline => hoda.post("/parties/1/decline", `{"departure_id":1}`)
+    :decline => turn_down(hoda, 1)
     :resize => resize(hoda, 1, 3)
     :withdraw => hoda.delete("/parties/1")
     :give_up => karim.delete("/departures/1/parties/3")

@@ -6,7 +6,7 @@ import server/scenarios { TestClient, anonymous }
 import server/test_db
 import ./scenes {
   add_account, admin, agree, enter, offer, offer_timed, resize, resume, standing, test_keys,
-  with_booked_trip, with_crew, with_server, with_token,
+  turn_down, with_booked_trip, with_crew, with_server, with_token,
 }
 
 with scenarios
@@ -118,8 +118,7 @@ fn set_up_pair(name: Str) -> Customer {
 
   for (departure_id, ids) in groups {
     expect agree(host, ids[0], 800, departure_id).status() == 200
-    expect host.post("/parties/{ids[1]}/decline", "\{\"departure_id\":{departure_id}}").status()
-      == 200
+    expect turn_down(host, ids[1], departure_id).status() == 200
     expect resize(host, ids[3], 3).status() == 200
   }
 

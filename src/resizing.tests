@@ -2,22 +2,19 @@
 import keys
 import server/scenarios { TestClient }
 import server/test_db
-import ./answering {
-  at, couple, deadlines, decline, let_the_job_run, statuses, with_a_silent_couple, with_timed_boat,
-}
 import ./scenes {
-  add_account, admin, agree, enter, offer, outcome, resize, resume, standing, test_keys, with_crew,
+  add_account, admin, agree, at, couple, deadlines, enter, let_the_job_run, offer, outcome,
+  party_of, resize, resume, standing, statuses, test_keys, turn_down, with_a_silent_couple,
+  with_crew, with_timed_boat,
 }
 
 with scenarios
 with Keys, keys.KeyChecks = test_keys()
 
-fn party_of(host: TestClient, people: Int) { _ = enter(host, people, 600, days: [9]) }
-
 // Starts with two parties of this size, booked at 1,200 each.
 fn with_two_booked(people: Int, scene: fn(TestClient, TestClient)) {
   with_timed_boat((karim, hoda) => {
-    for _ in 0..2 { party_of(hoda, people) }
+    for _ in 0..2 { _ = party_of(hoda, people) }
     for id in [1, 2] { _ = agree(hoda, id, 1200) }
     expect standing(karim, 1) == "booked, 1 booked 1200, 2 booked 1200"
     scene(karim, hoda)
@@ -28,7 +25,7 @@ fn with_two_booked(people: Int, scene: fn(TestClient, TestClient)) {
 fn with_one_booked(people: Int, scene: fn(TestClient, TestClient)) {
   with_crew((karim, hoda) => {
     _ = offer(karim, day: 9)
-    party_of(hoda, people)
+    _ = party_of(hoda, people)
     expect agree(hoda, 1, 2400).text_at("status") == "booked"
     scene(karim, hoda)
   })
@@ -75,9 +72,9 @@ test "a waiting party is matched at once at its new size" {
 
 test "a resized party keeps its turn and its declines" {
   with_timed_boat((karim, hoda) => {
-    for people in [2, 2, 2, 2, 3, 2] { party_of(hoda, people) }
+    for people in [2, 2, 2, 2, 3, 2] { _ = party_of(hoda, people) }
     expect resize(hoda, 5, 2).text_at("status") == "waiting"
-    _ = decline(hoda, 4)
+    _ = turn_down(hoda, 4)
     expect standing(karim, 1) == "confirming, 1 asked 600, 2 asked 600, 3 asked 600, 5 asked 600"
     expect statuses(hoda) == "asked asked asked waiting asked waiting"
 
@@ -148,7 +145,7 @@ test "a booked party that grows is asked for its higher share" {
 
 test "a party that's booked alone stays booked at a new size, until the boat's time" {
   with_timed_boat((karim, hoda) => {
-    party_of(hoda, 4)
+    _ = party_of(hoda, 4)
     _ = agree(hoda, 1, 2400)
     expect resize(hoda, 1, 5).status() == 200 and standing(karim, 1) == "booked, 1 booked 2400"
 
@@ -217,7 +214,7 @@ test "a party isn't booked while going alone would be over its limit" {
 
 test "the first parties are booked again once their confirmations cover their shares" {
   with_two_booked(2, (karim, hoda) => {
-    party_of(hoda, 1)
+    _ = party_of(hoda, 1)
     _ = resize(hoda, 1, 3)
     expect standing(karim, 1)
       == "confirming, 1 confirmed 1200, 2 confirmed 800 (agreed 1200), 3 asked 400"
@@ -259,7 +256,7 @@ test "newcomers give way to a booked party, the last first, and not to each othe
 
 test "a newcomer that can't afford a booked party's shrinking gives way" {
   with_one_booked(5, (karim, hoda) => {
-    expect enter(hoda, 3, 300, days: [9]).json_at("place.fare") == "900.00"
+    expect party_of(hoda, 3, limit: 300).json_at("place.fare") == "900.00"
     _ = resize(hoda, 1, 4)
     expect standing(karim, 1) == "booked, 1 booked 2400" and statuses(hoda) == "booked waiting"
     expect outcome(resize(hoda, 1, 3)) == "409 too_few"
@@ -287,7 +284,7 @@ test "a newcomer gives way even if that ends the booking, and is matched at once
 test "a resize that would overfill the boat or pass a limit is refused, and changes nothing" {
   with_two_booked(2, (_, hoda) => {
     // It could go with either couple, but may push neither out.
-    party_of(hoda, 6)
+    _ = party_of(hoda, 6)
     before = saved_rows()
     expect outcome(resize(hoda, 1, 7)) == "409 no_room"
     expect outcome(resize(hoda, 1, 1)) == "409 too_few"
@@ -297,11 +294,11 @@ test "a resize that would overfill the boat or pass a limit is refused, and chan
 
 test "a confirmation doesn't let a party shrink until its fare is over its limit" {
   with_timed_boat((_, hoda) => {
-    party_of(hoda, 4)
+    _ = party_of(hoda, 4)
     _ = agree(hoda, 1, 2400)
     expect outcome(resize(hoda, 1, 3)) == "409 too_few"
 
-    _ = decline(hoda, 1)
+    _ = turn_down(hoda, 1)
     expect resize(hoda, 1, 3).text_at("status") == "waiting"
   })
 }

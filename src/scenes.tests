@@ -2,8 +2,9 @@
 // and clock. That starts on 2027-03-01, at 11:00 in Aswan.
 import json
 import keys { FakeKeys }
+import time
 import server/db { Schema }
-import server/scenarios { Reply, TestClient, as_user }
+import server/scenarios { Reply, TestClient, as_user, checkpoint }
 import server/test_db
 import ./database
 import ./main
@@ -12,6 +13,8 @@ const admin_token: Str = "the admin's token for tests"
 
 pub const kom_ombo = 1
 pub const edfu = 2
+
+// ## The server and its accounts
 
 // The test database accepts any client, so its password is empty.
 pub fn test_keys() -> FakeKeys {
@@ -41,17 +44,10 @@ pub fn add_account(name: Str, role: Str) -> TestClient {
   with_token(name, admin().post("/accounts/{id}/token", "").text_at("token"))
 }
 
+// ## Requests
+
 pub fn post_landing(name: Str) -> Reply {
   admin().post("/landings", json.object().text("name", name).finish())
-}
-
-// As in "201" or "409 name_taken".
-pub fn outcome(reply: Reply) -> Text {
-  if reply.status() is 400 | 409 {
-    "{reply.status()} {reply.text_at("code")}"
-  } else {
-    "{reply.status()}"
-  }
 }
 
 pub fn march(day: Int) -> Text { "2027-03-{day.zero_pad(2)}" }
@@ -102,9 +98,63 @@ pub fn enter(
   host.post("/parties", body.finish())
 }
 
-// Starts with a captain and a host.
-pub fn with_crew(scene: fn(TestClient, TestClient)) {
-  with_server(() => scene(add_account("karim", "captain"), add_account("hoda", "host")))
+// These are free only on the day of `with_timed_boat`'s departure.
+pub fn party_of(host: TestClient, people: Int, limit: Int = 600) -> Reply {
+  enter(host, people, limit, days: [9])
+}
+
+pub fn couple(host: TestClient, limit: Int = 600) -> Reply { party_of(host, 2, limit) }
+
+pub fn agree(host: TestClient, party_id: Int, fare: Int, departure_id: Int = 1) -> Reply {
+  body = json.object().put("departure_id", departure_id).put("fare", fare).finish()
+  host.post("/parties/{party_id}/confirm", body)
+}
+
+pub fn turn_down(host: TestClient, party_id: Int, departure_id: Int = 1) -> Reply {
+  host.post("/parties/{party_id}/decline", json.object().put("departure_id", departure_id).finish())
+}
+
+pub fn resume(caller: TestClient, party_id: Int) -> Reply {
+  caller.post("/parties/{party_id}/resume", `{}`)
+}
+
+pub fn resize(caller: TestClient, party_id: Int, people: Int) -> Reply {
+  caller.post("/parties/{party_id}/resize", json.object().put("people", people).finish())
+}
+
+// ## The clock
+
+// A time of day on the 2nd of March.
+pub fn moment_of(clock: Str) -> Moment {
+  time.parse("{march(2)}T{clock}+02:00") else panic("it's a time of day")
+}
+
+pub fn move_clock_to(moment: Moment) {
+  scenarios.move_clock(moment - Moment.from_ms(checkpoint().at))
+}
+
+// It's half a second early, so that the next few requests' times are rounded up to this minute.
+pub fn at(minute: Str) { move_clock_to(moment_of("{minute}:00") - 500ms) }
+
+// The job that pauses parties and closes departures is due once a minute, and starts up to ten
+// seconds late.
+const job_delay = 15s
+
+// Use this once the clock has been moved by a minute or more, which makes the job due.
+pub fn let_the_job_run() { scenarios.wait(job_delay) }
+
+// Use this if the job may only just have run.
+pub fn wait_for_the_next_job() { scenarios.wait(1m + job_delay) }
+
+// ## What people are shown
+
+// As in "201" or "409 name_taken".
+pub fn outcome(reply: Reply) -> Text {
+  if reply.status() is 400 | 409 {
+    "{reply.status()} {reply.text_at("code")}"
+  } else {
+    "{reply.status()}"
+  }
 }
 
 // Describes a departure as its captain sees it, as in "confirming, 1 asked 1200 (agreed 800)".
@@ -121,17 +171,30 @@ pub fn standing(captain: TestClient, departure_id: Int) -> Text {
   line.replace(".00", "")
 }
 
-pub fn agree(host: TestClient, party_id: Int, fare: Int, departure_id: Int = 1) -> Reply {
-  body = json.object().put("departure_id", departure_id).put("fare", fare).finish()
-  host.post("/parties/{party_id}/confirm", body)
+// Each party's `answer_by` on a departure, as in "null 11:00:00". Host and captain have to agree.
+pub fn deadlines(captain: TestClient, host: TestClient, departure_id: Int = 1) -> Text {
+  reply = captain.get("/departures/{departure_id}")
+  shown = List.filled_by(reply.int_at("parties.size"), i => {
+    answer_by = reply.json_at("parties.{i}.answer_by")
+    id = reply.int_at("parties.{i}.id")
+    expect host.get("/parties/{id}").json_at("place.answer_by") == answer_by
+    answer_by.replace("\"", "").replace("{march(2)}T", "").replace("+02:00", "")
+  })
+
+  shown.join(" ")
 }
 
-pub fn resume(caller: TestClient, party_id: Int) -> Reply {
-  caller.post("/parties/{party_id}/resume", `{}`)
+// The status of each of a host's parties, as in "confirmed asked".
+pub fn statuses(host: TestClient) -> Text {
+  reply = host.get("/parties")
+  List.filled_by(reply.int_at("items.size"), i => reply.text_at("items.{i}.status")).join(" ")
 }
 
-pub fn resize(caller: TestClient, party_id: Int, people: Int) -> Reply {
-  caller.post("/parties/{party_id}/resize", json.object().put("people", people).finish())
+// ## How scenes begin
+
+// Starts with a captain and a host.
+pub fn with_crew(scene: fn(TestClient, TestClient)) {
+  with_server(() => scene(add_account("karim", "captain"), add_account("hoda", "host")))
 }
 
 // Starts with three couples booked on departure 1 at 800 each. They would pay up to 1,200.
@@ -141,6 +204,25 @@ pub fn with_booked_trip(scene: fn(TestClient, TestClient)) {
     for _ in 0..3 { _ = enter(hoda, 2, 600, days: [5, 6]) }
     for id in 1..=3 { _ = agree(hoda, id, 800) }
     expect standing(karim, 1) == "booked, 1 booked 800, 2 booked 800, 3 booked 800"
+    scene(karim, hoda)
+  })
+}
+
+// Starts at 10:00 with departure 1, which is a week ahead and gives an hour to answer.
+pub fn with_timed_boat(scene: fn(TestClient, TestClient)) {
+  with_crew((karim, hoda) => {
+    _ = offer_timed(karim)
+    at("10:00")
+    scene(karim, hoda)
+  })
+}
+
+// Starts with two couples that were asked at 10:00. Only the first has confirmed.
+pub fn with_a_silent_couple(scene: fn(TestClient, TestClient)) {
+  with_timed_boat((karim, hoda) => {
+    for _ in 0..2 { _ = couple(hoda) }
+    _ = agree(hoda, 1, 1200)
+    expect deadlines(karim, hoda) == "null 11:00:00"
     scene(karim, hoda)
   })
 }

@@ -4,7 +4,7 @@ import random
 import tasks
 import server/scenarios
 import ./model { Departure, Model, Place, Request, first_hour }
-import ./scenes { test_keys, with_server }
+import ./scenes { at, let_the_job_run, test_keys, with_server }
 import ./towns {
   Town, draw_crowding_request, draw_office_request, draw_request, draw_resizing_request,
   draw_timed_request, expected_lists,
@@ -12,9 +12,6 @@ import ./towns {
 
 with scenarios
 with Keys, keys.KeyChecks = test_keys()
-
-// The job that closes departures starts up to ten seconds after it's due.
-const job_delay = 15s
 
 fn move_to_next_day(model: Model) {
   scenarios.move_clock(scenarios.day - 1h * (model.hour - first_hour))
@@ -31,7 +28,7 @@ fn compare_in_turn(
     for step in 1..=60 {
       if step % 20 == 0 {
         move_to_next_day(model)
-        scenarios.wait(job_delay)
+        let_the_job_run()
         model.begin_next_day()
         model.close_departures()
       } else {
@@ -46,7 +43,7 @@ fn compare_in_turn(
 
         answer = town.answer(request)
         expect (request, answer) == (request, model.answer(request))
-        if is_new_hour and answer != "done" { scenarios.wait(job_delay) }
+        if is_new_hour and answer != "done" { let_the_job_run() }
       }
 
       expected = expected_lists(model)
@@ -115,7 +112,7 @@ fn compare_after(steps: [Step]) {
         :send(request) => expect (request, town.answer(request)) == (request, model.answer(request))
         :pass_an_hour => {
           scenarios.move_clock(1h)
-          scenarios.wait(job_delay)
+          let_the_job_run()
           model.pass_an_hour()
         }
       }
@@ -253,7 +250,7 @@ fn compare_in_races(
 
       if is_job_due {
         scenarios.set_peer("sql", :ok)
-        scenarios.wait(job_delay)
+        let_the_job_run()
       }
 
       if is_new_day { events.push(:closing) }

@@ -4,7 +4,9 @@ import json
 import random
 import server/scenarios { TestClient }
 import ./model { Departure, Landing, Model, Party, Place, Request, first_accounts }
-import ./scenes { add_account, admin, edfu, kom_ombo, march, post_landing, resize, resume }
+import ./scenes {
+  add_account, admin, edfu, kom_ombo, march, post_landing, resize, resume, turn_down,
+}
 
 const hosts: List<Text> = ["hoda", "mona"]
 const captains: List<Text> = ["karim", "sayed"]
@@ -31,8 +33,7 @@ pub fn Town.answer(self, request: Request) -> Text {
     :enter(party) => @client(party.host).post("/parties", "\{{wishes(party)}}")
     :confirm(host, party_id, id, fare) => @client(host)
       .post("/parties/{party_id}/confirm", "\{\"departure_id\":{id},\"fare\":{pounds(fare)}}")
-    :decline(host, party_id, id) =>
-      @client(host).post("/parties/{party_id}/decline", "\{\"departure_id\":{id}}")
+    :decline(host, party_id, id) => turn_down(@client(host), party_id, id)
     :resume(host, party_id) => resume(@client(host), party_id)
     :resize(host, party_id, people) => resize(@client(host), party_id, people)
     :withdraw(host, party_id) => @client(host).delete("/parties/{party_id}")

@@ -10,7 +10,7 @@ import ./database { Migrations }
 import ./fares { Headcount, Party, Pounds, Terms }
 import ./groups { Group, Place }
 import ./main
-import ./scenes { admin, standing, test_keys, with_token }
+import ./scenes { admin, standing, test_keys, wait_for_the_next_job, with_token }
 
 with scenarios
 with Keys, keys.KeyChecks = test_keys()
@@ -176,7 +176,7 @@ test "an upgrade books a party that was resized, unless it's too small or its bo
   test_db.run(main.main, Migrations.steps[..35], autostart: false, inserts: [saved], () => {
     scenarios.move_clock(scenarios.day)
     scenarios.start([])
-    scenarios.wait(80s)
+    wait_for_the_next_job()
     karim = with_token("karim", admin().post("/accounts/2/token", "").text_at("token"))
     expect [1, 2, 3].map(id => standing(karim, id)) == [
       "booked, 1 booked 1714.28 (agreed 2400), 2 asked 685.72",
