@@ -9,10 +9,10 @@ import server/test_db
 import ./database { Migrations }
 import ./main
 import ./scenes {
-  add_account, admin, agree, at, couple, deadlines, departure_json, enter, let_the_job_run, march,
-  moment_of, move_clock_to, offer, offer_timed, outcome, party_of, resume, standing, statuses,
-  test_keys, timed_json, turn_down, wait_for_the_next_job, with_a_silent_couple, with_crew,
-  with_timed_boat, with_token,
+  Boat, add_account, admin, agree, at, couple, deadlines, enter, let_the_job_run, moment_of,
+  move_clock_to, offer, offer_with, outcome, party_of, resume, standing, statuses, test_keys,
+  timed_boat, turn_down, wait_for_the_next_job, with_a_silent_couple, with_crew, with_timed_boat,
+  with_token,
 }
 
 with scenarios
@@ -23,21 +23,21 @@ with Keys, keys.KeyChecks = test_keys()
 test "a captain may give parties from a minute to a week to answer" {
   with_crew((karim, _) => {
     for minutes in ["0", "10081", "1.5", `"60"`, "-1", "true"] {
-      expect (minutes, offer_timed(karim, minutes).status()) == (minutes, 400)
+      expect (minutes, offer_with(karim, "answer_minutes", minutes).status()) == (minutes, 400)
     }
 
     for minutes in ["1", "10080", "null"] {
-      reply = offer_timed(karim, minutes)
+      reply = offer_with(karim, "answer_minutes", minutes)
       expect reply.status() == 201 and reply.json_at("answer_minutes") == minutes
     }
 
-    expect karim.post("/departures", departure_json()).json_at("answer_minutes") == "null"
+    expect offer(karim).json_at("answer_minutes") == "null"
   })
 }
 
 test "with no answer_minutes, a party may answer until the boat leaves" {
   with_crew((karim, hoda) => {
-    _ = offer(karim, day: 9)
+    _ = offer(karim, Boat { day: 9 })
     at("10:00")
     _ = couple(hoda)
     expect couple(hoda).text_at("place.answer_by") == "2027-03-09T09:00:00+02:00"
@@ -77,7 +77,7 @@ test "so may a party that was asked before there were deadlines" {
 test "if the boat leaves sooner, that's the deadline, and its parties go back to waiting" {
   with_crew((karim, hoda) => {
     at("10:00")
-    _ = karim.post("/departures", timed_json(day: 2).replace("09:00", "10:30"))
+    _ = offer(karim, Boat { ..timed_boat, day: 2, time: "10:30" })
     for _ in 0..2 { _ = enter(hoda, 2, 600, days: [2]) }
     expect deadlines(karim, hoda) == "10:30:00 10:30:00"
 
@@ -128,11 +128,11 @@ test "a booked party that's asked again has the whole time, rounded up to a seco
 test "a deadline has the offset that Aswan will have then" {
   with_crew((karim, hoda) => {
     // Summer time begins on the 30th of April.
-    _ = karim.post("/departures", timed_json("1440").replace(march(9), "2027-05-09"))
+    may_9 = 31 + 30 + 9
+    _ = offer(karim, Boat { day: may_9, answer_minutes: 1440 })
     move_clock_to(time.parse("2027-04-29T09:59:59.5+02:00") else panic("it's a time"))
-    party =
-      `{"name":"a","people":4,"free_days":["2027-05-09"],"landing_ids":[1],"max_per_person":600}`
-    expect hoda.post("/parties", party).text_at("place.answer_by") == "2027-04-30T11:00:00+03:00"
+    expect enter(hoda, 4, 600, days: [may_9]).text_at("place.answer_by")
+      == "2027-04-30T11:00:00+03:00"
   })
 }
 
@@ -182,7 +182,7 @@ test "those who are asked for more when a party is paused get their own time, an
 
 test "all who are overdue leave together" {
   with_crew((karim, hoda) => {
-    _ = karim.post("/departures", timed_json().replace(`"seats":8`, `"seats":6`))
+    _ = offer(karim, Boat { ..timed_boat, seats: 6 })
     at("10:00")
     for _ in 0..3 { _ = couple(hoda, limit: 400) }
     _ = agree(hoda, 1, 800)
@@ -219,7 +219,7 @@ test "a party whose time ran out while the service was stopped is paused once it
 test "nobody is paused once the boat's own time has come" {
   with_crew((karim, hoda) => {
     at("10:00")
-    _ = karim.post("/departures", timed_json(day: 2).replace("09:00", "11:15"))
+    _ = offer(karim, Boat { ..timed_boat, day: 2, time: "11:15" })
     for _ in 0..2 { _ = enter(hoda, 2, 600, days: [2]) }
     expect deadlines(karim, hoda) == "11:00:00 11:00:00"
 
@@ -235,7 +235,7 @@ test "nor is anyone paused by a change that's under way as the boat leaves" {
   head_start = each(0..=20)
   with_crew((karim, hoda) => {
     at("10:00")
-    _ = karim.post("/departures", timed_json(day: 2).replace("09:00", "11:15"))
+    _ = offer(karim, Boat { ..timed_boat, day: 2, time: "11:15" })
     _ = enter(hoda, 4, 600, days: [2])
     scenarios.set_peer("sql", :slow(500ms))
     before_leaving = 1s * head_start + 250ms
@@ -261,7 +261,7 @@ test "a paused party is offered nothing, can be withdrawn, and expires" {
   with_timed_boat((karim, hoda) => {
     for _ in 0..2 { _ = enter(hoda, 4, 600, days: [9, 10]) }
     at("11:01")
-    expect offer(karim, day: 10).text_at("status") == "open"
+    expect offer(karim, Boat { day: 10 }).text_at("status") == "open"
     expect hoda.delete("/parties/1").status() == 204
 
     scenarios.move_clock(scenarios.day * 8)
@@ -302,7 +302,7 @@ test "a confirmation that races its deadline either books the trip, or counts fo
 
 test "boats are refilled in the order in which they're offered to parties" {
   with_crew((karim, hoda) => {
-    for day in [10, 9] { _ = offer_timed(karim, day: day) }
+    for day in [10, 9] { _ = offer(karim, Boat { ..timed_boat, day }) }
     at("10:00")
     for day in [10, 9] {
       _ = enter(hoda, 2, 600, days: [day])
@@ -321,7 +321,7 @@ test "boats are refilled in the order in which they're offered to parties" {
 
 test "a party that one boat lets go can fill the gap in the next" {
   with_timed_boat((karim, hoda) => {
-    _ = offer_timed(karim, day: 10)
+    _ = offer(karim, Boat { ..timed_boat, day: 10 })
     _ = enter(hoda, 2, 600, days: [9, 10])
     for day in [9, 10, 10] { _ = enter(hoda, 2, 600, days: [day]) }
     for (id, departure_id) in [(1, 1), (3, 2)] { _ = agree(hoda, id, 1200, departure_id) }
@@ -335,10 +335,7 @@ test "a party that one boat lets go can fill the gap in the next" {
 
 test "a party that ends the pausing on the departure where it began keeps its confirmation" {
   with_crew((karim, hoda) => {
-    for day in [9, 10] {
-      _ = karim.post("/departures", timed_json(day: day).replace(`"seats":8`, `"seats":4`))
-    }
-
+    for day in [9, 10] { _ = offer(karim, Boat { ..timed_boat, day, seats: 4 }) }
     at("10:00")
     for _ in 0..2 { _ = couple(hoda) }
     _ = enter(hoda, 2, 600, days: [9, 10])
@@ -360,7 +357,7 @@ test "a deadline stays put if a later boat's party fills the gap, so that the fa
   // With a limit of 600, party 4 loses its place in between, and so gets a new one.
   (limit, deadline) = each((1200, "11:30:00"), (600, "12:01:00"))
   with_timed_boat((karim, hoda) => {
-    _ = offer_timed(karim, day: 10)
+    _ = offer(karim, Boat { ..timed_boat, day: 10 })
     _ = party_of(hoda, 6)
     _ = enter(hoda, 6, 300, days: [9, 10])
     _ = enter(hoda, 2, 300, days: [10])
@@ -370,7 +367,7 @@ test "a deadline stays put if a later boat's party fills the gap, so that the fa
     expect standing(karim, 1) == "confirming, 1 asked 1800, 4 asked 600"
 
     at("11:01")
-    _ = offer(karim, day: 20)
+    _ = offer(karim, Boat { day: 20 })
     expect standing(karim, 1) == "confirming, 2 asked 1800, 4 asked 600"
     expect deadlines(karim, hoda) == "12:01:00 {deadline}"
   })
@@ -426,7 +423,7 @@ test "a booked trip outlasts silent newcomers, who keep their turn when they're 
 
 test "a resumed party's earlier declines stand, and being given up on doesn't pause it" {
   with_timed_boat((karim, hoda) => {
-    for day in [10, 11] { _ = offer_timed(karim, day: day) }
+    for day in [10, 11] { _ = offer(karim, Boat { ..timed_boat, day }) }
     _ = enter(hoda, 4, 600, days: [9, 10, 11])
     _ = turn_down(hoda, 1)
     expect karim.delete("/departures/2/parties/1").status() == 204

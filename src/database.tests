@@ -6,8 +6,8 @@ import server/test_db
 import ./main
 import ./model
 import ./scenes {
-  admin, agree, edfu, enter, offer, standing, test_keys, with_booked_trip, with_crew, with_server,
-  with_token,
+  Boat, admin, agree, edfu, enter, offer, standing, test_keys, with_booked_trip, with_crew,
+  with_server, with_token,
 }
 
 with scenarios
@@ -67,7 +67,7 @@ test "the database lets a party shrink under its confirmation, but not under its
 
 test "the database lets a confirmed fare rise only with a confirmation of the fare that's asked" {
   with_booked_trip((karim, hoda) => {
-    _ = offer(karim, day: 6)
+    _ = offer(karim, Boat { day: 6 })
     _ = hoda.delete("/parties/3")
     asked_again = "confirming, 1 asked 1200 (agreed 800), 2 asked 1200 (agreed 800)"
     expect standing(karim, 1) == asked_again
@@ -144,7 +144,7 @@ test "the database refuses a landing's double" {
 test "the database keeps every landing that a party or a departure names on the list" {
   with_crew((karim, hoda) => {
     _ = enter(hoda, 2, 400)
-    _ = offer(karim, landing_id: edfu)
+    _ = offer(karim, Boat { landing_id: edfu })
     expect refusal_of("delete from landing where id = 1").contains("removed_landing_is_unused")
     expect refusal_of("delete from landing where id = 2")
       == "a link to another record doesn't allow this change"

@@ -1,7 +1,7 @@
 import keys
 import server/scenarios
 import ./scenes {
-  add_account, admin, departure_json, enter, offer, test_keys, with_crew, with_server,
+  Boat, add_account, admin, enter, offer, offer_with, test_keys, with_crew, with_server,
 }
 
 with scenarios
@@ -10,8 +10,8 @@ with Keys, keys.KeyChecks = test_keys()
 test "a captain offers departures, and sees only his own, soonest first" {
   with_server(() => {
     (karim, sayed) = (add_account("karim", "captain"), add_account("sayed", "captain"))
-    expect offer(karim, day: 7).status() == 201
-    expect offer(karim, day: 5).json_at("price") == "2400.00"
+    expect offer(karim, Boat { day: 7 }).status() == 201
+    expect offer(karim, Boat { day: 5 }).json_at("price") == "2400.00"
     expect karim.get("/departures").text_at("items.0.day") == "2027-03-05"
     expect karim.get("/departures/1").text_at("day") == "2027-03-07"
 
@@ -25,30 +25,27 @@ test "a captain offers departures, and sees only his own, soonest first" {
 test "a departure that can't happen is refused" {
   with_server(() => {
     karim = add_account("karim", "captain")
-    expect offer(karim, landing_id: 9).text_at("code") == "unknown_landing"
-    expect offer(karim, nights: -1).status() == 400
+    expect offer(karim, Boat { landing_id: 9 }).text_at("code") == "unknown_landing"
+    expect offer(karim, Boat { nights: -1 }).status() == 400
     slips = [
-      ("2400", "0"),
-      ("2400", "24.001"),
-      (`"seats":8`, `"seats":0`),
-      (`"seats":8`, `"seats":61`),
-      ("2027", "0000"),
-      ("2027", "9999"),
+      ("price", "0"),
+      ("price", "24.001"),
+      ("seats", "0"),
+      ("seats", "61"),
+      ("day", `"0000-03-05"`),
+      ("day", `"9999-03-05"`),
     ]
-    for (good, bad) in slips {
-      expect karim.post("/departures", departure_json().replace(good, bad)).status() == 400
-    }
+    for (field, value) in slips { expect offer_with(karim, field, value).status() == 400 }
 
     // 10:30 has passed in Aswan, though not in UTC.
-    today = departure_json(day: 1)
-    expect karim.post("/departures", today.replace("09:00", "10:30")).status() == 400
-    expect karim.post("/departures", today.replace("09:00", "11:30")).status() == 201
+    expect offer(karim, Boat { day: 1, time: "10:30" }).status() == 400
+    expect offer(karim, Boat { day: 1, time: "11:30" }).status() == 201
   })
 }
 
 test "a captain is shown the departures that are one or two people short" {
   with_crew((karim, hoda) => {
-    for day in 5..=8 { _ = offer(karim, day) }
+    for day in 5..=8 { _ = offer(karim, Boat { day }) }
     _ = enter(hoda, 3, 400, days: [5, 6, 7])
     _ = enter(hoda, 1, 400, days: [6, 7])
     _ = enter(hoda, 1, 400, days: [7])

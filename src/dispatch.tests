@@ -2,9 +2,8 @@ import keys
 import tasks
 import server/scenarios { Reply, TestClient }
 import ./scenes {
-  add_account, agree, at, departure_json, edfu, enter, let_the_job_run, offer, party_of, standing,
-  statuses, test_keys, turn_down, wait_for_the_next_job, with_booked_trip, with_crew,
-  with_timed_boat,
+  Boat, add_account, agree, at, edfu, enter, let_the_job_run, offer, party_of, standing, statuses,
+  test_keys, turn_down, wait_for_the_next_job, with_booked_trip, with_crew, with_timed_boat,
 }
 
 with scenarios
@@ -35,7 +34,7 @@ test "a new departure takes those who were waiting" {
     for people in [5, 4, 3] { _ = enter(hoda, people, 600, days: [5, 6]) }
     expect offer(karim).text_at("status") == "confirming"
     expect standing(karim, 1) == "confirming, 1 asked 1500, 3 asked 900"
-    _ = offer(karim, day: 6)
+    _ = offer(karim, Boat { day: 6 })
     expect standing(karim, 2) == "confirming, 2 asked 2400"
   })
 }
@@ -66,7 +65,7 @@ test "a trip is booked once each party's own host has confirmed its present fare
   with_crew((karim, hoda) => {
     mona = add_account("mona", "host")
     _ = offer(karim)
-    _ = offer(karim, day: 6)
+    _ = offer(karim, Boat { day: 6 })
     _ = enter(hoda, 4, 600)
     _ = enter(mona, 2, 400)
     expect agree(hoda, 1, 2400).text_at("code") == "fare_changed"
@@ -103,7 +102,7 @@ test "two last confirmations at once book the trip" (delays: [Delay; 2]) {
 
 test "rounding never asks a booked party for more when a newcomer comes" {
   with_crew((karim, hoda) => {
-    _ = karim.post("/departures", departure_json().replace(":8,", ":35,").replace("2400", "1"))
+    _ = offer(karim, Boat { seats: 35, price: 1 })
     for people in [17, 3, 14] { _ = enter(hoda, people, 1) }
     for id in 1..=3 { _ = agree_as_asked(hoda, id) }
     expect standing(karim, 1) == "booked, 1 booked 0.50, 2 booked 0.08, 3 booked 0.42"
@@ -168,7 +167,7 @@ test "a waiting party takes the seats that a withdrawal frees" {
 
 test "when a group falls apart, those who are left are asked afresh for another departure" {
   with_booked_trip((karim, hoda) => {
-    _ = offer(karim, day: 6)
+    _ = offer(karim, Boat { day: 6 })
     _ = enter(hoda, 4, 400, days: [6])
     for id in [1, 2] { _ = hoda.delete("/parties/{id}") }
     expect standing(karim, 1) == "open"
@@ -209,7 +208,7 @@ test "a confirmation that races with a withdrawal never counts for the higher fa
 
 test "a party that declines is asked about other departures, and never that one again" {
   with_crew((karim, hoda) => {
-    for day in [5, 6] { _ = offer(karim, day) }
+    for day in [5, 6] { _ = offer(karim, Boat { day }) }
     _ = enter(hoda, 4, 600, days: [5, 6])
     expect turn_down(hoda, 1).int_at("place.departure_id") == 2
     expect turn_down(hoda, 1).text_at("code") == "no_place"
@@ -237,8 +236,8 @@ test "a captain can give up on a party that hasn't answered, but not on one that
 
 test "a captain's alternatives wait while one has his boat, and get it when that's free" {
   with_crew((karim, hoda) => {
-    _ = offer(karim, day: 5, nights: 1, landing_id: edfu)
-    for day in [6, 5, 7] { _ = offer(karim, day) }
+    _ = offer(karim, Boat { day: 5, nights: 1, landing_id: edfu })
+    for day in [6, 5, 7] { _ = offer(karim, Boat { day }) }
     _ = enter(hoda, 4, 600, days: [5, 6], landing_ids: [edfu])
     expect enter(hoda, 4, 600, days: [6]).text_at("status") == "waiting"
     expect [2, 3, 4].map(id => standing(karim, id)) == ["boat_taken", "boat_taken", "open"]
@@ -256,8 +255,8 @@ test "a captain's alternatives wait while one has his boat, and get it when that
 
 test "a boat that a decline frees goes to an alternative that leaves the day before" {
   with_crew((karim, hoda) => {
-    _ = offer(karim, day: 6)
-    _ = offer(karim, day: 5, nights: 1, landing_id: edfu)
+    _ = offer(karim, Boat { day: 6 })
+    _ = offer(karim, Boat { day: 5, nights: 1, landing_id: edfu })
     _ = enter(hoda, 4, 600, days: [6])
     expect enter(hoda, 4, 600, days: [5, 6], landing_ids: [edfu]).text_at("status") == "waiting"
     _ = turn_down(hoda, 1)
@@ -270,7 +269,7 @@ test "a boat that a decline frees goes to an alternative that leaves the day bef
 fn with_a_cheaper_alternative(sizes: [Int], scene: fn(TestClient, TestClient)) {
   with_timed_boat((karim, hoda) => {
     for people in sizes { _ = party_of(hoda, people) }
-    _ = karim.post("/departures", departure_json(day: 9).replace("2400", "1200"))
+    _ = offer(karim, Boat { day: 9, price: 1200 })
     expect party_of(hoda, 4).text_at("status") == "waiting"
     scene(karim, hoda)
   })
@@ -299,9 +298,9 @@ test "so does one that's declined or given up on, and the longest waiting gets i
 
 test "a boat whose whole group withdraws goes to the earlier alternative" {
   with_crew((karim, hoda) => {
-    _ = offer(karim, day: 8)
+    _ = offer(karim, Boat { day: 8 })
     _ = enter(hoda, 6, 600, days: [8])
-    _ = offer(karim, day: 7, nights: 1)
+    _ = offer(karim, Boat { day: 7, nights: 1 })
     _ = enter(hoda, 4, 600, days: [7, 8])
     _ = hoda.delete("/parties/1")
     expect [1, 2].map(id => standing(karim, id)) == ["boat_taken", "confirming, 2 asked 2400"]
@@ -338,7 +337,7 @@ test "a booked trip sails at its booked fares, without a newcomer who never answ
 
 test "a trip lapses if a higher fare isn't agreed in time, and its parties get another" {
   with_booked_trip((karim, hoda) => {
-    _ = offer(karim, day: 6)
+    _ = offer(karim, Boat { day: 6 })
     _ = hoda.delete("/parties/3")
     _ = agree(hoda, 1, 1200)
     pass_the_5th_at_nine()

@@ -6,7 +6,7 @@ import server/test_db
 import ./database { Migrations }
 import ./main
 import ./scenes {
-  add_account, admin, edfu, enter, kom_ombo, let_the_job_run, offer, outcome, post_landing,
+  Boat, add_account, admin, edfu, enter, kom_ombo, let_the_job_run, offer, outcome, post_landing,
   standing, test_keys, with_crew, with_no_landings, with_token,
 }
 
@@ -55,7 +55,7 @@ test "staff remove a mistake, and its name can be added again under a new id" {
     expect outcomes == ["403", "403", "204", "404"]
 
     expect outcome(enter(hoda, 2, 400, landing_ids: [id])) == "400 unknown_landing"
-    expect outcome(offer(karim, landing_id: id)) == "400 unknown_landing"
+    expect outcome(offer(karim, Boat { landing_id: id })) == "400 unknown_landing"
     again = post_landing("kom umbu")
     expect again.status() == 201 and again.int_at("id") != id
     expect listed_names() == ["kom umbu"]
@@ -67,7 +67,7 @@ test "a landing stays for as long as a party or a departure names it, even a pas
     daraw = post_landing("Daraw").int_at("id")
     _ = enter(hoda, 2, 400, landing_ids: [kom_ombo, edfu])
     _ = enter(hoda, 2, 400, landing_ids: [kom_ombo])
-    _ = offer(karim, landing_id: daraw)
+    _ = offer(karim, Boat { landing_id: daraw })
     expect remove(edfu) == "409 in_use" and remove(daraw) == "409 in_use"
 
     expect hoda.delete("/parties/1").status() == 204
@@ -99,7 +99,7 @@ test "a landing that's removed while someone names it is either gone or in use" 
           if is_party {
             enter(hoda, 2, 400, landing_ids: [edfu])
           } else {
-            offer(karim, landing_id: edfu)
+            offer(karim, Boat { landing_id: edfu })
           }
         )
       },

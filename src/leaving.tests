@@ -3,23 +3,19 @@ import keys
 import tasks
 import server/scenarios { Reply, TestClient, checkpoint }
 import server/test_db
-import ./scenes { agree, departure_json, enter, resize, standing, test_keys, turn_down, with_crew }
+import ./scenes { Boat, agree, enter, offer, resize, standing, test_keys, turn_down, with_crew }
 
 with scenarios
 with Keys, keys.KeyChecks = test_keys()
 
-// 11:00:40 in Aswan on the scene's first day, which is well clear of the job that closes
-// departures.
+// It leaves on the scene's first day, well clear of the job that closes departures.
+const boat_at_the_quay = Boat { day: 1, time: "11:00:40" }
 const leaves_at_ms = 1_803_891_640_000
-
-fn offer_soon(captain: TestClient) -> Reply {
-  captain.post("/departures", departure_json(day: 1).replace("09:00", "11:00:40"))
-}
 
 // Starts with two couples booked on departure 1, which is about to leave.
 fn with_boat_at_the_quay(scene: fn(TestClient, TestClient)) {
   with_crew((karim, hoda) => {
-    _ = offer_soon(karim)
+    _ = offer(karim, boat_at_the_quay)
     for _ in 0..2 { _ = enter(hoda, 2, 600, days: [1]) }
     for id in [1, 2] { _ = agree(hoda, id, 1200) }
     expect standing(karim, 1) == "booked, 1 booked 1200, 2 booked 1200"
@@ -59,7 +55,8 @@ test "a withdrawal that's still waiting for its turn when the boat leaves is ref
 
 test "a departure whose time comes while it waits for its turn is refused" {
   with_boat_at_the_quay((karim, hoda) => {
-    expect behind_a_slow_change(hoda, () => offer_soon(karim)).text_at("code") == "bad_day"
+    expect behind_a_slow_change(hoda, () => offer(karim, boat_at_the_quay)).text_at("code")
+      == "bad_day"
   })
 }
 

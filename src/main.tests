@@ -5,8 +5,8 @@ import server/request_search
 import server/scenarios { TestClient, anonymous }
 import server/test_db
 import ./scenes {
-  add_account, admin, agree, enter, offer, offer_timed, resize, resume, standing, test_keys,
-  turn_down, with_booked_trip, with_crew, with_server, with_token,
+  Boat, add_account, admin, agree, enter, offer, resize, resume, standing, test_keys, turn_down,
+  with_booked_trip, with_crew, with_server, with_token,
 }
 
 with scenarios
@@ -99,14 +99,14 @@ fn set_up_pair(name: Str) -> Customer {
   (host, captain) = (add_account("{name} house", "host"), add_account("{name} boat", "captain"))
   first_day = if name == access_test.names[0] { 5 } else { 15 }
   groups = [0, 1, 2].map(n => {
-    departure_id = offer(captain, first_day + n).int_at("id")
+    departure_id = offer(captain, Boat { day: first_day + n }).int_at("id")
     ids = [2, 2, 2, 2].map(
       people => enter(host, people, 600, [first_day + n], name: name).int_at("id")
     )
     (departure_id, ids)
   })
 
-  _ = offer(captain, first_day + 3)
+  _ = offer(captain, Boat { day: first_day + 3 })
   _ = enter(host, 2, 600, [first_day + 3], name: name)
   paused_ids = enter_and_pause(host, captain, first_day + 4, name)
   read_second_pages(host, captain)
@@ -128,7 +128,7 @@ fn set_up_pair(name: Str) -> Customer {
 
 // Their departure is then canceled, so no deadline is left to pass during the test.
 fn enter_and_pause(host: TestClient, captain: TestClient, day: Int, name: Str) -> List<Int> {
-  departure_id = offer_timed(captain, "1", day).int_at("id")
+  departure_id = offer(captain, Boat { day, answer_minutes: 1 }).int_at("id")
   ids = List.filled_by(4, _ => enter(host, 2, 600, [day], name: name).int_at("id"))
   scenarios.move_clock(2m)
   expect captain.delete("/departures/{departure_id}").status() == 204
@@ -178,7 +178,7 @@ fn with_only_esna(scene: fn()) {
 fn set_up_unmatched_pair(name: Str) -> Customer {
   (host, captain) = (add_account("{name} house", "host"), add_account("{name} boat", "captain"))
   for day in [5, 6] {
-    _ = offer(captain, day, landing_id: esna)
+    _ = offer(captain, Boat { day, landing_id: esna })
     id = enter(host, 2, 100, [day], [esna], name).int_at("id")
     expect resize(host, id, 3).status() == 200
   }

@@ -4,7 +4,7 @@ import keys
 import server/scenarios { TestClient, anonymous, checkpoint }
 import server/two_worlds { Worlds }
 import ./scenes {
-  add_account, admin, agree, enter, offer, outcome, resize, resume, standing, test_keys,
+  Boat, add_account, admin, agree, enter, offer, outcome, resize, resume, standing, test_keys,
   with_server,
 }
 
@@ -17,7 +17,7 @@ data Cast { hoda: TestClient, mona: TestClient, karim: TestClient }
 fn enter_the_bergs(edit worlds: Worlds) -> Cast {
   (hoda, mona) = (add_account("hoda", "host"), add_account("mona", "host"))
   karim = add_account("karim", "captain")
-  for day in [5, 6] { _ = offer(karim, day) }
+  for day in [5, 6] { _ = offer(karim, Boat { day }) }
   outsiders = [mona, karim, add_account("sayed", "captain"), admin(), anonymous()]
   _ = worlds.secretly_either(
     owner: hoda,

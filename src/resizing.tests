@@ -3,7 +3,7 @@ import keys
 import server/scenarios { TestClient }
 import server/test_db
 import ./scenes {
-  add_account, admin, agree, at, couple, deadlines, enter, let_the_job_run, offer, outcome,
+  Boat, add_account, admin, agree, at, couple, deadlines, enter, let_the_job_run, offer, outcome,
   party_of, resize, resume, standing, statuses, test_keys, turn_down, with_a_silent_couple,
   with_crew, with_timed_boat,
 }
@@ -24,7 +24,7 @@ fn with_two_booked(people: Int, scene: fn(TestClient, TestClient)) {
 // Starts with one party booked for the whole boat. A newcomer may answer until that leaves.
 fn with_one_booked(people: Int, scene: fn(TestClient, TestClient)) {
   with_crew((karim, hoda) => {
-    _ = offer(karim, day: 9)
+    _ = offer(karim, Boat { day: 9 })
     _ = party_of(hoda, people)
     expect agree(hoda, 1, 2400).text_at("status") == "booked"
     scene(karim, hoda)
@@ -267,7 +267,7 @@ test "a newcomer gives way even if that ends the booking, and is matched at once
   with_two_booked(2, (karim, hoda) => {
     _ = enter(hoda, 4, 600, days: [9, 10])
     has_alternative = each(true, false)
-    if has_alternative { _ = offer(karim, day: 10) }
+    if has_alternative { _ = offer(karim, Boat { day: 10 }) }
     _ = resize(hoda, 1, 3)
     expect standing(karim, 1)
       == "confirming, 1 asked 1440 (agreed 1200), 2 confirmed 960 (agreed 1200)"

@@ -2,7 +2,7 @@
 // and clock. That starts on 2027-03-01, at 11:00 in Aswan.
 import json
 import keys { FakeKeys }
-import time
+import time { Date }
 import server/db { Schema }
 import server/scenarios { Reply, TestClient, as_user, checkpoint }
 import server/test_db
@@ -50,35 +50,45 @@ pub fn post_landing(name: Str) -> Reply {
   admin().post("/landings", json.object().text("name", name).finish())
 }
 
-pub fn march(day: Int) -> Text { "2027-03-{day.zero_pad(2)}" }
-
-// A boat of eight seats, for 2,400 pounds.
-pub fn departure_json(day: Int = 5, nights: Int = 0, landing_id: Int = kom_ombo) -> Text {
-  json.object()
-    .put("landing_id", landing_id)
-    .put("day", march(day))
-    .put("time", "09:00")
-    .put("nights", nights)
-    .put("seats", 8)
-    .put("price", 2400)
-    .finish()
+// Days past the 31st run on into later months.
+pub fn march(day: Int) -> Text {
+  date = Date.of(2027, 2, 28)?.plus_days(day) else panic("it's a date")
+  "{date}"
 }
 
-pub fn offer(
-  captain: TestClient,
-  day: Int = 5,
-  nights: Int = 0,
+// A departure to offer. Its day is in March, and its price is in pounds.
+pub data Boat {
   landing_id: Int = kom_ombo,
-) -> Reply {
-  captain.post("/departures", departure_json(day, nights, landing_id))
+  day: Int = 5,
+  time: Text = "09:00",
+  nights: Int = 0,
+  seats: Int = 8,
+  price: Int = 2400,
+  answer_minutes: Int? = none,
 }
 
-pub fn timed_json(minutes: Str = "60", day: Int = 9) -> Text {
-  departure_json(day).replace("}", ",\"answer_minutes\":{minutes}}")
+pub const timed_boat = Boat { day: 9, answer_minutes: 60 }
+
+// A field that the body already has keeps its value.
+fn Boat.add_to(self, take body: json.Writer) -> Text {
+  filled = body
+    .put("landing_id", @landing_id)
+    .put("day", march(@day))
+    .put("time", @time)
+    .put("nights", @nights)
+    .put("seats", @seats)
+    .put("price", @price)
+  minutes = @answer_minutes else return filled.finish()
+  filled.put("answer_minutes", minutes).finish()
 }
 
-pub fn offer_timed(captain: TestClient, minutes: Str = "60", day: Int = 9) -> Reply {
-  captain.post("/departures", timed_json(minutes, day))
+pub fn offer(captain: TestClient, boat: Boat = Boat {}) -> Reply {
+  captain.post("/departures", boat.add_to(json.object()))
+}
+
+// Offers the usual boat with any JSON in one field, for values that a Boat can't hold.
+pub fn offer_with(captain: TestClient, field: Str, value: Str) -> Reply {
+  captain.post("/departures", Boat {}.add_to(json.object().raw(field, value)))
 }
 
 pub fn enter(
@@ -98,7 +108,7 @@ pub fn enter(
   host.post("/parties", body.finish())
 }
 
-// These are free only on the day of `with_timed_boat`'s departure.
+// These are free only on `timed_boat`'s day.
 pub fn party_of(host: TestClient, people: Int, limit: Int = 600) -> Reply {
   enter(host, people, limit, days: [9])
 }
@@ -211,7 +221,7 @@ pub fn with_booked_trip(scene: fn(TestClient, TestClient)) {
 // Starts at 10:00 with departure 1, which is a week ahead and gives an hour to answer.
 pub fn with_timed_boat(scene: fn(TestClient, TestClient)) {
   with_crew((karim, hoda) => {
-    _ = offer_timed(karim)
+    _ = offer(karim, timed_boat)
     at("10:00")
     scene(karim, hoda)
   })
