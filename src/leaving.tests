@@ -3,7 +3,9 @@ import keys
 import tasks
 import server/scenarios { Reply, TestClient, checkpoint }
 import server/test_db
-import ./scenes { Boat, agree, enter, offer, resize, standing, test_keys, turn_down, with_crew }
+import ./scenes {
+  Boat, agree, enter, offer, resize, standing, test_keys, turn_down, with_booked_trip,
+}
 
 with scenarios
 with Keys, keys.KeyChecks = test_keys()
@@ -11,17 +13,6 @@ with Keys, keys.KeyChecks = test_keys()
 // It leaves on the scene's first day, well clear of the job that closes departures.
 const boat_at_the_quay = Boat { day: 1, time: "11:00:40" }
 const leaves_at_ms = 1_803_891_640_000
-
-// Starts with two couples booked on departure 1, which is about to leave.
-fn with_boat_at_the_quay(scene: fn(TestClient, TestClient)) {
-  with_crew((karim, hoda) => {
-    _ = offer(karim, boat_at_the_quay)
-    for _ in 0..2 { _ = enter(hoda, 2, 600, days: [1]) }
-    for id in [1, 2] { _ = agree(hoda, id, 1200) }
-    expect standing(karim, 1) == "booked, 1 booked 1200, 2 booked 1200"
-    scene(karim, hoda)
-  })
-}
 
 fn wait_until(before_leaving: Duration) {
   scenarios.wait(Duration.from_ms(leaves_at_ms - checkpoint().at) - before_leaving)
@@ -46,7 +37,7 @@ fn behind_a_slow_change(host: TestClient, send: fn() -> Reply) -> Reply {
 }
 
 test "a withdrawal that's still waiting for its turn when the boat leaves is refused" {
-  with_boat_at_the_quay((karim, hoda) => {
+  with_booked_trip([2, 2], boat_at_the_quay, (karim, hoda) => {
     withdrawal = behind_a_slow_change(hoda, () => hoda.delete("/parties/1"))
     expect standing(karim, 1) == "booked, 1 booked 1200, 2 booked 1200"
     expect withdrawal.text_at("code") == "has_left"
@@ -54,7 +45,7 @@ test "a withdrawal that's still waiting for its turn when the boat leaves is ref
 }
 
 test "a departure whose time comes while it waits for its turn is refused" {
-  with_boat_at_the_quay((karim, hoda) => {
+  with_booked_trip([2, 2], boat_at_the_quay, (karim, hoda) => {
     expect behind_a_slow_change(hoda, () => offer(karim, boat_at_the_quay)).text_at("code")
       == "bad_day"
   })
@@ -90,7 +81,7 @@ const most_round_trips = 24
 test "a departure stays as it was when its time came, whatever was under way" {
   set_time_limit(10m)
   (change, head_start) = (each(Change.all), each(0..=most_round_trips))
-  with_boat_at_the_quay((karim, hoda) => {
+  with_booked_trip([2, 2], boat_at_the_quay, (karim, hoda) => {
     _ = enter(hoda, 2, 600, days: [1])
     before = saved_group()
     scenarios.set_peer("sql", :slow(500ms))

@@ -1,35 +1,18 @@
 // A host changes a party's size. The boat has 8 seats, costs 2,400 and gives an hour to answer.
 import keys
-import server/scenarios { TestClient }
+import server/scenarios
 import server/test_db
 import ./scenes {
   Boat, add_account, admin, agree, at, couple, deadlines, enter, let_the_job_run, offer, outcome,
-  party_of, resize, resume, standing, statuses, test_keys, turn_down, with_a_silent_couple,
-  with_crew, with_timed_boat,
+  party_of, resize, resume, standing, statuses, test_keys, timed_boat, turn_down,
+  with_a_silent_couple, with_booked_trip, with_timed_boat,
 }
 
 with scenarios
 with Keys, keys.KeyChecks = test_keys()
 
-// Starts with two parties of this size, booked at 1,200 each.
-fn with_two_booked(people: Int, scene: fn(TestClient, TestClient)) {
-  with_timed_boat((karim, hoda) => {
-    for _ in 0..2 { _ = party_of(hoda, people) }
-    for id in [1, 2] { _ = agree(hoda, id, 1200) }
-    expect standing(karim, 1) == "booked, 1 booked 1200, 2 booked 1200"
-    scene(karim, hoda)
-  })
-}
-
-// Starts with one party booked for the whole boat. A newcomer may answer until that leaves.
-fn with_one_booked(people: Int, scene: fn(TestClient, TestClient)) {
-  with_crew((karim, hoda) => {
-    _ = offer(karim, Boat { day: 9 })
-    _ = party_of(hoda, people)
-    expect agree(hoda, 1, 2400).text_at("status") == "booked"
-    scene(karim, hoda)
-  })
-}
+// On this one, a newcomer may answer until it leaves.
+const untimed_boat = Boat { ..timed_boat, answer_minutes: none }
 
 fn saved_rows() -> List<List<Text?>> {
   test_db.rows("""
@@ -129,7 +112,7 @@ test "a resize starts the time afresh for just those whose fares rise" {
 }
 
 test "a booked party that grows is asked for its higher share" {
-  with_two_booked(2, (karim, hoda) => {
+  with_booked_trip([2, 2], timed_boat, (karim, hoda) => {
     before = saved_rows()
     expect resize(hoda, 1, 2).status() == 200 and saved_rows() == before
 
@@ -144,12 +127,10 @@ test "a booked party that grows is asked for its higher share" {
 }
 
 test "a party that's booked alone stays booked at a new size, until the boat's time" {
-  with_timed_boat((karim, hoda) => {
-    _ = party_of(hoda, 4)
-    _ = agree(hoda, 1, 2400)
+  with_booked_trip([4], timed_boat, (karim, hoda) => {
     expect resize(hoda, 1, 5).status() == 200 and standing(karim, 1) == "booked, 1 booked 2400"
 
-    scenarios.move_clock(scenarios.day * 7)
+    scenarios.move_clock(scenarios.day * 8)
     if each(true, false) { let_the_job_run() }
     for people in [6, 5, 60] { expect outcome(resize(hoda, 1, people)) == "409 has_left" }
     expect hoda.get("/parties/1").int_at("people") == 5
@@ -157,7 +138,7 @@ test "a party that's booked alone stays booked at a new size, until the boat's t
 }
 
 test "resizing a newcomer leaves the booking standing" {
-  with_two_booked(2, (karim, hoda) => {
+  with_booked_trip([2, 2], timed_boat, (karim, hoda) => {
     expect couple(hoda).json_at("place.fare") == "800.00"
     _ = resize(hoda, 3, 4)
     expect standing(karim, 1)
@@ -168,7 +149,7 @@ test "resizing a newcomer leaves the booking standing" {
 }
 
 test "a waiting party takes the seats that a resize frees, before the price is shared out" {
-  with_two_booked(4, (karim, hoda) => {
+  with_booked_trip([4, 4], timed_boat, (karim, hoda) => {
     expect couple(hoda).text_at("status") == "waiting"
     _ = resize(hoda, 1, 2)
     expect standing(karim, 1)
@@ -179,7 +160,7 @@ test "a waiting party takes the seats that a resize frees, before the price is s
 }
 
 test "a confirmation stands in full, even over the limit of a party that has shrunk" {
-  with_two_booked(4, (karim, hoda) => {
+  with_booked_trip([4, 4], timed_boat, (karim, hoda) => {
     _ = resize(hoda, 1, 1)
     expect standing(karim, 1)
       == "confirming, 1 confirmed 480 (agreed 1200), 2 asked 1920 (agreed 1200)"
@@ -191,7 +172,7 @@ test "a confirmation stands in full, even over the limit of a party that has shr
 // ## With a newcomer that hasn't answered
 
 test "a trip whose whole price is agreed sails after a resize" {
-  with_one_booked(4, (karim, hoda) => {
+  with_booked_trip([4], untimed_boat, (karim, hoda) => {
     expect couple(hoda).json_at("place.fare") == "800.00"
     _ = resize(hoda, 1, 5)
     expect standing(karim, 1) == "booked, 1 booked 1714.28 (agreed 2400), 2 asked 685.72"
@@ -203,7 +184,7 @@ test "a trip whose whole price is agreed sails after a resize" {
 }
 
 test "a party isn't booked while going alone would be over its limit" {
-  with_one_booked(4, (karim, hoda) => {
+  with_booked_trip([4], untimed_boat, (karim, hoda) => {
     _ = couple(hoda)
     _ = resize(hoda, 1, 3)
     expect standing(karim, 1) == "confirming, 1 confirmed 1440 (agreed 2400), 2 asked 960"
@@ -213,7 +194,7 @@ test "a party isn't booked while going alone would be over its limit" {
 }
 
 test "the first parties are booked again once their confirmations cover their shares" {
-  with_two_booked(2, (karim, hoda) => {
+  with_booked_trip([2, 2], timed_boat, (karim, hoda) => {
     _ = party_of(hoda, 1)
     _ = resize(hoda, 1, 3)
     expect standing(karim, 1)
@@ -227,7 +208,7 @@ test "the first parties are booked again once their confirmations cover their sh
 }
 
 test "a newcomer gives way when a slip is undone, unless it has confirmed" {
-  with_two_booked(4, (karim, hoda) => {
+  with_booked_trip([4, 4], timed_boat, (karim, hoda) => {
     _ = couple(hoda)
     _ = resize(hoda, 1, 2)
     expect resize(hoda, 1, 4).status() == 200
@@ -241,7 +222,7 @@ test "a newcomer gives way when a slip is undone, unless it has confirmed" {
 }
 
 test "newcomers give way to a booked party, the last first, and not to each other" {
-  with_one_booked(4, (karim, hoda) => {
+  with_booked_trip([4], untimed_boat, (karim, hoda) => {
     for _ in 0..2 { _ = couple(hoda) }
     before = saved_rows()
     expect outcome(resize(hoda, 1, 9)) == "409 no_room"
@@ -255,7 +236,7 @@ test "newcomers give way to a booked party, the last first, and not to each othe
 }
 
 test "a newcomer that can't afford a booked party's shrinking gives way" {
-  with_one_booked(5, (karim, hoda) => {
+  with_booked_trip([5], untimed_boat, (karim, hoda) => {
     expect party_of(hoda, 3, limit: 300).json_at("place.fare") == "900.00"
     _ = resize(hoda, 1, 4)
     expect standing(karim, 1) == "booked, 1 booked 2400" and statuses(hoda) == "booked waiting"
@@ -264,7 +245,7 @@ test "a newcomer that can't afford a booked party's shrinking gives way" {
 }
 
 test "a newcomer gives way even if that ends the booking, and is matched at once" {
-  with_two_booked(2, (karim, hoda) => {
+  with_booked_trip([2, 2], timed_boat, (karim, hoda) => {
     _ = enter(hoda, 4, 600, days: [9, 10])
     has_alternative = each(true, false)
     if has_alternative { _ = offer(karim, Boat { day: 10 }) }
@@ -282,7 +263,7 @@ test "a newcomer gives way even if that ends the booking, and is matched at once
 // ## Refusals
 
 test "a resize that would overfill the boat or pass a limit is refused, and changes nothing" {
-  with_two_booked(2, (_, hoda) => {
+  with_booked_trip([2, 2], timed_boat, (_, hoda) => {
     // It could go with either couple, but may push neither out.
     _ = party_of(hoda, 6)
     before = saved_rows()
@@ -293,9 +274,7 @@ test "a resize that would overfill the boat or pass a limit is refused, and chan
 }
 
 test "a confirmation doesn't let a party shrink until its fare is over its limit" {
-  with_timed_boat((_, hoda) => {
-    _ = party_of(hoda, 4)
-    _ = agree(hoda, 1, 2400)
+  with_booked_trip([4], timed_boat, (_, hoda) => {
     expect outcome(resize(hoda, 1, 3)) == "409 too_few"
 
     _ = turn_down(hoda, 1)

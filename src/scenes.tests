@@ -207,13 +207,25 @@ pub fn with_crew(scene: fn(TestClient, TestClient)) {
   with_server(() => scene(add_account("karim", "captain"), add_account("hoda", "host")))
 }
 
-// Starts with three couples booked on departure 1 at 800 each. They would pay up to 1,200.
-pub fn with_booked_trip(scene: fn(TestClient, TestClient)) {
+// Starts with parties of these sizes booked on departure 1, which by default is three couples at
+// 800 each. Their limits are 600, and they're free on the next day too.
+pub fn with_booked_trip(
+  sizes: [Int] = [2, 2, 2],
+  boat: Boat = Boat {},
+  scene: fn(TestClient, TestClient),
+) {
   with_crew((karim, hoda) => {
-    _ = offer(karim)
-    for _ in 0..3 { _ = enter(hoda, 2, 600, days: [5, 6]) }
-    for id in 1..=3 { _ = agree(hoda, id, 800) }
-    expect standing(karim, 1) == "booked, 1 booked 800, 2 booked 800, 3 booked 800"
+    _ = offer(karim, boat)
+    for people in sizes { _ = enter(hoda, people, 600, days: [boat.day, boat.day + 1]) }
+
+    var expected: Text = "booked"
+    for index, people in sizes {
+      (id, fare) = (index + 1, boat.price * people / sizes.sum())
+      _ = agree(hoda, id, fare)
+      expected += ", {id} booked {fare}"
+    }
+
+    expect standing(karim, 1) == expected
     scene(karim, hoda)
   })
 }
