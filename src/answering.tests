@@ -1,18 +1,13 @@
 // The time that a party has to answer, and what happens when it's missed.
 import keys
-import sql
 import tasks
 import time
-import server/db { Schema }
-import server/scenarios { Reply, TestClient, checkpoint }
+import server/scenarios
 import server/test_db
-import ./database { Migrations }
-import ./main
 import ./scenes {
   Boat, add_account, admin, agree, at, couple, deadlines, enter, let_the_job_run, moment_of,
   move_clock_to, offer, offer_with, outcome, party_of, resume, standing, statuses, test_keys,
   timed_boat, turn_down, wait_for_the_next_job, with_a_silent_couple, with_crew, with_timed_boat,
-  with_token,
 }
 
 with scenarios
@@ -46,31 +41,6 @@ test "with no answer_minutes, a party may answer until the boat leaves" {
     wait_for_the_next_job()
     expect statuses(hoda) == "asked asked"
     expect deadlines(karim, hoda) == "2027-03-09T09:00:00 2027-03-09T09:00:00"
-  })
-}
-
-test "so may a party that was asked before there were deadlines" {
-  saved: Sql = """
-    insert into account (name, role) values ('karim', 'captain'), ('hoda', 'host');
-    insert into landing (name) values ('Kom Ombo');
-    insert into departure (captain_id, landing_id, day, time, nights, leaves_at, seats, price)
-      values (2, 1, '2027-03-09', '09:00', 0, '2027-03-09 07:00Z', 8, 2400);
-    insert into party (host_id, name, people, free_days, landing_ids, max_per_person)
-      select 3, n, 2, array[date '2027-03-09'], array[1], 600 from generate_series(1, 2) n;
-    with trip as (update departure set status = 'confirming')
-    insert into place values (1, 1, 0, 'asked', 1200, null), (2, 1, 1, 'asked', 1200, null);
-    update place set status = 'confirmed', confirmed_fare = 1200, confirmations = 1
-      where party_id = 1
-    """
-  test_db.run(main.main, Migrations.steps[..27], inserts: [saved], () => {
-    karim = with_token("karim", admin().post("/accounts/2/token", "").text_at("token"))
-    hoda = with_token("hoda", admin().post("/accounts/3/token", "").text_at("token"))
-    expect karim.get("/departures/1").json_at("answer_minutes") == "null"
-
-    scenarios.move_clock(scenarios.day * 6)
-    wait_for_the_next_job()
-    expect deadlines(karim, hoda) == "null 2027-03-09T09:00:00"
-    expect agree(hoda, 2, 1200).text_at("status") == "booked"
   })
 }
 

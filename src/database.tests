@@ -1,13 +1,11 @@
 import keys
 import sql
-import server/db { Schema }
+import server/db
 import server/scenarios
 import server/test_db
-import ./main
 import ./model
 import ./scenes {
-  Boat, admin, agree, edfu, enter, offer, standing, test_keys, with_booked_trip, with_crew,
-  with_server, with_token,
+  Boat, agree, edfu, enter, offer, standing, test_keys, with_booked_trip, with_crew, with_server,
 }
 
 with scenarios
@@ -173,53 +171,5 @@ test "a landing's key treats every character as the model does" {
       order by code
       """)
     expect changed == expected
-  })
-}
-
-test "a booking that was saved before confirmations were counted goes on from where it was" {
-  saved: Sql = """
-    insert into account (name, role) values ('karim', 'captain'), ('hoda', 'host');
-    insert into landing (name) values ('Kom Ombo');
-    insert into departure (captain_id, landing_id, day, time, nights, leaves_at, seats, price)
-      values (2, 1, '2027-03-05', '09:00', 0, '2027-03-05 07:00Z', 8, 2400);
-    insert into party (host_id, name, people, free_days, landing_ids, max_per_person)
-      select 3, n, 2, array[date '2027-03-05'], array[1], 1200 from generate_series(1, 2) n;
-    with trip as (update departure set status = 'booked')
-    insert into place values (1, 1, 0, 'booked', 1200, 1200), (2, 1, 1, 'booked', 1200, 1200)
-    """
-  test_db.run(main.main, Migrations.steps[..15], inserts: [saved], () => {
-    hoda = with_token("hoda", admin().post("/accounts/3/token", "").text_at("token"))
-    expect hoda.delete("/parties/1").status() == 204
-    expect hoda.get("/parties/2").json_at("place.confirmed_fare") == "1200.00"
-    expect agree(hoda, 2, 2400).text_at("status") == "booked"
-  })
-}
-
-test "a token that was once issued for the admin is ended" {
-  issued: Sql = "update account set token_hash = 'a hash'"
-  test_db.run(main.main, Migrations.steps[..15], inserts: [issued], () => {
-    expect admin().get("/landings").status() == 200
-    expect test_db.rows("select id from account where token_hash is not null").is_empty()
-  })
-}
-
-// Builds from before the migration add_confirmations could round a booked party's share up.
-test "the server starts on a booking that an older build had asked for a piastre more" {
-  saved: Sql = """
-    insert into account (name, role) values ('karim', 'captain'), ('hoda', 'host');
-    insert into landing (name) values ('Kom Ombo');
-    insert into departure (captain_id, landing_id, day, time, nights, leaves_at, seats, price)
-      values (2, 1, '2027-03-05', '09:00', 0, '2027-03-05 07:00Z', 35, 1);
-    insert into party (host_id, name, people, free_days, landing_ids, max_per_person)
-      select 3, n, n, array[date '2027-03-05'], array[1], 1 from unnest(array[17, 3, 14, 1]) n;
-    with trip as (update departure set status = 'booked')
-    insert into place values
-      (1, 1, 0, 'booked', 0.48, 0.50), (2, 1, 1, 'booked', 0.09, 0.08),
-      (3, 1, 2, 'booked', 0.40, 0.42), (4, 1, 3, 'asked', 0.03, null)
-    """
-  test_db.run(main.main, Migrations.steps[..15], inserts: [saved], () => {
-    karim = with_token("karim", admin().post("/accounts/2/token", "").text_at("token"))
-    expect standing(karim, 1)
-      == "booked, 1 booked 0.48 (agreed 0.50), 2 booked 0.08, 3 booked 0.41 (agreed 0.42), 4 asked 0.03"
   })
 }

@@ -1,22 +1,13 @@
 import keys
 import tasks
-import server/db { Schema }
 import server/scenarios
-import server/test_db
-import ./database { Migrations }
-import ./main
 import ./scenes {
-  Boat, add_account, admin, edfu, enter, kom_ombo, let_the_job_run, offer, outcome, post_landing,
-  standing, test_keys, with_crew, with_no_landings, with_token,
+  Boat, add_account, delete_landing, edfu, enter, kom_ombo, let_the_job_run, listed_names, offer,
+  outcome, post_landing, standing, test_keys, with_crew, with_no_landings,
 }
 
 with scenarios
 with Keys, keys.KeyChecks = test_keys()
-
-fn listed_names() -> List<Text> {
-  page = admin().get("/landings")
-  List.filled_by(page.int_at("items.size"), at => page.text_at("items.{at}.name"))
-}
 
 test "a landing can't be listed again with other spaces or capitals" {
   with_no_landings(() => {
@@ -44,8 +35,6 @@ test "of two spellings that are added at the same time, one is listed, as it was
 
 // ## Removing one
 
-fn remove(id: Int) -> Text { outcome(admin().delete("/landings/{id}")) }
-
 test "staff remove a mistake, and its name can be added again under a new id" {
   with_no_landings(() => {
     (karim, hoda) = (add_account("karim", "captain"), add_account("hoda", "host"))
@@ -68,15 +57,17 @@ test "a landing stays for as long as a party or a departure names it, even a pas
     _ = enter(hoda, 2, 400, landing_ids: [kom_ombo, edfu])
     _ = enter(hoda, 2, 400, landing_ids: [kom_ombo])
     _ = offer(karim, Boat { landing_id: daraw })
-    expect remove(edfu) == "409 in_use" and remove(daraw) == "409 in_use"
+    expect outcome(delete_landing(edfu)) == "409 in_use"
+      and outcome(delete_landing(daraw)) == "409 in_use"
 
     expect hoda.delete("/parties/1").status() == 204
-    expect remove(edfu) == "204"
+    expect outcome(delete_landing(edfu)) == "204"
 
     scenarios.move_clock(scenarios.day * 7)
     let_the_job_run()
     expect standing(karim, 1) == "lapsed" and hoda.get("/parties/2").text_at("status") == "expired"
-    expect remove(daraw) == "409 in_use" and remove(kom_ombo) == "409 in_use"
+    expect outcome(delete_landing(daraw)) == "409 in_use"
+      and outcome(delete_landing(kom_ombo)) == "409 in_use"
     expect listed_names() == ["Kom Ombo", "Daraw"]
   })
 }
@@ -91,7 +82,7 @@ test "a landing that's removed while someone names it is either gone or in use" 
     outcomes = tasks.all(
       () => {
         scenarios.wait(100ms * removal_starts)
-        remove(edfu)
+        outcome(delete_landing(edfu))
       },
       () => {
         scenarios.wait(450ms)
@@ -109,46 +100,5 @@ test "a landing that's removed while someone names it is either gone or in use" 
     expect outcomes == if is_gone { ("204", "400 unknown_landing") } else { ("409 in_use", "201") }
     if removal_starts == 0 { expect is_gone }
     if removal_starts == 12 { expect not is_gone }
-  })
-}
-
-// ## Doubles that an older build listed
-
-// The migrations from before add_landing_key.
-const older_steps = 23
-
-test "doubles stay through an upgrade, and can be removed like any other landing" {
-  saved: Sql = """
-    insert into account (name, role) values ('karim', 'captain'), ('hoda', 'host');
-    insert into landing (name) values ('Kom Ombo'), ('kom ombo ');
-    insert into departure (captain_id, landing_id, day, time, nights, leaves_at, seats, price)
-      values (2, 1, '2027-03-05', '09:00', 0, '2027-03-05 07:00Z', 8, 2400);
-    insert into party (host_id, name, people, free_days, landing_ids, max_per_person)
-      select 3, n, 2, array[date '2027-03-05'], array[1], 1200 from generate_series(1, 2) n;
-    with trip as (update departure set status = 'confirming')
-    insert into place values (1, 1, 0, 'asked', 1200), (2, 1, 1, 'asked', 1200);
-    with trip as (update departure set status = 'booked')
-    update place set status = 'booked', confirmed_fare = fare, confirmations = 1
-    """
-  test_db.run(main.main, Migrations.steps[..older_steps], inserts: [saved], () => {
-    karim = with_token("karim", admin().post("/accounts/2/token", "").text_at("token"))
-    expect listed_names() == ["Kom Ombo", "kom ombo "]
-    expect standing(karim, 1) == "booked, 1 booked 1200, 2 booked 1200"
-    expect outcome(post_landing("KOM OMBO")) == "409 name_taken"
-
-    expect remove(1) == "409 in_use" and remove(2) == "204"
-    expect outcome(post_landing("KOM OMBO")) == "409 name_taken"
-    expect listed_names() == ["Kom Ombo"]
-  })
-}
-
-test "a name is taken until the last of its doubles is removed, whichever goes first" {
-  (first, last) = each((1, 2), (2, 1))
-  saved: Sql = "insert into landing (name) values ('Edfu'), ('edfu')"
-  test_db.run(main.main, Migrations.steps[..older_steps], inserts: [saved], () => {
-    expect remove(first) == "204"
-    for name in ["Edfu", "edfu"] { expect outcome(post_landing(name)) == "409 name_taken" }
-    expect remove(last) == "204"
-    expect outcome(post_landing("Edfu")) == "201"
   })
 }

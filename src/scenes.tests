@@ -38,10 +38,13 @@ pub fn with_token(name: Str, token: Str) -> TestClient {
 
 pub fn admin() -> TestClient { with_token("admin", admin_token) }
 
+pub fn with_new_token(name: Str, account_id: Int) -> TestClient {
+  with_token(name, admin().post("/accounts/{account_id}/token", "").text_at("token"))
+}
+
 pub fn add_account(name: Str, role: Str) -> TestClient {
   body = json.object().text("name", name).text("role", role).finish()
-  id = admin().post("/accounts", body).int_at("id")
-  with_token(name, admin().post("/accounts/{id}/token", "").text_at("token"))
+  with_new_token(name, admin().post("/accounts", body).int_at("id"))
 }
 
 // ## Requests
@@ -49,6 +52,8 @@ pub fn add_account(name: Str, role: Str) -> TestClient {
 pub fn post_landing(name: Str) -> Reply {
   admin().post("/landings", json.object().text("name", name).finish())
 }
+
+pub fn delete_landing(id: Int) -> Reply { admin().delete("/landings/{id}") }
 
 // Days past the 31st run on into later months.
 pub fn march(day: Int) -> Text {
@@ -198,6 +203,11 @@ pub fn deadlines(captain: TestClient, host: TestClient, departure_id: Int = 1) -
 pub fn statuses(host: TestClient) -> Text {
   reply = host.get("/parties")
   List.filled_by(reply.int_at("items.size"), i => reply.text_at("items.{i}.status")).join(" ")
+}
+
+pub fn listed_names() -> List<Text> {
+  page = admin().get("/landings")
+  List.filled_by(page.int_at("items.size"), at => page.text_at("items.{at}.name"))
 }
 
 // ## How scenes begin

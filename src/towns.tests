@@ -5,7 +5,8 @@ import random
 import server/scenarios { TestClient }
 import ./model { Departure, Landing, Model, Party, Place, Request, first_accounts }
 import ./scenes {
-  add_account, admin, edfu, kom_ombo, march, post_landing, resize, resume, turn_down,
+  add_account, admin, delete_landing, edfu, kom_ombo, march, post_landing, resize, resume,
+  turn_down,
 }
 
 const hosts: List<Text> = ["hoda", "mona"]
@@ -41,7 +42,7 @@ pub fn Town.answer(self, request: Request) -> Text {
       @client(captain).delete("/departures/{id}/parties/{party_id}")
     :cancel(captain, id) => @client(captain).delete("/departures/{id}")
     :add_landing(name) => post_landing(name)
-    :remove_landing(id) => admin().delete("/landings/{id}")
+    :remove_landing(id) => delete_landing(id)
     :add_account(by, role) =>
       @client(by).post("/accounts", "\{\"name\":\"new\",\"role\":\"{role}\"}")
     :issue_token(by, id) => @client(by).post("/accounts/{id}/token", "")
