@@ -51,6 +51,9 @@ pub const first_accounts: List<Account> = [
   Account { name: "laila", role: "staff" },
 ]
 
+pub const hosts: List<Text> = ["hoda", "mona"]
+pub const captains: List<Text> = ["karim", "sayed"]
+
 pub const first_hour = 11
 
 pub data Model {

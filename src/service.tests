@@ -3,12 +3,14 @@ import keys
 import random
 import tasks
 import server/scenarios
-import ./model { Departure, Model, Place, Request, first_hour }
-import ./scenes { at, let_the_job_run, test_keys, with_server }
-import ./towns {
-  Town, draw_crowding_request, draw_office_request, draw_request, draw_resizing_request,
-  draw_timed_request, expected_lists,
+import ./draws {
+  draw_crowding_request, draw_office_request, draw_request, draw_resizing_request,
+  draw_timed_request,
 }
+import ./model { Departure, Model, Place, Request, first_hour }
+import ./scenes { let_the_job_run, test_keys, with_server }
+import ./towns { Town }
+import ./views { expected_lists }
 
 with scenarios
 with Keys, keys.KeyChecks = test_keys()
@@ -74,15 +76,18 @@ test "parties are resized just as the model says" (seed: u64, hours_pass: Bool) 
 
 // ## Rare changes
 
+// Finding one is slow and always succeeds, so these tests only run with a few seeds.
+const seed_count = 20
+
 type Step = send(Request) | pass_an_hour
 
-// Draws towns on the model alone, until a step makes the kind of change that's wanted. The search
-// is slow and always finds one, so a test only runs with a few seeds.
+// Draws towns on the model alone, until a step makes the kind of change that's wanted.
 fn draw_until(
+  seed: Int,
   draw: fn(edit random.Rng, Model) -> Request,
   is_wanted: fn(Model, Model) -> Bool,
 ) -> List<Step> {
-  var rng = random.new(u64(each(0..20)))
+  var rng = random.new(u64(seed))
   for _ in 0..10_000 {
     var model = Model {}, steps = List<Step>()
     for count in 1..=30 {
@@ -130,7 +135,8 @@ fn any_departure(before: Model, after: Model, holds: fn(Departure, Departure) ->
 
 test "the first parties of a group are booked without the rest, as the model says" {
   set_time_limit(5m)
-  compare_after(draw_until(draw_resizing_request, (before, after) => {
+  seed = each(0..seed_count)
+  compare_after(draw_until(seed, draw_resizing_request, (before, after) => {
     any_departure(before, after, (was, now) => {
       booked = now.places.filter(place => place.is_booked).map(place => place.party)
       0 < booked.size < now.places.size
@@ -141,8 +147,8 @@ test "the first parties of a group are booked without the rest, as the model say
 
 test "a group that an emptied departure could take goes where the model says" {
   set_time_limit(5m)
-  is_by_pause = each(true, false)
-  compare_after(draw_until(draw_timed_request, (before, after) => {
+  (is_by_pause, seed) = (each(true, false), each(0..seed_count))
+  compare_after(draw_until(seed, draw_timed_request, (before, after) => {
     (after.hour > before.hour) == is_by_pause and any_departure(before, after, (was, now) => {
       not was.places.is_empty() and now.places.is_empty() and after.departures.any(other => {
         parties = other.places.map(place => place.party)
@@ -155,8 +161,8 @@ test "a group that an emptied departure could take goes where the model says" {
 
 test "parties give way to a resize, and are matched again, as the model says" {
   set_time_limit(5m)
-  finds_another = each(true, false)
-  compare_after(draw_until(draw_resizing_request, (before, after) => {
+  (finds_another, seed) = (each(true, false), each(0..seed_count))
+  compare_after(draw_until(seed, draw_resizing_request, (before, after) => {
     any_departure(before, after, (was, now) => {
       is_resized = now.places.any(place => {
         was.place_of(place.party.id) is some(earlier) and earlier.party.people != place.party.people
@@ -182,8 +188,8 @@ fn is_kept_by_a_transfer(place: Place, departure: Departure, before: Model) -> B
 
 test "parties that boats exchange in a pause keep their confirmations as the model says" {
   set_time_limit(5m)
-  is_behind_a_newcomer = each(true, false)
-  compare_after(draw_until(draw_crowding_request, (before, after) => {
+  (is_behind_a_newcomer, seed) = (each(true, false), each(0..seed_count))
+  compare_after(draw_until(seed, draw_crowding_request, (before, after) => {
     any_departure(before, after, (was, now) => {
       now.places.any(place => is_kept_by_a_transfer(place, now, before))
         and (was.place_of(now.places[0].party.id) is none) == is_behind_a_newcomer
