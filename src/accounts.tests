@@ -33,6 +33,15 @@ test "only the admin adds staff or issues their tokens, so a new token locks one
   })
 }
 
+test "a token that's issued again with the same key is a new one, which ends the first" {
+  with_server(() => {
+    id = post_account(admin(), "host").int_at("id")
+    with_key = admin().with_header("idempotency-key", "k")
+    holders = List.filled_by(2, _ => with_token("hoda", issue_token(with_key, id).text_at("token")))
+    expect holders.map(holder => holder.get("/parties").status()) == [401, 200]
+  })
+}
+
 test "staff are shown every account's id, name and role, a page at a time" {
   with_server(() => {
     office = scenes.add_account("Office", "staff")

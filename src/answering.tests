@@ -241,6 +241,21 @@ test "a paused party is offered nothing, can be withdrawn, and expires" {
   })
 }
 
+test "a paused party that has expired can neither answer nor be resumed" {
+  with_timed_boat((_, hoda) => {
+    expect party_of(hoda, 4).text_at("status") == "asked"
+    at("11:01")
+    let_the_job_run()
+    expect statuses(hoda) == "paused"
+
+    scenarios.move_clock(scenarios.day * 8)
+    expect statuses(hoda) == "expired"
+    expect outcome(agree(hoda, 1, 2400)) == "409 paused"
+    expect outcome(turn_down(hoda, 1)) == "409 paused"
+    expect outcome(resume(hoda, 1)) == "409 not_paused"
+  })
+}
+
 test "a confirmation that races its deadline either books the trip, or counts for nothing" {
   set_time_limit(5m)
   head_start = each(0..=12)

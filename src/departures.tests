@@ -1,7 +1,7 @@
 import keys
 import server/scenarios
 import ./scenes {
-  Boat, add_account, admin, enter, offer, offer_with, test_keys, with_crew, with_server,
+  Boat, add_account, admin, enter, offer, offer_with, outcome, test_keys, with_crew, with_server,
 }
 
 with scenarios
@@ -40,6 +40,15 @@ test "a departure that can't happen is refused" {
     // 10:30 has passed in Aswan, though not in UTC.
     expect offer(karim, Boat { day: 1, time: "10:30" }).status() == 400
     expect offer(karim, Boat { day: 1, time: "11:30" }).status() == 201
+  })
+}
+
+test "a departure may have up to 30 nights, and be up to 730 days ahead" {
+  with_crew((karim, _) => {
+    expect [30, 31].map(nights => offer(karim, Boat { nights }).status()) == [201, 400]
+    today = 1
+    expect [730, 731].map(ahead => outcome(offer(karim, Boat { day: today + ahead })))
+      == ["201", "400 bad_day"]
   })
 }
 

@@ -2,8 +2,9 @@ import keys
 import tasks
 import server/scenarios { Reply, TestClient }
 import ./scenes {
-  Boat, add_account, agree, at, edfu, enter, let_the_job_run, offer, party_of, standing, statuses,
-  test_keys, turn_down, wait_for_the_next_job, with_booked_trip, with_crew, with_timed_boat,
+  Boat, add_account, agree, at, couple, edfu, enter, let_the_job_run, offer, party_of, standing,
+  statuses, test_keys, turn_down, wait_for_the_next_job, with_booked_trip, with_crew,
+  with_timed_boat,
 }
 
 with scenarios
@@ -165,6 +166,27 @@ test "a waiting party takes the seats that a withdrawal frees" {
   })
 }
 
+test "after a withdrawal, the first party and a large waiting one may take booked parties' seats" {
+  with_crew((karim, hoda) => {
+    for limit in [300, 600, 600, 600] { _ = couple(hoda, limit) }
+    _ = offer(karim, Boat { day: 9 })
+    for id in 1..=4 { _ = agree(hoda, id, 600) }
+    expect standing(karim, 1) == "booked, 1 booked 600, 2 booked 600, 3 booked 600, 4 booked 600"
+    expect party_of(hoda, 6, limit: 300).text_at("status") == "waiting"
+
+    _ = hoda.delete("/parties/4")
+    expect standing(karim, 1) == "confirming, 1 confirmed 600, 5 asked 1800"
+    expect statuses(hoda) == "confirmed waiting waiting asked"
+
+    _ = turn_down(hoda, 5)
+    expect standing(karim, 1) == "confirming, 2 asked 1200, 3 asked 1200"
+    expect statuses(hoda) == "waiting asked asked waiting"
+    for id in [2, 3] {
+      expect hoda.get("/parties/{id}").json_at("place.confirmed_fare") == "null"
+    }
+  })
+}
+
 test "when a group falls apart, those who are left are asked afresh for another departure" {
   with_booked_trip((karim, hoda) => {
     _ = offer(karim, Boat { day: 6 })
@@ -229,6 +251,23 @@ test "a captain can give up on a party that hasn't answered, but not on one that
     expect karim.delete("/departures/1/parties/4").status() == 204
     expect standing(karim, 1) == "booked, 1 booked 800, 2 booked 800, 3 booked 800"
     expect hoda.get("/parties/4").text_at("status") == "waiting"
+  })
+}
+
+test "giving up on the first party books those behind it who could go by themselves" {
+  with_crew((karim, hoda) => {
+    _ = offer(karim, Boat { day: 9 })
+    for _ in 0..2 { _ = couple(hoda) }
+    _ = agree(hoda, 2, 1200)
+    _ = party_of(hoda, 4)
+    _ = agree(hoda, 3, 1200)
+    _ = scenes.resize(hoda, 3, 2)
+    _ = couple(hoda)
+    expect karim.get("/departures/1").text_at("status") == "confirming"
+
+    expect karim.delete("/departures/1/parties/1").status() == 204
+    expect standing(karim, 1)
+      == "booked, 2 booked 800 (agreed 1200), 3 booked 800 (agreed 1200), 4 asked 800"
   })
 }
 

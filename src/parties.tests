@@ -33,3 +33,14 @@ test "a party that could never sail is refused" {
     expect enter(hoda, 2, 400, days: [2]).status() == 201
   })
 }
+
+test "a party may have up to 100 free days, and 100 characters in its name" {
+  (count, status) = each((100, 201), (101, 400))
+  with_server(() => {
+    hoda = add_account("hoda", "host")
+    expect enter(hoda, 2, 400, days: List.filled_by(count, ahead => 5 + ahead)).status() == status
+    for letter in ["n", "ن"] {
+      expect enter(hoda, 2, 400, name: letter.repeat(count)).status() == status
+    }
+  })
+}

@@ -92,6 +92,19 @@ test "an expired party stays so at its new size" {
   })
 }
 
+test "a resize that's sent again with its key gets the first reply, and changes nothing" {
+  with_timed_boat((_, hoda) => {
+    _ = couple(hoda)
+    with_key = hoda.with_header("idempotency-key", "k")
+    first = resize(with_key, 1, 3)
+    expect first.int_at("people") == 3 and resize(hoda, 1, 1).status() == 200
+
+    again = resize(with_key, 1, 3)
+    expect again.status() == 200 and again.body == first.body
+    expect hoda.get("/parties/1").int_at("people") == 1
+  })
+}
+
 // ## With a place
 
 test "a resize starts the time afresh for just those whose fares rise" {
@@ -108,6 +121,18 @@ test "a resize starts the time afresh for just those whose fares rise" {
     _ = resize(hoda, 1, 1)
     expect standing(karim, 1) == "confirming, 1 asked 480, 2 asked 960, 3 asked 960"
     expect deadlines(karim, hoda) == "11:20:00 11:30:00 11:30:00"
+  })
+}
+
+test "resizing a party up and back puts off its deadline" {
+  with_timed_boat((karim, hoda) => {
+    for _ in 0..2 { _ = couple(hoda) }
+    _ = agree(hoda, 2, 1200)
+
+    at("10:50")
+    for people in [3, 2] { _ = resize(hoda, 1, people) }
+    expect standing(karim, 1) == "confirming, 1 asked 1200, 2 confirmed 1200"
+    expect deadlines(karim, hoda) == "11:50:00 null"
   })
 }
 
@@ -270,6 +295,21 @@ test "a resize that would overfill the boat or pass a limit is refused, and chan
     expect outcome(resize(hoda, 1, 7)) == "409 no_room"
     expect outcome(resize(hoda, 1, 1)) == "409 too_few"
     expect saved_rows() == before
+  })
+}
+
+test "a refusal goes by the whole group, and a waiting party can make the same resize work" {
+  with_booked_trip([4], untimed_boat, (karim, hoda) => {
+    _ = party_of(hoda, 1, limit: 300)
+    _ = party_of(hoda, 3)
+    expect agree(hoda, 2, 300).status() == 200
+
+    // The first two would fit, but the single can only afford a full boat.
+    expect outcome(resize(hoda, 1, 5)) == "409 no_room"
+    expect couple(hoda).text_at("status") == "waiting"
+    expect resize(hoda, 1, 5).status() == 200
+    expect standing(karim, 1) == "booked, 1 booked 1500 (agreed 2400), 2 confirmed 300, 4 asked 600"
+    expect statuses(hoda) == "booked confirmed waiting asked"
   })
 }
 
