@@ -23,18 +23,19 @@ pub fn Trip.party_ids(self) -> List<Int> { @group.places.map(place => place.part
 // In order, which the database relies on when it checks a place.
 type Days = List<Date> where every i in 1..it.size { it[i - 1] < it[i] }
 
-// A party that has no place yet. `declined_ids` are the trips that it has turned down.
-pub data Waiting {
+// A party, and which trips would suit it. `declined_ids` are those that it has turned down.
+pub data Wishes {
   party: Party,
   free_days: Days,
   landing_ids: List<Int>,
   declined_ids: List<Int> = [],
 }
 
-pub Waiting is Row
+pub Wishes is Row
 
-// The waiting parties, oldest first. Each set holds positions in `parties`, so that finding a
-// trip's candidates doesn't mean asking every party.
+// The parties that a change may place, oldest first. Those that aren't in `placed` are waiting.
+// Each set holds positions in `parties`, so that finding a trip's candidates doesn't mean asking
+// every party.
 pub type Queue {
   parties: List<Party> = [],
   by_free_day: Map<Date, BitSet> = Map(),
@@ -44,13 +45,13 @@ pub type Queue {
 }
   claim @parties.all_distinct(party => party.id)
 
-pub fn Queue.new(waiting: [Waiting]) -> Queue {
-  require every i in 1..waiting.size { waiting[i - 1].party.id < waiting[i].party.id }
+pub fn Queue.new(wishes: [Wishes]) -> Queue {
+  require every i in 1..wishes.size { wishes[i - 1].party.id < wishes[i].party.id }
 
   var queue = Queue {}
-  for at, each in waiting {
+  for at, each in wishes {
     invariant queue.parties.size == at and queue.parties.all_distinct(party => party.id)
-    invariant every party in queue.parties { party.id <= waiting[at - 1].party.id }
+    invariant every party in queue.parties { party.id <= wishes[at - 1].party.id }
 
     queue.parties.push(each.party)
     for day in each.free_days { queue.by_free_day.get_or_insert(day, BitSet()).add(at) }
@@ -92,9 +93,16 @@ fn Trip.needs_same_boat(self, other: Trip) -> Bool {
   @captain_id == other.captain_id and @day <= other.last_day and other.day <= @last_day
 }
 
+// Puts trips in the order that they're offered to parties: the earliest day, then boats that
+// already have a group, and then the cheapest.
+fn sort_in_turn(edit trips: List<Trip>) {
+  trips.sort_by(trip => (trip.day, trip.group.places.is_empty(), trip.group.terms.price, trip.id))
+}
+
 // Gives each trip in turn the parties that it can take, unless its boat has gone to an earlier one.
 // Returns the trips that took any.
 pub fn assign(take trips: List<Trip>, take waiting: Queue) -> List<Trip> {
+  sort_in_turn(edit trips)
   var changed = List<Trip>()
   for found in take trips {
     if changed.any(other => other.needs_same_boat(found)) { continue }
@@ -125,6 +133,7 @@ pub fn Trip.refill(edit self, waiting: [Party], leavers: [Int]) {
 // Makes each trip's group again in turn, without the leavers. The queue has to have the trips'
 // other parties too, so that one which a trip lets go can be offered to the next.
 pub fn refill(take trips: List<Trip>, take queue: Queue, leavers: [Int]) -> List<Trip> {
+  sort_in_turn(edit trips)
   for trip in trips { queue.remove_members(trip.group) }
   for edit trip in trips {
     queue.put_back_members(trip.group)

@@ -16,8 +16,8 @@ fn trip_on(id: Int, days: [Int]) -> Trip {
   }
 }
 
-fn free_on(id: Int, people: Headcount, days: [Int], landing_id: Int = 1) -> Waiting {
-  Waiting {
+fn free_on(id: Int, people: Headcount, days: [Int], landing_id: Int = 1) -> Wishes {
+  Wishes {
     party: Party { id, people, max_per_person: 600 },
     free_days: days.map(day => march(day)),
     landing_ids: [landing_id],
@@ -25,7 +25,7 @@ fn free_on(id: Int, people: Headcount, days: [Int], landing_id: Int = 1) -> Wait
 }
 
 // Each trip that changed, and who is on it.
-fn assigned(trips: List<Trip>, waiting: List<Waiting>) -> Text {
+fn assigned(trips: List<Trip>, waiting: List<Wishes>) -> Text {
   assign(trips, Queue(waiting))
     .map(trip => "{trip.id}: {trip.group.places.map(place => place.party.id)}")
     .join(", ")
@@ -43,13 +43,22 @@ test "a party has to accept the landing, and be free on every day of the trip" {
 
 test "a party goes on one trip, and those who don't fit go on the next" {
   trips: List<Trip> = [trip_on(1, [5]), trip_on(2, [5]), trip_on(3, [5])]
-  waiting: List<Waiting> = [free_on(1, 5, [5]), free_on(2, 4, [5]), free_on(3, 2, [5])]
+  waiting: List<Wishes> = [free_on(1, 5, [5]), free_on(2, 4, [5]), free_on(3, 2, [5])]
   expect assigned(trips, waiting) == "1: [1, 3], 2: [2]"
 }
 
 test "a trip that's short holds nobody back from one that works" {
-  waiting: List<Waiting> = [free_on(1, 2, [5, 6]), free_on(2, 2, [6])]
+  waiting: List<Wishes> = [free_on(1, 2, [5, 6]), free_on(2, 2, [6])]
   expect assigned([trip_on(1, [5]), trip_on(2, [6])], waiting) == "2: [1, 2]"
+}
+
+test "a party gets the earliest day, then a boat that has a group, and then the cheapest" {
+  var started = trip_on(4, [5])
+  started.group.regroup([Party { id: 9, people: 4, max_per_person: 600 }])
+  cheap = Trip { ..trip_on(3, [5]), group: Group(Terms { price: 2000, seats: 8 }) }
+  trips: List<Trip> = [trip_on(1, [6]), trip_on(2, [5]), cheap, started]
+  waiting = List.filled_by(4, id => free_on(id, if id == 0 { 4 } else { 8 }, [5, 6]))
+  expect assigned(trips, waiting) == "4: [9, 0], 3: [1], 2: [2], 1: [3]"
 }
 
 test "of one captain's trips that overlap, only the first that works gets a group" {
@@ -58,7 +67,7 @@ test "of one captain's trips that overlap, only the first that works gets a grou
     captain_id: 1,
   })
 
-  waiting: List<Waiting> = [free_on(1, 5, [5, 6]), free_on(2, 5, [6, 7])]
+  waiting: List<Wishes> = [free_on(1, 5, [5, 6]), free_on(2, 5, [6, 7])]
   expect assigned(trips, waiting) == "1: [1], 3: [2]"
 }
 
@@ -75,7 +84,7 @@ test "being free for a trip means being free on each of its days, for every set 
 
 test "a long queue gives the same candidates as asking each party in turn" (seed: u64) {
   var rng = random.new(seed)
-  waiting = List.filled_by(200, id => Waiting {
+  waiting = List.filled_by(200, id => Wishes {
     party: Party { id, people: 2, max_per_person: 600 },
     free_days: march(1).through(march(4)).filter(_ => rng.below(4) > 0),
     landing_ids: [1, 2].filter(_ => rng.below(2) == 0),

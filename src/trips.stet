@@ -9,7 +9,7 @@ import ./calendar
 import ./deadlines { Asking, Timing }
 import ./fares { Headcount, Party, Pounds, Terms }
 import ./groups { Agreement, Group, Place, PlaceStatus }
-import ./matching { Queue, Trip, Waiting }
+import ./matching { Queue, Trip, Wishes }
 
 // Only the first three are stored. An open departure is shown as `boat_taken` while another has its
 // boat, and one whose time has come as `sailed` if it was booked, or else as `lapsed`.
@@ -47,14 +47,11 @@ fn PlaceRow.place(self) -> Place {
   Place { party: @party, fare: @answer.fare, agreement: @answer.agreement() }
 }
 
-// Returns them in the order that they're offered to parties: the earliest day, then boats that
-// already have a group, and then the cheapest.
 pub fn load(edit tx: Tx, which: sql.Where<Departures>) -> List<Trip> {
   rows = tx.all<TripRow>("""
     select id, captain_id, landing_id, day, day + nights as last_day, price, seats,
       leaves_at, answer_minutes
     from {access.all_departures().where(which)}
-    order by day, status = 'open', price, id
     """)
 
   var places = load_places(edit tx, rows.map(row => row.id))
@@ -121,7 +118,7 @@ pub fn load_waiting_and_aboard(edit tx: Tx, trips: [Trip], aboard: [Trip]) -> Qu
 fn load_queue(edit tx: Tx, parties: sql.Rows<Parties>, trips: [Trip]) -> Queue {
   days = Set.of(trips.map(trip => trip.day)).keys()
   earliest = days.min() else return Queue([])
-  waiting = tx.all<Waiting>("""
+  wishes = tx.all<Wishes>("""
     select id, people, max_per_person, free_days, landing_ids,
       array(select departure_id from {access.all_declines()} where party_id = party.id)
         as declined_ids
@@ -129,7 +126,7 @@ fn load_queue(edit tx: Tx, parties: sql.Rows<Parties>, trips: [Trip]) -> Queue {
     where last_free_day >= {earliest} and free_days && {days}::date[]
     order by id
     """)
-  Queue(waiting)
+  Queue(wishes)
 }
 
 // Those who stay keep their rows, so that the database sees what happens to their confirmed fares.
