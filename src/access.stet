@@ -130,13 +130,14 @@ pub fn own_departures(captain: Captain) -> sql.Writable<Departures, sql.Everyone
   Departures.rows().restrict_to("captain_id = {captain.id}")
 }
 
-// Another of the captain's departures has a group, on one of the same days.
-pub fn is_boat_taken() -> sql.Where<Departures> {
+// Another of the captain's departures has a group, on one of the same days. Those in `emptied` have
+// lost their groups, though that has yet to be saved.
+pub fn is_boat_taken(emptied: [Int] = []) -> sql.Where<Departures> {
   """
     exists (
       select 1 from {Departures.rows()} other
       where other.captain_id = departure.captain_id and other.id <> departure.id
-        and other.status in ('confirming', 'booked')
+        and other.status in ('confirming', 'booked') and other.id <> all({emptied})
         and other.day <= departure.day + departure.nights
         and other.day + other.nights >= departure.day)
     """

@@ -5,7 +5,7 @@ import sql
 import server/db { Tx }
 import ./access { Departures, Host, Turn }
 import ./fares { Headcount, Pounds }
-import ./matching { Trip }
+import ./matching { Draft, Trip }
 import ./search { Shortfall }
 import ./trips
 
@@ -13,31 +13,17 @@ import ./trips
 // departures.
 pub const max_matching_time = 20s
 
-// Every change begins with this, so none finds a party in its place after its deadline.
+// Every change begins with this, which pauses those who are overdue. So no change finds a party in
+// its place after its deadline.
 pub fn take_turn(edit tx: Tx) -> Turn {
   turn = access.take_turn(edit tx)
-  pause_overdue(edit tx, turn)
-  turn
-}
-
-// A party that its boat lets go may come back to it with one from a later boat. So no place is
-// saved until the end, and such a party never loses its row.
-fn pause_overdue(edit tx: Tx, turn: Turn) {
-  party_ids = trips.mark_paused(edit tx, turn)
-  if party_ids.is_empty() { return }
-
-  before = trips.load(edit tx, trips.holding(party_ids))
-  waiting = trips.load_waiting_and_aboard(edit tx, before, aboard: before)
-  refilled = matching.refill(before, waiting, party_ids)
-  trips.free_boats(edit tx, turn, refilled.filter(trip => trip.group.places.is_empty()))
-
-  staying = Set.of(refilled.flat_map(trip => trip.party_ids()))
-  let_go = before.flat_map(trip => trip.party_ids()).filter(id => not staying.has(id))
-  offered = on_offer(edit tx, "({trips.suiting(let_go)}) or ({trips.needing_boats_of(before)})")
-  queue = trips.load_waiting_and_aboard(edit tx, offered, aboard: before)
-  for trip in matching.assign_after_refill(before, refilled, offered, queue) {
-    trips.save(edit tx, turn, trip)
+  paused = trips.mark_paused(edit tx, turn)
+  if not paused.is_empty() {
+    before = trips.load(edit tx, trips.holding(paused))
+    place_freed(edit tx, turn, draft_without(edit tx, paused, before))
   }
+
+  turn
 }
 
 pub fn place_parties(edit tx: Tx, turn: Turn, party_ids: [Int]) {
@@ -46,21 +32,11 @@ pub fn place_parties(edit tx: Tx, turn: Turn, party_ids: [Int]) {
 
 pub fn fill_departure(edit tx: Tx, turn: Turn, id: Int) { fill(edit tx, turn, "id = {id}") }
 
-fn fill(edit tx: Tx, turn: Turn, which: sql.Where<Departures>) {
-  offered = on_offer(edit tx, which)
-  waiting = trips.load_waiting(edit tx, offered)
-  for trip in matching.assign(offered, waiting) { trips.save(edit tx, turn, trip) }
-}
-
-fn on_offer(edit tx: Tx, which: sql.Where<Departures>) -> List<Trip> {
-  trips.load(edit tx, "{trips.upcoming} and ({which}) and not {access.is_boat_taken()}")
-}
-
 // Returns how far each of these departures is from a group. One that's missing has a group, has
 // left or has nobody waiting who could go.
 pub fn shortfalls(edit tx: Tx, departure_ids: [Int]) -> Map<Int, Shortfall> {
   open = trips.load(edit tx, "id = any({departure_ids}) and status = 'open' and {trips.upcoming}")
-  waiting = trips.load_waiting(edit tx, open)
+  waiting = trips.load_queue(edit tx, open)
   Map.of_pairs(open.filter_map(trip => {
     search.shortfall(trip.group.terms, waiting.candidates(trip)).map(short => (trip.id, short))
   }))
@@ -94,7 +70,7 @@ pub fn resize(edit tx: Tx, turn: Turn, host: Host, party_id: Int, people: Headco
 
   before = upcoming_trip(edit tx, departure_id)
   var trip = copy before
-  waiting = trips.load_waiting(edit tx, [trip])
+  waiting = trips.load_queue(edit tx, [trip])
   trip.group.resize(party_id, people, waiting.candidates(trip)) catch misfit {
     fail match misfit {
       :no_room => error.conflict("The boat has no room for that many.", code: "no_room")
@@ -114,17 +90,16 @@ pub fn withdraw(edit tx: Tx, turn: Turn, party_id: Int) {
     trips.departure_of(edit tx, party_id) else return trips.delete_party(edit tx, turn, party_id)
 
   before = upcoming_trip(edit tx, departure_id)
-  regroup_without(edit tx, turn, before, party_id)
+  draft = draft_without(edit tx, [party_id], [before])
+  place_freed(edit tx, turn, Draft { ..draft, withdrawn_id: party_id })
   trips.delete_party(edit tx, turn, party_id)
-  place_freed(edit tx, turn, [before])
 }
 
 // The party goes on waiting, and isn't asked about this departure again.
 pub fn decline(edit tx: Tx, turn: Turn, departure_id: Int, party_id: Int) {
   before = trip_with(edit tx, departure_id, party_id)
   trips.add_decline(edit tx, turn, departure_id, party_id)
-  regroup_without(edit tx, turn, before, party_id)
-  place_freed(edit tx, turn, [before])
+  place_freed(edit tx, turn, draft_without(edit tx, [party_id], [before]))
 }
 
 // Declines for a party that hasn't answered, so that it can't hold up the others.
@@ -140,35 +115,48 @@ pub fn give_up_on(edit tx: Tx, turn: Turn, departure_id: Int, party_id: Int) {
 pub fn cancel(edit tx: Tx, turn: Turn, departure_id: Int) {
   before = upcoming_trip(edit tx, departure_id)
   trips.delete_departure(edit tx, turn, departure_id)
-  place_freed(edit tx, turn, [before])
+  place_freed(edit tx, turn, Draft { before: [before] })
 }
 
 // Frees the parties that weren't booked when their boats left.
 pub fn close_departures(edit tx: Tx, turn: Turn) {
   ids = trips.mark_left(edit tx, turn)
-  var changed = List<Trip>()
+  var draft = Draft {}
   for before in trips.load(edit tx, "id = any({ids})") {
     var trip = copy before
     trip.group.close()
     if trip.group.places == before.group.places { continue }
 
-    trips.save(edit tx, turn, trip)
-    changed.push(before)
+    draft.before.push(before)
+    draft.after.push(trip)
   }
 
-  if not changed.is_empty() { place_freed(edit tx, turn, changed) }
+  if not draft.after.is_empty() { place_freed(edit tx, turn, draft) }
 }
 
-fn regroup_without(edit tx: Tx, turn: Turn, take trip: Trip, party_id: Int) {
-  waiting = trips.load_waiting(edit tx, [trip])
-  trip.refill(waiting.candidates(trip), leavers: [party_id])
-  trips.save(edit tx, turn, trip)
+// Takes the leavers off their trips, whether they've withdrawn, declined or been paused. It saves
+// nothing.
+fn draft_without(edit tx: Tx, leavers: [Int], take before: List<Trip>) -> Draft {
+  may_be_let_go = before.flat_map(trip => trip.party_ids())
+  queue = trips.load_queue(edit tx, before, may_be_let_go)
+  Draft.without(leavers, before, queue)
 }
 
-// Finds other uses for what some trips have let go of, which may be their parties and their boats.
-fn place_freed(edit tx: Tx, turn: Turn, before: [Trip]) {
-  party_ids = before.flat_map(trip => trip.party_ids())
-  fill(edit tx, turn, "({trips.wanted_by(party_ids)}) or ({trips.needing_boats_of(before)})")
+// Finds other uses for the parties and the boats that a draft frees, and saves it.
+fn place_freed(edit tx: Tx, turn: Turn, draft: Draft) {
+  (for_parties, for_boats) = (trips.wanted_by(draft.let_go()), trips.needing_boats_of(draft.before))
+  fill(edit tx, turn, "({for_parties}) or ({for_boats})", draft)
+}
+
+// Offers these departures to the waiting parties, as they'll be once the draft is saved.
+//
+// A party that one boat lets go may come back to it with a party from another, and it can only keep
+// its confirmation if it never loses its row. So no group is saved until the matching is over.
+fn fill(edit tx: Tx, turn: Turn, which: sql.Where<Departures>, draft: Draft = Draft {}) {
+  is_boat_taken = access.is_boat_taken(draft.emptied())
+  offered = trips.load(edit tx, "{trips.upcoming} and ({which}) and not {is_boat_taken}")
+  queue = trips.load_queue(edit tx, offered, draft.let_go())
+  for trip in draft.complete(offered, queue) { trips.save(edit tx, turn, trip) }
 }
 
 fn upcoming_trip(edit tx: Tx, departure_id: Int) -> Trip {

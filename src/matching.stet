@@ -101,7 +101,7 @@ fn sort_in_turn(edit trips: List<Trip>) {
 
 // Gives each trip in turn the parties that it can take, unless its boat has gone to an earlier one.
 // Returns the trips that took any.
-pub fn assign(take trips: List<Trip>, take waiting: Queue) -> List<Trip> {
+fn assign(take trips: List<Trip>, take waiting: Queue) -> List<Trip> {
   sort_in_turn(edit trips)
   var changed = List<Trip>()
   for found in take trips {
@@ -121,48 +121,64 @@ pub fn assign(take trips: List<Trip>, take waiting: Queue) -> List<Trip> {
 
 // Makes the group again without the leavers. If it can keep none of its parties, it's left empty,
 // which frees the boat to be offered in the usual order.
-pub fn Trip.refill(edit self, waiting: [Party], leavers: [Int]) {
+fn Trip.refill(edit self, waiting: [Party], leavers: [Int]) {
   proved require waiting.all_distinct(party => party.id)
   claim @group.places.is_empty() or any place in @group.places { (old @group).has(place.party.id) }
 
   before = copy @group
   @group.regroup(waiting, leavers)
   if not @group.places.any(place => before.has(place.party.id)) { @group = Group(before.terms) }
+
+  // A party that's let go and comes back has a new place, so its time starts afresh.
+  @askings.retain((id, _) => @group.has(id))
 }
 
-// Makes each trip's group again in turn, without the leavers. The queue has to have the trips'
-// other parties too, so that one which a trip lets go can be offered to the next.
-pub fn refill(take trips: List<Trip>, take queue: Queue, leavers: [Int]) -> List<Trip> {
-  sort_in_turn(edit trips)
-  for trip in trips { queue.remove_members(trip.group) }
-  for edit trip in trips {
+// The trips that a change has taken parties from, as they were `before` it and are `after`. The
+// database still has them as they were, apart from a canceled one, which is only in `before`.
+pub data Draft { before: List<Trip> = [], after: List<Trip> = [], withdrawn_id: Int? = none }
+
+// Refills each trip in turn, without the leavers. The queue has to have the trips' own parties too,
+// so that one which a trip lets go can be offered to the next.
+pub fn Draft.without(leavers: [Int], take before: List<Trip>, take queue: Queue) -> Draft {
+  var after = copy before
+  sort_in_turn(edit after)
+  for trip in after { queue.remove_members(trip.group) }
+  for edit trip in after {
     queue.put_back_members(trip.group)
     trip.refill(queue.candidates(trip), leavers.filter(id => trip.group.has(id)))
-    trip.askings.retain((id, _) => trip.group.has(id))
     queue.remove_members(trip.group)
   }
 
-  trips
+  Draft { before, after }
 }
 
-// Goes on from `refill`, with trips and a queue that are still as they were before it. Returns
-// every trip that either has changed.
-pub fn assign_after_refill(
-  before: [Trip],
-  refilled: [Trip],
-  offered: [Trip],
-  take queue: Queue,
-) -> List<Trip> {
-  var changed = Map.of(refilled, trip => (trip.id, trip))
-  for trip in refilled { queue.remove_members(trip.group) }
-  for trip in assign(offered.map(trip => changed.get(trip.id) else trip), queue) {
-    changed[trip.id] = trip
+// Returns the ids of the parties that were on one of its trips, and now need another.
+pub fn Draft.let_go(self) -> List<Int> {
+  staying = Set.of(@after.flat_map(trip => trip.party_ids()))
+  @before
+    .flat_map(trip => trip.party_ids())
+    .filter(id => not staying.has(id) and id != @withdrawn_id)
+}
+
+// Returns the ids of the trips that no longer need their boats.
+pub fn Draft.emptied(self) -> List<Int> {
+  @after.filter(trip => trip.group.places.is_empty()).map(trip => trip.id)
+}
+
+// Shares out the queue among the offered trips. Both are as the database has them, and the queue
+// has those who were let go too. Returns the trips to save. The draft's own are first, so that a
+// boat is given up before another departure takes it.
+pub fn Draft.complete(self, take offered: List<Trip>, take queue: Queue) -> List<Trip> {
+  var to_save = Map.of(@after, trip => (trip.id, trip))
+  for trip in @after { queue.remove_members(trip.group) }
+  for edit trip in offered {
+    if to_save.get(trip.id) is some(drafted) { trip = copy drafted }
   }
 
-  for was in before {
-    edit trip = changed.get(was.id) else panic("it was refilled")
-    trip.group.keep_confirmations(was.group)
+  for trip in assign(offered, queue) { to_save[trip.id] = trip }
+  for was in @before {
+    if edit to_save.get(was.id) is some(trip) { trip.group.keep_confirmations(was.group) }
   }
 
-  changed.values()
+  to_save.values()
 }

@@ -95,35 +95,19 @@ fn load_places(edit tx: Tx, departure_ids: [Int]) -> Map<Int, List<PlaceRow>> {
 
 fn unpaused_parties() -> sql.Rows<Parties> { access.all_parties().where("not is_paused") }
 
-fn waiting_parties() -> sql.Rows<Parties> {
-  unpaused_parties()
-    .where("not exists (select 1 from {access.all_places()} where place.party_id = party.id)")
-}
-
-pub fn load_waiting(edit tx: Tx, trips: [Trip]) -> Queue {
-  load_queue(edit tx, waiting_parties(), trips)
-}
-
-// Also has the parties whose saved places are on the trips in `aboard`, unless they've been paused.
-pub fn load_waiting_and_aboard(edit tx: Tx, trips: [Trip], aboard: [Trip]) -> Queue {
-  parties = unpaused_parties().where("""
-    not exists (
-      select 1 from {access.all_places()}
-      where place.party_id = party.id and place.departure_id <> all({aboard.map(trip => trip.id)}))
-    """)
-  load_queue(edit tx, parties, trips)
-}
-
-// Returns those of the parties that are free when any of these trips leaves, oldest first.
-fn load_queue(edit tx: Tx, parties: sql.Rows<Parties>, trips: [Trip]) -> Queue {
+// Returns the waiting parties that are free when any of these trips leaves. Those in `let_go` count
+// as waiting, though their places are still saved, unless they've been paused.
+pub fn load_queue(edit tx: Tx, trips: [Trip], let_go: [Int] = []) -> Queue {
   days = Set.of(trips.map(trip => trip.day)).keys()
   earliest = days.min() else return Queue([])
   wishes = tx.all<Wishes>("""
     select id, people, max_per_person, free_days, landing_ids,
       array(select departure_id from {access.all_declines()} where party_id = party.id)
         as declined_ids
-    from {parties}
-    where last_free_day >= {earliest} and free_days && {days}::date[]
+    from {unpaused_parties()}
+    where last_free_day >= {earliest} and free_days && {days}::date[] and not exists (
+      select 1 from {access.all_places()}
+      where place.party_id = party.id and place.party_id <> all({let_go}))
     order by id
     """)
   Queue(wishes)
@@ -163,12 +147,6 @@ pub fn save(edit tx: Tx, turn: Turn, trip: Trip) {
   }
 
   tx.must_change("update {turn.departures()} set status = {status} where id = {trip.id}")
-}
-
-// Opens these departures, so that others can have their boats. They have to be saved too.
-pub fn free_boats(edit tx: Tx, turn: Turn, emptied: [Trip]) {
-  ids = emptied.map(trip => trip.id)
-  tx.execute("update {turn.departures()} set status = 'open' where id = any({ids})")
 }
 
 // The only write that the database lets raise a confirmed fare, which `save` may then lower. It
@@ -234,19 +212,11 @@ pub fn holding(party_ids: [Int]) -> sql.Where<Departures> {
   "id in (select place.departure_id from {access.all_places()} where place.party_id = any({party_ids}))"
 }
 
-// The departures that may suit one of these parties that's waiting.
-pub fn wanted_by(party_ids: [Int]) -> sql.Where<Departures> {
-  suiting_any(waiting_parties().where("id = any({party_ids})"))
-}
-
-// The same, whether or not the party still has a saved place.
-pub fn suiting(party_ids: [Int]) -> sql.Where<Departures> {
-  suiting_any(unpaused_parties().where("id = any({party_ids})"))
-}
-
 // The departures whose first day suits one of these parties, and whose landing does too. It needn't
-// be the same one, since trying thousands of parties on each departure is slow.
-fn suiting_any(parties: sql.Rows<Parties>) -> sql.Where<Departures> {
+// be the same one, since trying thousands of parties on each departure is slow. A paused party
+// wants none.
+pub fn wanted_by(party_ids: [Int]) -> sql.Where<Departures> {
+  parties = unpaused_parties().where("id = any({party_ids})")
   """
     day in (select unnest(party.free_days) from {parties})
       and landing_id in (select unnest(party.landing_ids) from {parties})
