@@ -149,12 +149,14 @@ pub fn save(edit tx: Tx, turn: Turn, trip: Trip) {
   tx.must_change("update {turn.departures()} set status = {status} where id = {trip.id}")
 }
 
-// The only write that the database lets raise a confirmed fare, which `save` may then lower. It
-// reaches only the host's parties.
+// The only write that the database lets raise a confirmed fare, which `save` may then lower. A
+// booked party's stays as it is, since `save` couldn't put it back up. It reaches only the host's
+// parties.
 pub fn record_confirmation(edit tx: Tx, turn: Turn, host: Host, party_id: Int, fare: Pounds) {
   tx.must_change("""
     update {turn.places()}
-    set confirmed_fare = greatest(confirmed_fare, {fare}), confirmations = confirmations + 1
+    set confirmed_fare = case when status = 'booked' then confirmed_fare else {fare} end,
+      confirmations = confirmations + 1
     where party_id = {party_id} and place.party_id in (select id from {access.own_parties(host)})
     """)
 }

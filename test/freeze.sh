@@ -1,6 +1,6 @@
 #!/bin/sh
 # Matching runs between a transaction's statements, and may take seconds on a slow or busy machine.
-# This stands in for one by pausing the built server there. The change has to be saved all the same.
+# This stands in for one by freezing the built server there. The change has to be saved all the same.
 set -eu
 export ADMIN_TOKEN=the-admin-token-for-this-test
 timeout 300 sh -c 'echo $$ > pid; exec "$PROGRAM"' > log 2>&1 &
@@ -30,7 +30,7 @@ await_lock() {
   exit 1
 }
 
-# A lock keeps the request inside its transaction until the server has been paused.
+# A lock keeps the request inside its transaction until the server has been frozen.
 mkfifo statements
 psql -q -v ON_ERROR_STOP=1 "$DATABASE_URL" < statements &
 exec 3> statements
