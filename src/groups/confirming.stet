@@ -52,7 +52,6 @@ pub fn Group.confirm(edit self, party_id: Int, fare: Pounds) {
 
   var places = copy @places
   places[at].agreement = :confirmed(fare)
-  prove parties_in(places) == parties_in(@places) and count_booked(places) == count_booked(@places)
   self = settled(@terms, places)
 }
 

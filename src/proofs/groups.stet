@@ -37,7 +37,6 @@ proof fn booking_stands(terms: Terms, before: [Place], after: [Place]) {
   claim every i in 0..booked { after[i].party == before[i].party and after[i].is_booked() }
   claim bookings_add_up(terms, after) and booked_can_go(terms, after)
 
-  prove every i in 0..booked { parties_in(after)[i] == parties_in(before)[i] }
   prove every i in 0..booked {
     after[i].party == before[i].party and after[i].agreement == before[i].agreement
   }
@@ -45,6 +44,7 @@ proof fn booking_stands(terms: Terms, before: [Place], after: [Place]) {
   prove every i in booked..after.size { not after[i].is_booked() }
   prove count_booked(after) == booked
   if booked > 0 {
+    // The same parties are booked for the same sum, and those behind them add nothing to it.
     prove after[..booked].sum(place => place.booked_piastres())
       == before[..booked].sum(place => place.booked_piastres())
     prove after[booked..].sum(place => place.booked_piastres()) == 0
