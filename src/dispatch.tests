@@ -21,9 +21,9 @@ test "one extra couple makes the trip affordable for everyone" {
     _ = enter(hoda, 2, 400, landing_ids: [edfu])
     expect standing(karim, 1) == "open"
 
-    couple = enter(hoda, 2, 400)
-    expect couple.text_at("status") == "asked" and couple.json_at("place.fare") == "800.00"
-    expect couple.text_at("place.captain") == "karim"
+    extra = enter(hoda, 2, 400)
+    expect extra.text_at("status") == "asked" and extra.json_at("place.fare") == "800.00"
+    expect extra.text_at("place.captain") == "karim"
     expect standing(karim, 1) == "confirming, 1 asked 1200, 2 asked 400, 5 asked 800"
     expect hoda.get("/parties?status=asked").int_at("items.size") == 3
     expect hoda.get("/parties?status=waiting").int_at("items.size") == 2
@@ -53,11 +53,11 @@ test "parties that are entered at once find each other, and don't overfill the b
 ) {
   with_crew((karim, hoda) => {
     _ = offer(karim)
-    statuses = simulate(
+    answers = simulate(
       only: [],
       () => tasks.map(delays, delay => after(delay, () => enter(hoda, 3, 400)).status()),
     )
-    expect statuses == [201, 201, 201]
+    expect answers == [201, 201, 201]
     expect karim.get("/departures/1").int_at("parties.size") == 2
   })
 }
