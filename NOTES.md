@@ -35,9 +35,16 @@ These are the ones that neither SPEC.md nor README.md gives.
 ### Confirming and booking
 - A confirmation names the fare that's now asked, and any other is refused, even a higher one. It also covers any lower fare for the whole party on that departure, whatever its size. It ends if the party loses its place, unless the party ends that change on the same departure. Such a party still takes its turn with the newcomers, and if it's asked, its time starts afresh.
 - When only a group's first parties can be booked, as many of them are booked as can be. Whenever parties are booked, each one's confirmed fare drops to its share among them, and going back up takes fresh agreement.
-- A booked trip with spare seats takes newcomers, and its fares drop only once all of them have confirmed. If a booked party withdraws or declines, the trip is no longer booked until the rest cover the price again.
+- A booked trip with spare seats takes newcomers, and its booked fares drop only once all of them have confirmed. If a booked party withdraws or declines, the trip is no longer booked until the rest cover the price again.
+
+### Resizing
+- A resized party keeps its limit and its declines. If it's waiting, it's matched at once, and if it's paused or expired, it stays so. If its boat's time has come, it gets `has_left`. Otherwise, giving the size that it has changes nothing.
+- If a party is booked before its resize, or would be after it, everyone up to the last party with a confirmed fare keeps their place. Those behind it, and then the waiting parties, are taken in turn. One that's let go keeps its turn, isn't barred, and is matched at once. Any other resize keeps every place, in the same order, or is refused. A refusal's code goes by the whole group, including any who could have given way.
+- The price is shared out once, after any waiting parties have joined. Resizing a booked party reopens the booking, which is made again at once if the confirmations still cover the shares. Resizing a newcomer leaves it standing.
 
 ### Pausing and sailing
+- A deadline is rounded up to a second, and nobody is paused once the boat's own time has come.
+- A paused party counts toward its host's quota, and can be withdrawn. Once resumed, it pushes nobody out, and may be asked about the same departure again.
 - All who are overdue are paused together, so each group is made again once. Their boats are refilled in the order in which they're offered to parties. A party that one lets go is offered to the later of them that can keep a party of their own, before any other departure, even an earlier one. A fare that ends the pause no higher than it began hasn't risen.
 - A pause and the request that sets it off are two changes, and the pause comes first. So if a pause sends a confirmed party back to waiting, and that request brings it back to the same departure, it's asked again.
 - A request that's refused saves nothing, not even a pause. So a party may be refused as `paused` up to a minute before the lists say so. If its boat's time comes first, it goes back to waiting instead.
