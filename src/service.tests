@@ -3,6 +3,7 @@ import keys
 import random
 import tasks
 import server/scenarios
+import server/test_db
 import ./draws {
   draw_crowding_request, draw_office_request, draw_request, draw_resizing_request,
   draw_timed_request,
@@ -15,7 +16,19 @@ import ./views { expected_lists }
 with scenarios
 with Keys, keys.KeyChecks = test_keys()
 
+fn is_turn_taken() -> Bool {
+  locks = test_db.rows("""
+    select 1 from pg_locks join pg_database on oid = database
+    where datname = current_database() and locktype = 'advisory'
+      and objid::int4 = hashtext(current_schema() || ' matching')
+    """)
+  not locks.is_empty()
+}
+
+// A real turn lasts seconds. If the night passed inside one of the job's, it would close today's
+// departures, and give their parties deadlines that go by yesterday.
 fn move_to_next_day(model: Model) {
+  while is_turn_taken() { scenarios.wait(10ms) }
   scenarios.move_clock(scenarios.day - 1h * (model.hour - first_hour))
 }
 
